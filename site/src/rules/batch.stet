@@ -1,0 +1,77 @@
+// A batch of parcels, sent through a layout on a timetable. Time is counted in ticks, and a parcel
+// moves one square in each.
+import ./laws
+import ./layout { Layout }
+import ./trip { Fate, Parcel, Stop, Trip, travel }
+
+const ticks_between_parcels = 2
+
+// The parcel is at its first stop at the tick `departure`.
+pub data Shipment { trip: Trip, departure: Int }
+
+pub data Batch { shipments: List<Shipment> }
+
+// Every parcel gets a lawful trip and so a fate, in the order that they were handed in.
+pub fn dispatch(layout: Layout, parcels: [Parcel]) -> Batch {
+  claim result.shipments.size == parcels.size
+  claim every i in 0..parcels.size { laws.is_lawful(layout, parcels[i], result.shipments[i].trip) }
+
+  var shipments = List<Shipment>(), departure = 0
+  for parcel in parcels {
+    trip = travel(layout, parcel)
+    departure = first_clear_departure(trip, shipments, earliest: departure)
+    shipments.push(Shipment { trip, departure })
+    departure += ticks_between_parcels
+  }
+
+  Batch { shipments }
+}
+
+// A chute holds a parcel back until its whole way is clear, so that belts can merge without a
+// crash.
+fn first_clear_departure(trip: Trip, ahead: [Shipment], earliest: Int = 0) -> Int {
+  var departure = earliest
+  while ahead.any(other => would_crowd(trip, departure, other)) { departure += 1 }
+  departure
+}
+
+fn would_crowd(trip: Trip, departure: Int, other: Shipment) -> Bool {
+  for index, stop in trip.stops {
+    same_moment = departure + index - other.departure
+    for near in same_moment - 1..=same_moment + 1 {
+      if other.trip.stops.get(near)?.cell == stop.cell { return true }
+    }
+  }
+
+  false
+}
+
+// The tick at which the parcel's fate is known, which is one after it reaches its last stop.
+pub fn Shipment.end(self) -> Int { @departure + @trip.stops.size }
+
+// How many stops the parcel has made so far.
+pub fn Shipment.stops_made(self, tick: Int) -> Int {
+  (tick - @departure + 1).clamp(0, @trip.stops.size)
+}
+
+// The stop that the parcel made last. Until it sets out, that's its chute.
+pub fn Shipment.stop_at(self, tick: Int) -> Stop { @trip.stops[max(@stops_made(tick) - 1, 0)] }
+
+pub fn Shipment.fate_at(self, tick: Int) -> Fate? {
+  if tick >= @end() { @trip.fate } else { none }
+}
+
+// The tick by which every parcel has met its fate.
+pub fn Batch.end(self) -> Int {
+  claim every shipment in @shipments { shipment.fate_at(result) == shipment.trip.fate }
+
+  @shipments.map(shipment => shipment.end()).max() else 0
+}
+
+pub fn Batch.delivered_by(self, tick: Int) -> Int {
+  @shipments.count(shipment => shipment.fate_at(tick) == Fate.delivered)
+}
+
+pub fn Batch.returned_by(self, tick: Int) -> Int {
+  @shipments.count(shipment => shipment.fate_at(tick) is some(fate) and fate != :delivered)
+}

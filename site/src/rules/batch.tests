@@ -1,0 +1,45 @@
+import ./floor { Address }
+import ./grid { Cell }
+import ./notation { read_floor, read_layout }
+import ./wrapping { Wrapping }
+
+// Both chutes merge onto one belt, which reaches only door A. The lower one has a shorter way.
+pub fn merging_layout() -> Layout {
+  floor = read_floor("""
+    .1 .  .  .  ~  ~  ~
+    ~  ~  .2 .  .  r> r rA
+    """)
+
+  read_layout(floor, "1 > > v \n ~ ~ 2 > +r> = -> A")
+}
+
+pub fn from_chute(number: Int, address: Address = :a) -> Parcel {
+  origin = merging_layout().floor.find(:chute(number)) else panic("there's no such chute")
+  Parcel { origin, address, wrapping: Wrapping.bare() }
+}
+
+test "a parcel waits in its chute until the way is clear" {
+  batch = dispatch(merging_layout(), [from_chute(1), from_chute(2), from_chute(2)])
+
+  // The first is at the merge at tick 4, so the second can't be there until tick 6.
+  expect batch.shipments.map(shipment => shipment.departure) == [0, 5, 7]
+  expect batch.end() == 13
+}
+
+test "no two parcels are ever on one square" (uses_upper: List<Bool>) {
+  parcels = uses_upper.map(is_upper => from_chute(if is_upper { 1 } else { 2 }))
+  var taken = Set<(Int, Cell)>()
+  for shipment in dispatch(merging_layout(), parcels).shipments {
+    for index, stop in shipment.trip.stops {
+      moment = (shipment.departure + index, stop.cell)
+      expect not taken.has(moment)
+      taken.add(moment)
+    }
+  }
+}
+
+test "a fate is counted once it has happened" {
+  batch = dispatch(merging_layout(), [from_chute(2), from_chute(2, address: :b)])
+  expect [5, 6, 7, 8].map(tick => (batch.delivered_by(tick), batch.returned_by(tick)))
+    == [(0, 0), (1, 0), (1, 0), (1, 1)]
+}
