@@ -13,6 +13,7 @@ import ./grid { Cell, Heading }
 import ./layout { Layout }
 import ./paper { Paper }
 import ./piece { Piece, Switch }
+import ./trip { Parcel }
 import ./wrapping { Wrapping }
 
 pub fn read_floor(drawing: Str, stock: [Paper] = Paper.all) -> Floor {
@@ -45,6 +46,17 @@ pub fn read_layout(floor: Floor, drawing: Str) -> Layout {
 // Reads layers from the inside out, so "gr" is green under red.
 pub fn read_wrapping(letters: Str) -> Wrapping {
   Wrapping.of(letters.chars.list().map(paper)) else panic("a parcel has too many layers")
+}
+
+// Reads words such as "1A", a bare gift from chute 1 for door A, and "1A/gr", one that's wrapped.
+pub fn read_parcels(floor: Floor, words: Str) -> List<Parcel> {
+  words.words().list().map(word => {
+    (route, letters) = word.cut('/')
+    [from, to] = route.chars.list() else panic("a parcel needs a chute and a door")
+    origin = floor.find(fixture(from)) else panic("a parcel's chute isn't on the floor")
+    :door(address) = fixture(to) else panic("that isn't a door")
+    Parcel { origin, address, wrapping: read_wrapping(letters else "") }
+  })
 }
 
 fn words_by_cell(drawing: Str) -> Map<Cell, List<Char>> {

@@ -1,0 +1,25 @@
+// The floors, in the order that they're played. They're read and checked when the page is built.
+import ../rules/level { Level }
+import ./lessons
+import ./puzzles
+
+pub const all: List<Level> = [
+  lessons.first_border,
+  lessons.last_on,
+  lessons.two_doors,
+  lessons.neighbors,
+  lessons.already_wrapped,
+  puzzles.only_red,
+  puzzles.pass_the_parcel,
+  puzzles.mislabeled,
+  puzzles.free_port,
+  puzzles.christmas_eve,
+].map(draft => draft.finish())
+
+test "each par is the bill that was worked out by hand" {
+  expect all.map(level => level.par) == [22, 39, 51, 78, 57, 80, 37, 85, 130, 140]
+}
+
+test "no two floors would save their work in the same place" {
+  expect Set.of(all.map(level => level.id)).size == all.size
+}

@@ -1,0 +1,46 @@
+// One puzzle: a floor, the batch that has to cross it, and a layout that does the job.
+import ./batch { dispatch }
+import ./bill
+import ./floor { Address, Floor }
+import ./grid { Cell }
+import ./layout { Layout }
+import ./notation
+import ./paper { Paper }
+import ./trip { Parcel }
+
+pub data Level {
+  key id: Text,  // Saved work is filed under this, so it mustn't change.
+  title: Text,
+  brief: Text,
+  hint: Text,
+  parcels: List<Parcel>,
+  model: Layout,  // The postmaster's own layout, which needn't be the cheapest there is.
+  par: Int,       // The bill for that layout.
+}
+
+// A level as it's written in the source, in the terms of notation.stet.
+pub data Draft {
+  id: Str,
+  title: Str,
+  brief: Str = "",
+  hint: Str = "",
+  stock: List<Paper> = [:red, :green, :blue, :gold],
+  parcels: Str,
+  floor: Str,
+  model: Str,
+}
+
+pub fn Draft.finish(self) -> Level {
+  floor = notation.read_floor(@floor, stock: @stock)
+  parcels = notation.read_parcels(floor, @parcels)
+  model = notation.read_layout(floor, @model)
+  par = bill.score(model, dispatch(model, parcels)) else panic("the postmaster's layout fails")
+  Level { id: @id, title: @title, brief: @brief, hint: @hint, parcels, model, par }
+}
+
+pub fn Level.floor(self) -> read Floor { @model.floor }
+
+// The doors that a chute's parcels are meant for.
+pub fn Level.addresses_from(self, chute: Cell) -> List<Address> {
+  Address.all.filter(address => @parcels.any(it => it.origin == chute and it.address == address))
+}
