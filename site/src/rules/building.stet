@@ -1,0 +1,156 @@
+// What the player's gestures do to a layout. Most of this is guessing which way a piece should
+// face, so that it seldom has to be turned by hand.
+import ./grid { Cell, Heading }
+import ./layout { Layout, Refusal }
+import ./paper { Paper }
+import ./piece { Piece, Switch }
+
+pub type Tool = belt | wrapper(Paper) | unwrapper | switch(looks_for: Paper?) | eraser
+
+// A click with a tool. On a piece that the tool would have made, it turns that piece, or swaps a
+// switch's exits. Returns why nothing was built, if the square can't take it.
+pub fn apply(edit layout: Layout, cell: Cell, tool: Tool) -> Refusal? {
+  piece = piece_for(layout, cell, tool) else {
+    layout.remove(cell)
+    return none
+  }
+
+  layout.place(cell, piece)
+  layout.refusal(cell, piece)
+}
+
+// The piece that a click would leave on this square.
+pub fn piece_for(layout: Layout, cell: Cell, tool: Tool) -> Piece? {
+  existing = layout.pieces.get(cell)
+  if existing is some(piece) and tool_for(piece) == tool { return turned(piece) }
+
+  heading = existing?.onward() else layout.arrivals(cell).first() else Heading.right
+  match tool {
+    :belt => :belt(heading)
+    :wrapper(paper) => :wrapper(paper, heading)
+    :unwrapper => :unwrapper(heading)
+    :switch(looks_for) => if existing is some(:switch(switch)) {
+      :switch(Switch { ..switch, looks_for })
+    } else {
+      :switch(new_switch(layout, cell, looks_for, heading))
+    }
+    :eraser => none
+  }
+}
+
+fn tool_for(piece: Piece) -> Tool {
+  match piece {
+    :belt(_) => :belt
+    :wrapper(paper, _) => :wrapper(paper)
+    :unwrapper(_) => :unwrapper
+    :switch(switch) => :switch(switch.looks_for)
+  }
+}
+
+fn turned(piece: Piece) -> Piece {
+  :switch(switch) = piece else return facing(piece, piece.onward().clockwise())
+  :switch(Switch { ..switch, turn: switch.onward, onward: switch.turn })
+}
+
+// A switch has two exits, so it's left as it is.
+fn facing(piece: Piece, heading: Heading) -> Piece {
+  match piece {
+    :belt(_) => :belt(heading)
+    :wrapper(paper, _) => :wrapper(paper, heading)
+    :unwrapper(_) => :unwrapper(heading)
+    :switch(_) => piece
+  }
+}
+
+// One exit keeps the square's heading. The other goes to a belt that nothing feeds if there is one,
+// and the parcels that aren't picked out go straight on if they can.
+fn new_switch(layout: Layout, cell: Cell, looks_for: Paper?, heading: Heading) -> Switch {
+  others = [heading.clockwise(), heading.opposite().clockwise(), heading.opposite()]
+  other = others.max_by(side => appeal(layout, cell, side)) else panic("there are three sides")
+  if layout.arrivals(cell).has(other) and not layout.arrivals(cell).has(heading) {
+    return Switch { looks_for, turn: heading, onward: other }
+  }
+
+  Switch { looks_for, turn: other, onward: heading }
+}
+
+fn appeal(layout: Layout, cell: Cell, side: Heading) -> Int {
+  neighbor = cell.toward(side)
+  if layout.exits(neighbor).has(side.opposite()) { return 0 }
+  if is_connected(layout, cell, side) {
+    return if layout.arrivals(neighbor).is_empty() { 4 } else { 3 }
+  }
+
+  if layout.floor.is_open(neighbor) { 2 } else { 1 }
+}
+
+// Whether there's a piece, a crossing or a door on that side to take a parcel.
+fn is_connected(layout: Layout, cell: Cell, side: Heading) -> Bool {
+  neighbor = cell.toward(side)
+  if layout.exits(neighbor) == [side.opposite()] { return false }
+  layout.pieces.has(neighbor) or layout.floor.fixture_at(neighbor) is not none
+}
+
+// The squares that a drag has been over, each of which touches the one before.
+pub type Stroke { pub readonly cells: List<Cell>, pub readonly is_erasing: Bool }
+  where cells.size > 0
+
+pub fn Stroke.new(start: Cell, is_erasing: Bool = false) -> Stroke {
+  Stroke { cells: [start], is_erasing }
+}
+
+pub fn Stroke.tip(self) -> Cell { @cells[@cells.size - 1] }
+
+// A quick pointer skips squares, so this walks there one at a time. Going back the way it came
+// takes back the belt that was just laid.
+pub fn Stroke.reach(edit self, target: Cell) {
+  while @tip() != target {
+    next = @tip().toward(first_step(@tip(), target))
+    if not @is_erasing and @cells.size > 1 and @cells[@cells.size - 2] == next {
+      @cells.truncate(@cells.size - 1)
+    } else {
+      @cells.push(next)
+    }
+  }
+}
+
+fn first_step(from: Cell, to: Cell) -> Heading {
+  (dx, dy) = (to.x - from.x, to.y - from.y)
+  if dx.abs() >= dy.abs() {
+    return if dx > 0 { :right } else { :left }
+  }
+
+  if dy > 0 { :down } else { :up }
+}
+
+// Lays belts along a stroke. The machines that it passes through stay, and are turned to follow it.
+pub fn draw(edit layout: Layout, stroke: Stroke) {
+  if stroke.is_erasing {
+    for cell in stroke.cells { layout.remove(cell) }
+    return
+  }
+
+  for i in 1..stroke.cells.size {
+    (from, to) = (stroke.cells[i - 1], stroke.cells[i])
+    heading = from.heading_to(to) else panic("a stroke has a gap")
+    layout.place(from, led(layout, from, heading))
+
+    // A belt that's joined keeps its way, unless the two would meet head on.
+    if layout.pieces.get(to) is none or layout.pieces.get(to) == Piece.belt(heading.opposite()) {
+      layout.place(to, :belt(heading))
+    }
+  }
+}
+
+// The piece on this square once a belt has been drawn out of it. A switch gives up an exit that
+// leads nowhere if it can.
+fn led(layout: Layout, cell: Cell, heading: Heading) -> Piece {
+  piece = layout.pieces.get(cell) else return :belt(heading)
+  :switch(switch) = piece else return facing(piece, heading)
+  if piece.exits().has(heading) { return piece }
+  if is_connected(layout, cell, switch.turn) and not is_connected(layout, cell, switch.onward) {
+    return :switch(Switch { ..switch, onward: heading })
+  }
+
+  :switch(Switch { ..switch, turn: heading })
+}

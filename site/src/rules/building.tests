@@ -1,0 +1,97 @@
+import ./notation { read_floor, read_layout }
+
+const floor = read_floor("""
+  .  .  .  .  ~  r
+  .1 .  .  .  r> r
+  .  .  .  .  ~  rA
+  """)
+
+fn drag(edit layout: Layout, corners: [(Int, Int)], is_erasing: Bool = false) {
+  var stroke = Stroke(Cell { x: corners[0].0, y: corners[0].1 }, is_erasing: is_erasing)
+  for (x, y) in corners { stroke.reach(Cell { x, y }) }
+  draw(edit layout, stroke)
+}
+
+fn click(edit layout: Layout, x: Int, y: Int, tool: Tool) {
+  expect apply(edit layout, Cell { x, y }, tool) is none
+}
+
+// The drawing's rows are separated by slashes.
+fn drawn(rows: Str) -> Layout { read_layout(floor, rows.replace("/", "\n")) }
+
+test "a drag lays belts, and leaves the fixtures alone" {
+  var layout = Layout(floor)
+  drag(edit layout, [(0, 1), (5, 1), (5, 2)])
+  expect layout == drawn(". / 1 > > > = v")
+}
+
+test "going back along a drag takes it back" {
+  var layout = Layout(floor)
+  drag(edit layout, [(0, 0), (3, 0), (1, 0), (1, 1)])
+  expect layout == drawn("> v / 1 v")
+}
+
+test "a drag turns the machines that it passes through, and merges with a belt at its end" {
+  var layout = drawn(". . +r> / 1 > > >")
+  drag(edit layout, [(0, 0), (2, 0), (2, 1)])
+  expect layout == drawn("> > +rv / 1 > > >")
+}
+
+test "a drag against a belt reverses all of it" {
+  var layout = drawn("> > >")
+  drag(edit layout, [(2, 0), (0, 0)])
+  expect layout == drawn("< < <")
+}
+
+test "a machine keeps the way of the belt under it, or of the one that feeds it" {
+  var layout = drawn(". v . v")
+  click(edit layout, 1, 0, :wrapper(:blue))
+  click(edit layout, 3, 1, :unwrapper)
+  expect layout == drawn(". +bv . v / 1 . . -v")
+}
+
+test "a second click turns a piece, and another paper reloads it" {
+  var layout = drawn("+r> ?rv>")
+  click(edit layout, 0, 0, :wrapper(:red))
+  click(edit layout, 1, 0, :switch(Paper.red))
+  expect layout == drawn("+rv ?r>v")
+  click(edit layout, 0, 0, :wrapper(:gold))
+  click(edit layout, 1, 0, :switch(none))
+  expect layout == drawn("+yv ?_>v")
+}
+
+test "a switch on a fork finds both branches, and sends the rest straight on" {
+  var layout = drawn(". / 1 > > >")
+  drag(edit layout, [(2, 1), (2, 0)])
+  click(edit layout, 2, 1, :switch(Paper.green))
+  expect layout == drawn(". . ^ / 1 > ?g^> >")
+}
+
+test "belts drawn out of a switch take the exits that lead nowhere" {
+  var layout = drawn(". / 1 > ?gv>")
+  drag(edit layout, [(2, 1), (2, 0)])
+  drag(edit layout, [(2, 1), (2, 2)])
+  expect layout == drawn(". . ^ / 1 > ?g^v / . . v")
+}
+
+test "the eraser clears all that it touches, even if it turns back" {
+  var layout = drawn("> -> > >")
+  drag(edit layout, [(0, 0), (2, 0), (0, 0)], is_erasing: true)
+  expect layout == drawn(". . . >")
+  click(edit layout, 3, 0, :eraser)
+  expect layout.pieces.is_empty()
+}
+
+test "a wrapper abroad is refused, and the belt under it stays" {
+  var layout = drawn(". . . . ~ v")
+  expect apply(edit layout, Cell { x: 5, y: 0 }, :wrapper(:red)) == Refusal.wrapper_abroad
+  expect layout == drawn(". . . . ~ v")
+}
+
+type Near = Int where -1 <= it <= 6
+
+test "no drag ever removes a machine" (corners: List<(Near, Near)>) {
+  var layout = drawn("+r> ?gv> / 1 -> ?_^v")
+  drag(edit layout, [(1, 1)] + corners.map(((x, y)) => (Int(x), Int(y))))
+  expect layout.pieces.count((_, piece) => piece is not :belt(_)) == 4
+}
