@@ -1,0 +1,29 @@
+text { font-weight: 700; text-anchor: middle; }
+.mouth, .hopper, .walls, .chimney, .roof, .barrier, .hinge, .sign {
+  stroke: var(--ink);
+  stroke-width: 2;
+  stroke-linejoin: round;
+}
+
+.mouth { fill: #5b4630; }
+.hopper { fill: #8a6238; }
+.numeral { fill: var(--cream); font-size: 24px; }
+.label { fill: var(--cream); }
+.bound-for { fill: var(--ink); font-size: 11.5px; }
+
+.deck { fill: #5d6984; }
+.post { stroke: #8f9bb0; stroke-width: 4; }
+.sign { stroke: var(--cream); stroke-width: 1.2; }
+.sign-yard { fill: #7d6542; }
+.sign-red { fill: #b92f2b; }
+.sign-green { fill: #1c7444; }
+.sign-blue { fill: #2657b8; }
+.sign-gold { fill: #8f6206; }
+.country { fill: #fff; font-size: 11.5px; }
+.chevron { fill: none; stroke: #c9d2e3; stroke-width: 3; stroke-linecap: round; stroke-linejoin: round; }
+.hinge { fill: var(--cream); }
+
+.walls { fill: var(--cream); }
+.chimney { fill: #8a6238; }
+.doorway { fill: var(--ink); }
+.address { fill: var(--cream); font-size: 19px; }

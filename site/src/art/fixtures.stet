@@ -1,0 +1,58 @@
+// Chutes, crossings and doors, each drawn around the origin.
+import ../rules/floor { Address }
+import ../rules/grid { Heading }
+import ../rules/paper { Paper }
+import ./geometry
+
+pub view Chute(number: Int, addresses: List<Address>) {
+  <g class="chute">
+    <path class="mouth" d="M14 -20L31 -17V17L14 20z"/>
+    <rect class="hopper" x="-32" y="-27" width="52" height="54" rx="8"/>
+    <text class="numeral" x="-6" y="-1">"{number}"</text>
+    <rect class="label" x="-28" y="6" width="44" height="16" rx="4"/>
+    <text class="bound-for" x="-6" y="18">{bound_for(addresses)}</text>
+  </g>
+}
+
+fn bound_for(addresses: [Address]) -> Text {
+  letters = addresses.map(address => "{address.letter}").join(" ")
+  if addresses.size > 2 { letters } else { "to {letters}" }
+}
+
+// This goes under the belt.
+pub view Bridge(heading: Heading) {
+  <rect class="deck" transform={geometry.rotate(heading)} x="-30" y="-23" width="60" height="46"/>
+}
+
+// A crossing that leads into a yard has no barrier.
+pub view Customs(heading: Heading, country: Paper?) {
+  <g class="customs">
+    <path class="post" d="M0 -34v11"/>
+    <rect
+      class="sign sign-{country?.name else "yard"}"
+      x="-31"
+      y="-52"
+      width="62"
+      height="19"
+      rx="4"
+    />
+    <text class="country" y="-38.5">{country?.country else "Free port"}</text>
+    <g transform={geometry.rotate(heading)}>
+      <path class="chevron" d="M6 -7l7 7l-7 7"/>
+      if country is some(paper) {
+        <rect class="barrier paper-{paper.name}" x="-16" y="-22" width="9" height="44" rx="3"/>
+        <circle class="hinge" cx="-11.5" cy="-21" r="5"/>
+      }
+    </g>
+  </g>
+}
+
+pub view Door(address: Address, country: Paper?) {
+  <g class="door">
+    <path class="walls" d="M-22 -8h44v34h-44z"/>
+    <rect class="chimney" x="11" y="-29" width="8" height="14"/>
+    <path class="roof paper-{country?.name else "none"}" d="M-29 -6L0 -30L29 -6z"/>
+    <path class="doorway" d="M-13 26V9a13 11 0 0 1 26 0V26z"/>
+    <text class="address" y="20">"{address.letter}"</text>
+  </g>
+}
