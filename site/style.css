@@ -15,7 +15,16 @@
   --radius: 10px;
 }
 
-body { background: #141c31; }
+/* It's always night on the sorting floor. */
+:root {
+  color-scheme: dark;
+  --background: #141c31;
+  --popover: #222d4a;
+  --accent: #2e3b5e;
+  --secondary: #2a3656;
+  --border: #364468;
+  --muted-foreground: #aeb9d2;
+}
 
 /* Any shape can be filled with a paper. art/patterns.stet has the prints. */
 .paper-red { fill: url(#paper-red); }

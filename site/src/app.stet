@@ -1,15 +1,16 @@
-import ./art/geometry
+import site
+import widgets/toasts
+import widgets/tooltips
 import ./art/patterns { Patterns }
-import ./art/plan { Plan }
 import ./levels/levels
+import ./play/screen { Screen }
 
-view Page() {
+// The floor is named in the query, so the page works from any folder of any static host.
+const config = site.Config { base: "./" }
+
+view Page(floor: Int = 1) at "/" {
   <Patterns/>
-  <main class="flow">
-    for level in levels.all {
-      <svg viewBox={geometry.view_box(level.floor())} role="img" aria-label={level.title}>
-        <Plan level={level} layout={level.model}/>
-      </svg>
-    }
-  </main>
+  if levels.all.get(floor - 1) is some(level) { <Screen key={floor} number={floor} level={level}/> }
+  <toasts.ToastList/>
+  <tooltips.Tooltips/>
 }

@@ -15,6 +15,18 @@ pub fn view_box(floor: Floor) -> Text {
   "{corner} {corner} {width(floor)} {height(floor)}"
 }
 
+// The square that's nearest to the pointer, for an event on the floor's <svg>.
+pub fn cell_under(floor: Floor, event: PointerEvent) -> Cell {
+  Cell {
+    x: nearest_square(event.x / event.width * F64(width(floor)), floor.width),
+    y: nearest_square(event.y / event.height * F64(height(floor)), floor.height),
+  }
+}
+
+fn nearest_square(distance: F64, count: Int) -> Int {
+  ((distance - F64(margin)) / F64(square)).floor().to_int_clamped(0, count - 1)
+}
+
 pub fn translate(cell: Cell) -> Text { "translate({cell.x * square} {cell.y * square})" }
 
 // Anything that has a front is drawn facing right, and then turned by this.

@@ -44,3 +44,10 @@ pub fn Level.floor(self) -> read Floor { @model.floor }
 pub fn Level.addresses_from(self, chute: Cell) -> List<Address> {
   Address.all.filter(address => @parcels.any(it => it.origin == chute and it.address == address))
 }
+
+// The papers that a parcel on this floor could ever be wearing.
+pub fn Level.papers(self) -> List<Paper> {
+  Paper.all.filter(paper => {
+    @floor().stock.has(paper) or @parcels.any(parcel => parcel.wrapping.layers.has(paper))
+  })
+}

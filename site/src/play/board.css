@@ -1,0 +1,17 @@
+.frame { container-type: size; display: grid; place-items: center; min-height: 0; }
+
+/* The drawing has to fill the element exactly, since the pointer's square is worked out from that. */
+svg {
+  width: min(100cqw, 100cqh * var(--width) / var(--height), 1.6px * var(--width));
+  max-width: none;
+  border-radius: 14px;
+  cursor: crosshair;
+  touch-action: none;
+  user-select: none;
+}
+
+.cursor > rect { fill: #fff2; stroke: var(--ink); stroke-width: 2.5; }
+.cursor.refused > rect { fill: none; stroke: #8f9bb0; stroke-dasharray: 5 5; }
+.ghost-piece { opacity: 0.6; }
+
+.caption { min-height: 1lh; margin: 0; color: var(--muted-foreground); text-align: center; }

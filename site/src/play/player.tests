@@ -1,0 +1,35 @@
+// What a player does with the pointer, and sees on the floor, for the page tests.
+import test_tabs { BrowserTab, css, open_tab }
+
+pub fn open_floor(number: Int) -> BrowserTab { open_tab("/?floor={number}") }
+
+pub fn point(tab: BrowserTab, x: Int, y: Int) {
+  tab.point_at(css("#board"), F64(60 * x), F64(60 * y))
+}
+
+// Presses on the first square and moves through the rest, without letting go.
+pub fn start_drag(tab: BrowserTab, corners: [(Int, Int)]) {
+  for i, (x, y) in corners {
+    point(tab, x, y)
+    if i == 0 { tab.pointer_down() }
+  }
+}
+
+pub fn drag(tab: BrowserTab, corners: [(Int, Int)]) {
+  start_drag(tab, corners)
+  tab.pointer_up()
+}
+
+pub fn place(tab: BrowserTab, tool: Str, x: Int, y: Int) {
+  tab.click(tool)
+  drag(tab, [(x, y)])
+}
+
+// The numbers of belts, wrappers, unwrappers and switches that are drawn on the board.
+pub fn pieces(tab: BrowserTab) -> List<Int> {
+  [".belt", ".machine .wrapper", ".machine .unwrapper", ".machine .switch"].map(
+    kind => tab.count(css("#board {kind}"))
+  )
+}
+
+pub fn lay_first_belt(tab: BrowserTab) { drag(tab, [(0, 1), (3, 1), (3, 2), (9, 2), (9, 3)]) }

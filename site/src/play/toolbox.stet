@@ -1,0 +1,69 @@
+// The row of tools under the floor.
+import icons { Icon }
+import ../art/machines { Machine }
+import ../rules/bill
+import ../rules/building { Tool }
+import ../rules/level { Level }
+import ../rules/piece { Switch }
+import ./words
+import ./workshop { workshop }
+
+pub fn wrappers(level: Level) -> List<Tool> {
+  level.floor().stock.map(paper => Tool.wrapper(paper))
+}
+
+pub fn switches(level: Level) -> List<Tool> {
+  level.papers().map(paper => Tool.switch(paper)) + [Tool.switch(none)]
+}
+
+pub view Toolbox(level: Level, shop: workshop) {
+  <div class="toolbox">
+    <Drawer title="Belt" price={bill.belt_price} tools={[Tool.belt]} shop={shop}/>
+    <Drawer title="Wrap" price={bill.wrapper_price} tools={wrappers(level)} shop={shop}/>
+    <Drawer title="Unwrap" price={bill.unwrapper_price} tools={[Tool.unwrapper]} shop={shop}/>
+    <Drawer title="Switch" price={bill.switch_price} tools={switches(level)} shop={shop}/>
+    <Drawer title="Erase" price={none} tools={[Tool.eraser]} shop={shop}/>
+  </div>
+}
+
+view Drawer(title: Str, price: Int?, tools: List<Tool>, shop: workshop) {
+  <div class="drawer" role="group" aria-label={title}>
+    <div class="tools">
+      for i, tool in tools key i {
+        <button
+          class="plain tool"
+          aria-label={words.tool_name(tool)}
+          aria-pressed={shop.tool == tool}
+          data-tip={words.tool_name(tool)}
+          on.click={shop.pick(tool)}
+        >
+          <ToolPicture tool={tool}/>
+        </button>
+      }
+    </div>
+    <p>
+      {title}
+      if price is some(amount) { " " <span>{words.money(amount)}</span> }
+    </p>
+  </div>
+}
+
+pub view ToolPicture(tool: Tool) {
+  if tool == :eraser {
+    <Icon name={icons.eraser}/>
+  } else {
+    <svg class="picture" viewBox="-34 -34 68 68" aria-hidden="true">
+      match tool {
+        :wrapper(paper) => <Machine piece={:wrapper(paper, :right)}/>
+        :unwrapper => <Machine piece={:unwrapper(:right)}/>
+        :switch(looks_for) => <Machine
+          piece={:switch(Switch { looks_for, turn: :up, onward: :right })}
+        />
+        else => {
+          <rect class="rubber" x="-27" y="-17" width="54" height="34" rx="3"/>
+          <path class="chevrons" d="M-13 -7l7 7l-7 7M6 -7l7 7l-7 7"/>
+        }
+      }
+    </svg>
+  }
+}

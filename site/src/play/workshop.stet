@@ -1,0 +1,78 @@
+// The layout that the player is building on one floor, and the gesture that's under way.
+import extra/undo
+import widgets/toasts
+import ../rules/building { Stroke, Tool }
+import ../rules/grid { Cell }
+import ../rules/layout { Layout }
+import ../rules/level { Level }
+import ./words
+
+// A press that never leaves its square is a click.
+type Press { stroke: Stroke, has_moved: Bool = false }
+
+pub helper workshop(level: Level) {
+  pub var layout = Layout(level.floor())
+  pub var tool = Tool.belt
+  var history = undo.History<Layout>.new(max_steps: 200)
+  var press: Press? = none
+
+  pub live can_undo = @history.can_undo()
+  pub live can_redo = @history.can_redo()
+  pub live is_pressed = @press is not none
+
+  // A drag shows at once, but it isn't part of the layout until it's let go.
+  pub live preview = if @press is some(press) { drawn(@layout, press.stroke) } else { @layout }
+
+  pub fn pick(chosen: Tool) { @tool = chosen }
+
+  pub fn press_on(cell: Cell, is_erasing: Bool) {
+    @press = Press { stroke: Stroke(cell, is_erasing: is_erasing or @tool == :eraser) }
+  }
+
+  pub fn drag_to(cell: Cell) {
+    if edit @press is some(press) and press.stroke.tip() != cell {
+      press.stroke.reach(cell)
+      press.has_moved = true
+    }
+  }
+
+  pub fn let_go() {
+    some(Press { stroke, has_moved }) = @press.take() else return
+    if has_moved or stroke.is_erasing { draw(stroke) } else { click(stroke.tip()) }
+  }
+
+  pub fn cancel_press() { @press = none }
+
+  pub fn click(cell: Cell) {
+    var next = copy @layout
+    if building.apply(edit next, cell, @tool) is some(refusal) {
+      toasts.show(words.refusal(refusal))
+    }
+
+    commit(next)
+  }
+
+  pub fn draw(stroke: Stroke) { commit(drawn(@layout, stroke)) }
+
+  pub fn clear() { commit(Layout(level.floor())) }
+
+  pub fn undo() {
+    cancel_press()
+    @history.undo(edit @layout)
+  }
+
+  pub fn redo() {
+    cancel_press()
+    @history.redo(edit @layout)
+  }
+
+  fn commit(next: Layout) {
+    if next == @layout { return }
+    @history.record(replace(edit @layout, next))
+  }
+}
+
+fn drawn(take layout: Layout, stroke: Stroke) -> Layout {
+  building.draw(edit layout, stroke)
+  layout
+}
