@@ -32,3 +32,8 @@
 .paper-blue { fill: url(#paper-blue); }
 .paper-gold { fill: url(#paper-gold); }
 .paper-none { fill: var(--cream); }
+
+@keyframes pop {
+  from { scale: 0; }
+  60% { scale: 1.35; }
+}

@@ -27,3 +27,12 @@ text { font-weight: 700; text-anchor: middle; }
 .chimney { fill: #8a6238; }
 .doorway { fill: var(--ink); }
 .address { fill: var(--cream); font-size: 19px; }
+
+.barrier { transform-box: fill-box; transform-origin: top; transition: scale 0.15s; }
+.open .barrier { scale: 1 0.15; }
+
+.lit .doorway { fill: #ffc93c; stroke: var(--ink); stroke-width: 2; }
+.lit .address { fill: var(--ink); }
+.tally { transform-box: fill-box; transform-origin: center; animation: pop 0.4s; }
+.tally circle { fill: #1c7444; stroke: #fff; stroke-width: 2; }
+.tally text { fill: #fff; font-size: 14px; }

@@ -25,8 +25,8 @@ pub view Bridge(heading: Heading) {
 }
 
 // A crossing that leads into a yard has no barrier.
-pub view Customs(heading: Heading, country: Paper?) {
-  <g class="customs">
+pub view Customs(heading: Heading, country: Paper?, is_open: Bool) {
+  <g class="customs" class.open={is_open}>
     <path class="post" d="M0 -34v11"/>
     <rect
       class="sign sign-{country?.name else "yard"}"
@@ -47,12 +47,18 @@ pub view Customs(heading: Heading, country: Paper?) {
   </g>
 }
 
-pub view Door(address: Address, country: Paper?) {
-  <g class="door">
+pub view Door(address: Address, country: Paper?, gifts: Int) {
+  <g class="door" class.lit={gifts > 0}>
     <path class="walls" d="M-22 -8h44v34h-44z"/>
     <rect class="chimney" x="11" y="-29" width="8" height="14"/>
     <path class="roof paper-{country?.name else "none"}" d="M-29 -6L0 -30L29 -6z"/>
     <path class="doorway" d="M-13 26V9a13 11 0 0 1 26 0V26z"/>
     <text class="address" y="20">"{address.letter}"</text>
+    if gifts > 0 {
+      <g class="tally" key={gifts}>
+        <circle cx="-21" cy="-21" r="11"/>
+        <text x="-21" y="-16">"{gifts}"</text>
+      </g>
+    }
   </g>
 }

@@ -1,4 +1,7 @@
 // A whole floor with a layout on it, to go in an <svg> that has geometry's view box.
+import ../rules/batch { Batch }
+import ../rules/floor { Address }
+import ../rules/grid { Cell }
 import ../rules/layout { Layout }
 import ../rules/level { Level }
 import ./belts { Belts }
@@ -7,7 +10,24 @@ import ./geometry
 import ./ground { Ground }
 import ./machines { Machine }
 
-pub view Plan(level: Level, layout: Layout) {
+// What the fixtures react to: a barrier lifts for a parcel, and a door lights up for its gift.
+pub data Activity { busy: Set<Cell> = Set(), gifts: List<Address> = [] }
+
+pub fn Activity.at(batch: Batch, tick: Int) -> Activity {
+  var activity = Activity {}
+  for shipment in batch.shipments {
+    if shipment.fate_at(tick) is none {
+      activity.busy.add(shipment.stop_at(tick).cell)
+      activity.busy.add(shipment.stop_at(tick + 1).cell)
+    } else if shipment.trip.fate == :delivered {
+      activity.gifts.push(shipment.trip.parcel.address)
+    }
+  }
+
+  activity
+}
+
+pub view Plan(level: Level, layout: Layout, activity: Activity = Activity {}) {
   live tiles = level.floor().tiles
 
   for cell, tile in @tiles {
@@ -22,8 +42,16 @@ pub view Plan(level: Level, layout: Layout) {
     <g transform={geometry.translate(cell)}>
       match fixture {
         :chute(number) => <Chute number={number} addresses={level.addresses_from(cell)}/>
-        :crossing(heading) => <Customs heading={heading} country={tile.country}/>
-        :door(address) => <Door address={address} country={tile.country}/>
+        :crossing(heading) => <Customs
+          heading={heading}
+          country={tile.country}
+          is_open={activity.busy.has(cell)}
+        />
+        :door(address) => <Door
+          address={address}
+          country={tile.country}
+          gifts={activity.gifts.count(it => it == address)}
+        />
       }
     </g>
   }

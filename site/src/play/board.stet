@@ -1,16 +1,18 @@
 // The floor as something to build on.
 import ../art/geometry
 import ../art/machines { Machine }
-import ../art/plan { Plan }
+import ../art/plan { Activity, Plan }
+import ../art/traffic { Traffic }
 import ../rules/building
 import ../rules/grid { Cell }
 import ../rules/level { Level }
+import ./playback { playback }
 import ./words
 import ./workshop { workshop }
 
 const right_button = 2
 
-pub view Board(level: Level, shop: workshop) {
+pub view Board(level: Level, shop: workshop, run: playback) {
   var cursor: Cell? = none
   var pointer_id = 0  // A second finger is ignored while the first is down.
 
@@ -32,6 +34,7 @@ pub view Board(level: Level, shop: workshop) {
   <div class="frame">
     <svg
       id="board"
+      class.rolling={run.is_playing}
       viewBox={geometry.view_box(@floor)}
       role="application"
       aria-label="Sorting floor"
@@ -44,8 +47,9 @@ pub view Board(level: Level, shop: workshop) {
       on.pointerleave={@cursor = none}
       on.contextmenu.prevent={}
     >
-      <Plan level={level} layout={shop.preview}/>
+      <Plan level={level} layout={shop.preview} activity={Activity.at(run.batch, run.tick)}/>
       if @cursor is some(cell) { <Cursor cell={cell} shop={shop}/> }
+      <Traffic layout={shop.layout} batch={run.batch} time={run.time}/>
     </svg>
   </div>
   <p class="caption">{words.tool_help(shop.tool)}</p>

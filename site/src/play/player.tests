@@ -33,3 +33,10 @@ pub fn pieces(tab: BrowserTab) -> List<Int> {
 }
 
 pub fn lay_first_belt(tab: BrowserTab) { drag(tab, [(0, 1), (3, 1), (3, 2), (9, 2), (9, 3)]) }
+
+// Builds the postmaster's answer to the first floor, which costs $16 before any paper.
+pub fn solve_first_floor(tab: BrowserTab) {
+  lay_first_belt(tab)
+  place(tab, "Wrapper with red", 2, 1)
+  place(tab, "Unwrapper", 6, 2)
+}

@@ -1,12 +1,19 @@
 // The screen on which one floor is played.
-import icons { Icon }
+import icons
+import ../rules/batch { dispatch }
 import ../rules/level { Level }
 import ./board { Board }
+import ./icon_button { IconButton }
+import ./playback { playback }
 import ./toolbox { Toolbox }
+import ./transport { Transport }
 import ./workshop { workshop }
 
 pub view Screen(number: Int, level: Level) {
-  live shop = workshop(level)
+  // A run is always of the layout as it stands, so any change to that calls the parcels back.
+  live shop = workshop(level, on.change: @run.go_to(0))
+  live batch = dispatch(@shop.layout, level.parcels)
+  live run = playback(@batch)
 
   <div class="screen">
     <title>"{level.title} · Wrapped at Every Border"</title>
@@ -33,12 +40,9 @@ pub view Screen(number: Int, level: Level) {
     </header>
     <main>
       <p class="brief">{level.brief}</p>
-      <Board level={level} shop={@shop}/>
+      <Board level={level} shop={@shop} run={@run}/>
       <Toolbox level={level} shop={@shop}/>
+      <Transport run={@run}/>
     </main>
   </div>
-}
-
-view IconButton(label: Str, icon: icons.Drawing, ...button) {
-  <button class="ghost icon" aria-label={label} data-tip={label} ...><Icon name={icon}/></button>
 }

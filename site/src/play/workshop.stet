@@ -10,7 +10,7 @@ import ./words
 // A press that never leaves its square is a click.
 type Press { stroke: Stroke, has_moved: Bool = false }
 
-pub helper workshop(level: Level) {
+pub helper workshop(level: Level, on.change) {
   pub var layout = Layout(level.floor())
   pub var tool = Tool.belt
   var history = undo.History<Layout>.new(max_steps: 200)
@@ -58,17 +58,18 @@ pub helper workshop(level: Level) {
 
   pub fn undo() {
     cancel_press()
-    @history.undo(edit @layout)
+    if @history.undo(edit @layout) { on.change() }
   }
 
   pub fn redo() {
     cancel_press()
-    @history.redo(edit @layout)
+    if @history.redo(edit @layout) { on.change() }
   }
 
   fn commit(next: Layout) {
     if next == @layout { return }
     @history.record(replace(edit @layout, next))
+    on.change()
   }
 }
 

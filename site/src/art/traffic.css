@@ -1,0 +1,3 @@
+.mishap circle { fill: #b3201c; stroke: #fff; stroke-width: 2.5; }
+.mishap path { stroke: #fff; stroke-width: 3; stroke-linecap: round; }
+.scrap { stroke: var(--ink); stroke-width: 0.8; }
