@@ -37,3 +37,14 @@
   from { scale: 0; }
   60% { scale: 1.35; }
 }
+
+/* The manifest and the bill are on paper. */
+.light {
+  --background: var(--cream);
+  --card: var(--cream);
+  --muted: #f3e8cd;
+  --accent: #f3e8cd;
+  --secondary: #f3e8cd;
+  --border: #e4d6b4;
+  --muted-foreground: #675a42;
+}

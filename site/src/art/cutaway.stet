@@ -28,9 +28,13 @@ view Square(reach: Int, ...rect) {
   <rect x={-reach} y={-reach} width={2 * reach} height={2 * reach} .../>
 }
 
-// A cutaway that stands by itself, outside a drawing of a floor.
+// A cutaway that stands by itself, outside a drawing of a floor. A thick parcel is drawn to a
+// smaller scale, so that it fits.
 pub view CutawayPicture(address: Address, wrapping: Wrapping, ...svg) {
-  <svg viewBox="-33 -39 72 72" aria-hidden="true" ...>
+  live reach = gift_reach + layer_thickness * max(wrapping.layers.size, 1) + 1
+  live size = 2 * @reach + depth
+
+  <svg viewBox="{-@reach} {-@reach - depth} {@size} {@size}" aria-hidden="true" ...>
     <Cutaway address={address} wrapping={wrapping}/>
   </svg>
 }

@@ -40,3 +40,15 @@ pub fn solve_first_floor(tab: BrowserTab) {
   place(tab, "Wrapper with red", 2, 1)
   place(tab, "Unwrapper", 6, 2)
 }
+
+// On the third floor, this merges both chutes, marks chute 1's parcels in green, and sorts them. It
+// leaves out the unwrapper before door B.
+pub fn nearly_solve_third_floor(tab: BrowserTab) {
+  drag(tab, [(0, 1), (1, 1), (1, 3), (11, 3), (11, 1)])
+  drag(tab, [(0, 5), (1, 5), (1, 3)])
+  place(tab, "Wrapper with green", 1, 1)
+  place(tab, "Wrapper with red", 3, 3)
+  place(tab, "Unwrapper", 7, 3)
+  place(tab, "Switch for green", 11, 3)
+  drag(tab, [(11, 3), (11, 5)])
+}

@@ -1,10 +1,13 @@
 // The screen on which one floor is played.
 import icons
 import ../rules/batch { dispatch }
+import ../rules/bill { Bill }
 import ../rules/level { Level }
 import ./board { Board }
 import ./icon_button { IconButton }
+import ./manifest { Manifest }
 import ./playback { playback }
+import ./receipt { Receipt }
 import ./toolbox { Toolbox }
 import ./transport { Transport }
 import ./workshop { workshop }
@@ -44,5 +47,9 @@ pub view Screen(number: Int, level: Level) {
       <Toolbox level={level} shop={@shop}/>
       <Transport run={@run}/>
     </main>
+    <aside>
+      <Manifest floor={level.floor()} run={@run}/>
+      <Receipt charges={Bill.so_far(@shop.layout, @batch, @run.tick)}/>
+    </aside>
   </div>
 }

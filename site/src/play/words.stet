@@ -1,7 +1,11 @@
 // What the page says about pieces, squares and parcels.
+import ../rules/batch { Shipment }
 import ../rules/building { Tool }
+import ../rules/floor { Floor }
 import ../rules/layout { Refusal }
 import ../rules/paper { Paper }
+import ../rules/trip { Fate }
+import ../rules/wrapping { Wrapping }
 
 pub fn money(amount: Int) -> Text { "${amount}" }
 
@@ -34,3 +38,30 @@ pub fn tool_help(tool: Tool) -> Text {
 }
 
 fn outside(outermost: Paper?) -> Str { outermost?.name else "bare" }
+
+// From the outside in, as in "red over blue".
+pub fn layers(wrapping: Wrapping) -> Text {
+  if wrapping.is_bare() { return "bare" }
+  wrapping.layers.reversed().map(paper => paper.name).join(" over ")
+}
+
+pub fn status(floor: Floor, shipment: Shipment, tick: Int) -> Text {
+  if shipment.fate_at(tick) is some(met) { return fate(met) }
+  if tick <= shipment.departure { return "Waiting" }
+  "In {floor.country_at(shipment.stop_at(tick).cell)?.country else "the yard"}"
+}
+
+fn fate(met: Fate) -> Text {
+  match met {
+    :delivered => "Delivered"
+    :wrong_door(door) => "Went to door {door.letter}"
+    :still_wrapped => "Arrived still wrapped"
+    :refused(paper) => "Refused by {paper.country}"
+    :stranded => "Ran out of belt"
+    :fell => "Fell off the floor"
+    :back_at_chute => "Sent back to a chute"
+    :too_thick => "Too thick to wrap"
+    :nothing_to_unwrap => "Nothing to unwrap"
+    :circling => "Went round in circles"
+  }
+}
