@@ -11,11 +11,13 @@ pub view Cutaway(address: Address, wrapping: Wrapping) {
   live reach = gift_reach + layer_thickness * wrapping.layers.size
   live lid = "M{-@reach} {-@reach}l{depth} {-depth}h{2 * @reach}l{-depth} {depth}z"
   live side = "M{@reach} {-@reach}l{depth} {-depth}v{2 * @reach}l{-depth} {depth}z"
+  live ribbon = "M-2 {-@reach}l{depth} {-depth}h4l{-depth} {depth}z"
+    + "M{@reach} -2l{depth} {-depth}v4l{-depth} {depth}z"
 
   <g class="cutaway">
     <path class="face paper-{wrapping.outermost()?.name else "none"}" d={@lid + @side}/>
+    <path class="ribbon" d={@ribbon}/>
     <path class="shade" d={@side}/>
-    <path class="ribbon" d="M0 {-@reach}l{depth} {-depth}M{@reach} 0l{depth} {-depth}"/>
     for i, paper in reverse wrapping.layers key i {
       <Square reach={gift_reach + layer_thickness * (i + 1)} class="layer paper-{paper.name}"/>
     }

@@ -48,6 +48,18 @@ fn edge(cell: Cell, side: Heading?) -> Text {
   "{cell.x * square + dx * square / 2} {cell.y * square + dy * square / 2}"
 }
 
+// A path through these squares, each of which touches the one before.
+pub fn route(cells: [Cell]) -> Text {
+  var path = ""
+  for i, cell in cells {
+    arriving = cells.get(i - 1)?.heading_to(cell)
+    leaving = if cells.get(i + 1) is some(next) { cell.heading_to(next) } else { none }
+    path.add(track(cell, arriving, leaving))
+  }
+
+  path
+}
+
 // A path that covers these squares.
 pub fn outline(cells: [Cell]) -> Text {
   half = square / 2

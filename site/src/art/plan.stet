@@ -27,7 +27,8 @@ pub fn Activity.at(batch: Batch, tick: Int) -> Activity {
   activity
 }
 
-pub view Plan(level: Level, layout: Layout, activity: Activity = Activity {}) {
+// The children are drawn on the belts, under the machines.
+pub view Plan(level: Level, layout: Layout, activity: Activity = Activity {}, children: view()) {
   live tiles = level.floor().tiles
 
   for cell, tile in @tiles {
@@ -37,6 +38,7 @@ pub view Plan(level: Level, layout: Layout, activity: Activity = Activity {}) {
   }
   <Ground floor={level.floor()}/>
   <Belts layout={layout}/>
+  children()
   for cell, tile in @tiles {
     fixture = tile.fixture else continue
     <g transform={geometry.translate(cell)}>

@@ -10,10 +10,10 @@ pub view Traffic(layout: Layout, batch: Batch, time: F64) {
   live tick = time.floor().to_int_clamped(0, batch.end() + 1)
 
   for i, shipment in batch.shipments key i {
-    if shipment.fate_at(@tick) is some(fate) and fate != :delivered {
+    if shipment.is_returned_by(@tick) {
       <g class="mishap" transform={motion.resting_place(layout, shipment.trip).transform()}>
-        <circle r="13"/>
-        <path d="M-5 -5l10 10m0 -10l-10 10"/>
+        <circle cy="-12" r="12"/>
+        <path d="M-4.5 -16.5l9 9m0 -9l-9 9"/>
       </g>
     }
   }
@@ -29,6 +29,13 @@ pub view Traffic(layout: Layout, batch: Batch, time: F64) {
       <Cutaway address={shipment.trip.parcel.address} wrapping={stop.wrapping}/>
     </g>
   }
+}
+
+// A dotted line along the way that a parcel has come.
+pub view Trail(shipment: Shipment, tick: Int) {
+  live cells = shipment.trip.stops[..shipment.stops_made(tick)].map(stop => stop.cell)
+
+  <path class="trail" d={geometry.route(@cells)}/>
 }
 
 // The layer that an unwrapper took off at this tick, if one did.

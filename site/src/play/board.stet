@@ -2,7 +2,7 @@
 import ../art/geometry
 import ../art/machines { Machine }
 import ../art/plan { Activity, Plan }
-import ../art/traffic { Traffic }
+import ../art/traffic { Traffic, Trail }
 import ../rules/building
 import ../rules/grid { Cell }
 import ../rules/level { Level }
@@ -47,7 +47,11 @@ pub view Board(level: Level, shop: workshop, run: playback) {
       on.pointerleave={@cursor = none}
       on.contextmenu.prevent={}
     >
-      <Plan level={level} layout={shop.preview} activity={Activity.at(run.batch, run.tick)}/>
+      <Plan level={level} layout={shop.preview} activity={Activity.at(run.batch, run.tick)}>
+        if run.has_started {
+          <Trail shipment={run.batch.shipments[run.followed]} tick={run.tick}/>
+        }
+      </Plan>
       if @cursor is some(cell) { <Cursor cell={cell} shop={shop}/> }
       <Traffic layout={shop.layout} batch={run.batch} time={run.time}/>
     </svg>

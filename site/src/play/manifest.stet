@@ -32,7 +32,7 @@ pub view Manifest(floor: Floor, run: playback) {
     view cell(line, field) {
       shipment = run.batch.shipments[line.number - 1]
       match field {
-        "number" => <ParcelCell number={line.number} shipment={shipment} tick={run.tick}/>
+        "number" => <ParcelCell number={line.number} shipment={shipment} run={run}/>
         "route" => <span class="route">{line.route}</span>
         else => <FateCell status={line.status} shipment={shipment} tick={run.tick}/>
       }
@@ -46,25 +46,27 @@ fn route(floor: Floor, shipment: Shipment) -> Text {
   "{number} → {parcel.address.letter}"
 }
 
-view ParcelCell(number: Int, shipment: Shipment, tick: Int) {
-  <span class="parcel">
+// The button covers its whole row.
+view ParcelCell(number: Int, shipment: Shipment, run: playback) {
+  <button
+    class="plain row-link parcel"
+    aria-label="Follow parcel {number}"
+    aria-current={run.followed == number - 1}
+    on.click={run.follow(number - 1)}
+  >
     <span class="number">"{number}"</span>
     <CutawayPicture
       address={shipment.trip.parcel.address}
-      wrapping={shipment.stop_at(tick).wrapping}
+      wrapping={shipment.stop_at(run.tick).wrapping}
     />
-  </span>
+  </button>
 }
 
 view FateCell(status: Str, shipment: Shipment, tick: Int) {
   live fate = shipment.fate_at(tick)
   live is_delivered = @fate is some(:delivered)
 
-  <span
-    class="fate"
-    class.delivered={@is_delivered}
-    class.returned={@fate is not none and not @is_delivered}
-  >
+  <span class="fate" class.delivered={@is_delivered} class.returned={shipment.is_returned_by(tick)}>
     if @fate is not none {
       <Icon name={if @is_delivered { icons.check } else { icons.undo_2 }}/>
     }

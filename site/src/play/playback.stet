@@ -8,12 +8,24 @@ pub helper playback(dispatched: Batch) {
   pub var time = 0.0
   pub var is_playing = false
   pub var speed = 1
+  var chosen: Int? = none
 
   // The last parcel takes a tick to leave the floor.
   pub live last_tick = @batch.end() + 1
   pub live tick = @time.floor().to_int_clamped(0, @last_tick)
   pub live has_started = @is_playing or @time > 0.0
   pub live is_finished = @tick == @last_tick
+
+  // Unless the player has chosen a parcel, the one to look at is the first that has gone wrong.
+  pub live followed =
+    @chosen else @batch.shipments.find_where(shipment => shipment.is_returned_by(@tick)) else 0
+
+  pub fn follow(index: Int) { @chosen = index }
+
+  pub fn reset() {
+    go_to(0)
+    @chosen = none
+  }
 
   pub fn play_or_pause() {
     if @is_finished { @time = 0.0 }

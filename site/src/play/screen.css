@@ -21,4 +21,3 @@ main {
 .brief { margin: 0; font-size: 1.05rem; }
 
 aside { grid-area: side; display: flex; flex-direction: column; gap: 10px; }
-aside > :global(:last-child) { margin-top: auto; }

@@ -5,6 +5,7 @@ import ../rules/bill { Bill }
 import ../rules/level { Level }
 import ./board { Board }
 import ./icon_button { IconButton }
+import ./inspector { Inspector }
 import ./manifest { Manifest }
 import ./playback { playback }
 import ./receipt { Receipt }
@@ -14,7 +15,7 @@ import ./workshop { workshop }
 
 pub view Screen(number: Int, level: Level) {
   // A run is always of the layout as it stands, so any change to that calls the parcels back.
-  live shop = workshop(level, on.change: @run.go_to(0))
+  live shop = workshop(level, on.change: @run.reset())
   live batch = dispatch(@shop.layout, level.parcels)
   live run = playback(@batch)
 
@@ -48,6 +49,7 @@ pub view Screen(number: Int, level: Level) {
       <Transport run={@run}/>
     </main>
     <aside>
+      <Inspector layout={@shop.layout} run={@run}/>
       <Manifest floor={level.floor()} run={@run}/>
       <Receipt charges={Bill.so_far(@shop.layout, @batch, @run.tick)}/>
     </aside>

@@ -37,7 +37,7 @@ pub fn tool_help(tool: Tool) -> Text {
   }
 }
 
-fn outside(outermost: Paper?) -> Str { outermost?.name else "bare" }
+pub fn outside(outermost: Paper?) -> Str { outermost?.name else "bare" }
 
 // From the outside in, as in "red over blue".
 pub fn layers(wrapping: Wrapping) -> Text {

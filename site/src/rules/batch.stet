@@ -61,6 +61,10 @@ pub fn Shipment.fate_at(self, tick: Int) -> Fate? {
   if tick >= @end() { @trip.fate } else { none }
 }
 
+pub fn Shipment.is_returned_by(self, tick: Int) -> Bool {
+  @fate_at(tick) is some(fate) and fate != :delivered
+}
+
 // The tick by which every parcel has met its fate.
 pub fn Batch.end(self) -> Int {
   claim every shipment in @shipments { shipment.fate_at(result) == shipment.trip.fate }
@@ -73,5 +77,5 @@ pub fn Batch.delivered_by(self, tick: Int) -> Int {
 }
 
 pub fn Batch.returned_by(self, tick: Int) -> Int {
-  @shipments.count(shipment => shipment.fate_at(tick) is some(fate) and fate != :delivered)
+  @shipments.count(shipment => shipment.is_returned_by(tick))
 }
