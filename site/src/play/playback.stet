@@ -3,7 +3,7 @@ import ../rules/batch { Batch }
 
 const ticks_per_second = 3.0
 
-pub helper playback(dispatched: Batch) {
+pub helper playback(dispatched: Batch, on.finish) {
   pub live batch = dispatched
   pub var time = 0.0
   pub var is_playing = false
@@ -35,6 +35,7 @@ pub helper playback(dispatched: Batch) {
   pub fn go_to(moment: Int) {
     @is_playing = false
     @time = F64(moment)
+    if @is_finished { on.finish() }
   }
 
   pub fn change_speed() {

@@ -18,6 +18,16 @@ main {
   gap: 8px;
 }
 
+/* The verdict lies over the brief, so that the floor doesn't move when a run ends. */
+.notice { display: grid; min-height: 3.25rem; }
+.notice > * { grid-area: 1 / 1; display: grid; }
+.notice > :empty { pointer-events: none; }
 .brief { margin: 0; font-size: 1.05rem; }
+.covered { visibility: hidden; }
+
+.targets { display: flex; gap: 18px; margin: 0 14px 0 0; padding: 0; list-style: none; }
+.targets li { display: flex; align-items: center; gap: 5px; margin: 0; white-space: nowrap; }
+.targets li:not(.met) { color: var(--muted-foreground); }
+.targets li:not(.met) :global(svg) { filter: grayscale(1); opacity: 0.6; }
 
 aside { grid-area: side; display: flex; flex-direction: column; gap: 10px; }

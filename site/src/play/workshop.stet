@@ -1,17 +1,20 @@
 // The layout that the player is building on one floor, and the gesture that's under way.
+import storage
 import extra/undo
 import widgets/toasts
 import ../rules/building { Stroke, Tool }
 import ../rules/grid { Cell }
 import ../rules/layout { Layout }
 import ../rules/level { Level }
+import ./saved { SavedLayout }
 import ./words
 
 // A press that never leaves its square is a click.
 type Press { stroke: Stroke, has_moved: Bool = false }
 
 pub helper workshop(level: Level, on.change) {
-  pub var layout = Layout(level.floor())
+  live slot = storage.slot("wrapped.floor.{level.id}", SavedLayout {}, on.outside_change: reload())
+  pub var layout = @slot.value.restore(level.floor())
   pub var tool = Tool.belt
   var history = undo.History<Layout>.new(max_steps: 200)
   var press: Press? = none
@@ -58,17 +61,30 @@ pub helper workshop(level: Level, on.change) {
 
   pub fn undo() {
     cancel_press()
-    if @history.undo(edit @layout) { on.change() }
+    if @history.undo(edit @layout) { save() }
   }
 
   pub fn redo() {
     cancel_press()
-    if @history.redo(edit @layout) { on.change() }
+    if @history.redo(edit @layout) { save() }
   }
 
   fn commit(next: Layout) {
     if next == @layout { return }
     @history.record(replace(edit @layout, next))
+    save()
+  }
+
+  fn save() {
+    @slot.set(SavedLayout.of(@layout))
+    on.change()
+  }
+
+  // Another tab has changed this floor. The history goes, or Undo would erase that tab's work.
+  fn reload() {
+    cancel_press()
+    @layout = @slot.value.restore(level.floor())
+    @history.clear()
     on.change()
   }
 }

@@ -1,0 +1,90 @@
+import test_tabs { css, role, wait }
+import ./player { drag, nearly_solve_third_floor, open_floor, pieces, place, solve_first_floor }
+
+with test_tabs
+
+test "a run that delivers everything earns stars, and leads to a fresh floor" {
+  tab = open_floor(1)
+  tab.set_frame_rate(5)
+  expect tab.texts(css(".targets li")) == ["deliver all", "$26", "$22"]
+  solve_first_floor(tab)
+  tab.click("Run the batch")
+  wait(4s)
+  expect tab.count(css(".verdict")) == 0 and tab.count(css(".met")) == 0
+  wait(3s)
+  expect tab.texts(css(".verdict p"))
+    == ["All 3 delivered, for $22. That's as good as the postmaster."]
+  expect tab.count(css(".verdict .earned")) == 3 and tab.is_visible("Your best: $22")
+
+  tab.click("Next floor")
+  expect tab.texts(role(:heading, "Floor 2 Last On, First Off")).size == 1
+  expect pieces(tab) == [0, 0, 0, 0] and tab.is_disabled("Undo") and tab.is_visible("Run the batch")
+}
+
+test "a run with returns earns nothing until it's mended" {
+  tab = open_floor(3)
+  nearly_solve_third_floor(tab)
+  tab.click("Skip to the end")
+  expect tab.texts(css(".verdict b")) == ["2 of 5 came back."] and tab.count(css(".met")) == 0
+  place(tab, "Unwrapper", 11, 4)
+  expect tab.count(css(".verdict")) == 0 and tab.count(css(".met")) == 0
+  tab.click("Skip to the end")
+  expect tab.texts(css(".verdict b")) == ["All 5 delivered, for $51."]
+}
+
+test "the best bill is kept, whichever order the runs come in" {
+  tab = open_floor(1)
+  solve_first_floor(tab)
+  drag(tab, [(6, 0), (7, 0)])
+  tab.click("Skip to the end")
+  expect tab.texts(css(".met")) == ["deliver all", "$26", "Your best: $24"]
+  expect tab.count(css(".verdict .earned")) == 2
+  tab.click("Undo")
+  tab.click("Skip to the end")
+  tab.click("Redo")
+  tab.click("Skip to the end")
+  tab.reload()
+  expect tab.is_visible("Your best: $22")
+}
+
+test "a layout lasts through a reload, and so does an undo" {
+  tab = open_floor(1)
+  solve_first_floor(tab)
+  tab.click("Undo")
+  tab.reload()
+  expect pieces(tab) == [8, 1, 0, 0]
+}
+
+test "two tabs share a layout, and neither can undo the other's work" {
+  (first, second) = (open_floor(1), open_floor(1))
+  drag(first, [(6, 0), (7, 0)])
+  first.click("Skip to the end")
+  place(second, "Unwrapper", 6, 2)
+  wait(1s)
+  expect pieces(first) == [2, 0, 1, 0] and first.is_disabled("Undo")
+  expect first.is_visible("Run the batch")
+}
+
+test "saved pieces that break the rules are left out" {
+  tab = open_floor(1)
+  saved = `
+    {"pieces":[
+    {"cell":{"x":7,"y":2},"piece":{"wrapper":["red","right"]}},
+    {"cell":{"x":999,"y":2},"piece":{"belt":"up"}},
+    {"cell":{"x":2,"y":2},"piece":{"wrapper":["red","right"]}}]}
+    `
+  tab.store(:local, "wrapped.floor.first-border", saved)
+  tab.reload()
+  expect pieces(tab) == [0, 1, 0, 0]
+  tab.store(:local, "wrapped.floor.first-border", "nonsense")
+  tab.reload()
+  expect pieces(tab) == [0, 0, 0, 0]
+}
+
+test "the game can still be played when nothing can be saved" {
+  tab = open_floor(1)
+  tab.set_storage_full(true)
+  solve_first_floor(tab)
+  tab.click("Skip to the end")
+  expect tab.texts(css(".verdict b")) == ["All 3 delivered, for $22."]
+}

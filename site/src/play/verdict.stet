@@ -1,0 +1,52 @@
+// What the postmaster makes of a finished run.
+import icons { Icon }
+import ../art/stars { Stars }
+import ../levels/levels
+import ../rules/batch { Batch }
+import ../rules/bill
+import ../rules/level { Level }
+import ./words { money }
+
+pub view Verdict(number: Int, level: Level, batch: Batch, score: Int?) {
+  live count = batch.shipments.size
+
+  if score is some(total) {
+    <div class="verdict won">
+      <Stars count={bill.stars(total, level.par)} class="stars"/>
+      <p><b>"All {@count} delivered, for {money(total)}."</b> " {advice(total, level.par)}"</p>
+      if number < levels.all.size {
+        <a class="button primary" href="?floor={number + 1}">
+          "Next floor"
+          <Icon name={icons.arrow_right}/>
+        </a>
+      } else {
+        <a class="button primary" href="./">"All floors"</a>
+      }
+    </div>
+  } else {
+    <div class="verdict lost">
+      <Icon name={icons.package_x}/>
+      <p>
+        <b>"{batch.returned_by(batch.end())} of {@count} came back."</b>
+        " Pick a parcel in the manifest to see why, and mend its way."
+      </p>
+    </div>
+  }
+}
+
+fn advice(total: Int, par: Int) -> Text {
+  if total < par { return "You beat the postmaster by {money(par - total)}!" }
+  if total == par { return "That's as good as the postmaster." }
+  target = if total <= bill.budget(par) { par } else { bill.budget(par) }
+  "Save {money(total - target)} for another star."
+}
+
+test "the advice names the next star's price" {
+  expect [47, 50, 51, 60, 61].map(total => advice(total, 50)) == [
+    "You beat the postmaster by $3!",
+    "That's as good as the postmaster.",
+    "Save $1 for another star.",
+    "Save $10 for another star.",
+    "Save $1 for another star.",
+  ]
+}
