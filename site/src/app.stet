@@ -2,15 +2,20 @@ import site
 import widgets/toasts
 import widgets/tooltips
 import ./art/patterns { Patterns }
+import ./home/home { Home }
 import ./levels/levels
 import ./play/screen { Screen }
 
 // The floor is named in the query, so the page works from any folder of any static host.
 const config = site.Config { base: "./" }
 
-view Page(floor: Int = 1) at "/" {
+view Page(floor: Int? = none) at "/" {
   <Patterns/>
-  if levels.all.get(floor - 1) is some(level) { <Screen key={floor} number={floor} level={level}/> }
+  if floor is some(number) and 1 <= number <= levels.all.size {
+    <Screen key={number} number={number} level={levels.all[number - 1]}/>
+  } else {
+    <Home/>
+  }
   <toasts.ToastList/>
   <tooltips.Tooltips/>
 }

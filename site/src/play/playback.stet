@@ -46,14 +46,13 @@ pub helper playback(dispatched: Batch, on.finish) {
     run while @is_playing
 
     var last_frame = await Window.next_frame()
-    while not @is_finished {
+    loop {
       now = await Window.next_frame()
 
       // A hidden tab gets no frames, so a long gap counts as a short one.
       @time += min(now - last_frame, 250.0) / 1000.0 * ticks_per_second * F64(@speed)
       last_frame = now
+      if @is_finished { go_to(@last_tick) }
     }
-
-    go_to(@last_tick)
   }
 }

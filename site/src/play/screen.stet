@@ -1,5 +1,5 @@
 // The screen on which one floor is played.
-import icons
+import icons { Icon }
 import ../art/stars { Stars }
 import ../rules/batch { dispatch }
 import ../rules/bill { Bill }
@@ -27,6 +27,14 @@ pub view Screen(number: Int, level: Level) {
   <div class="screen">
     <title>"{level.title} · Wrapped at Every Border"</title>
     <header>
+      <a
+        class="button ghost icon"
+        href="./"
+        aria-label="Back to the floors"
+        data-tip="Back to the floors"
+      >
+        <Icon name={icons.arrow_left}/>
+      </a>
       <h1><small>"Floor {number}"</small> " {level.title}"</h1>
       <Targets level={level}/>
       <IconButton

@@ -1,0 +1,40 @@
+import test_tabs { css, open_tab, wait }
+import ./play/player { open_floor, solve_first_floor }
+
+with test_tabs
+
+test "the front page leads to the first floor, and then keeps count" {
+  tab = open_tab("/")
+  expect tab.count(css("a.floor")) == 10 and tab.is_visible("0 of 30 stars")
+  tab.click("Start sorting")
+  solve_first_floor(tab)
+  tab.click("Skip to the end")
+  tab.click("Back to the floors")
+  expect tab.is_visible("3 of 30 stars") and tab.count(css(".earned")) == 3
+  expect tab.texts(css(".record"))[..2] == ["Best $22, par $22", "Par $39"]
+  tab.click("Go on to floor 2")
+  expect tab.title() == "Last On, First Off · Wrapped at Every Border"
+}
+
+test "an address with no such floor shows the front page" {
+  tab = open_tab("/?floor={each("0", "11", "-9223372036854775808", "two")}")
+  expect tab.is_visible("Start sorting")
+}
+
+test "the showcase runs round again, and can be stopped" {
+  tab = open_tab("/")
+  tab.set_frame_rate(5)
+  wait(8s)
+  expect tab.count(css(".showcase .parcel")) > 0 and tab.count(css(".showcase .tally")) == 0
+  tab.click("Stop the belts")
+  shown = tab.count(css(".showcase .parcel"))
+  wait(3s)
+  expect tab.count(css(".showcase .parcel")) == shown
+}
+
+test "a floor that's opened from the foot of the front page starts at its top" {
+  tab = open_tab("/")
+  tab.resize(390, 600)
+  tab.click(css("a.floor:last-child"))
+  expect tab.bounding_box(css("h1")).y >= 0.0
+}

@@ -1,0 +1,2 @@
+.showcase { display: grid; justify-items: end; margin: 0; }
+.showcase > svg { width: 100%; }
