@@ -3,23 +3,26 @@ import ../art/geometry
 import ../art/machines { Machine }
 import ../art/plan { Activity, Plan }
 import ../art/traffic { Traffic, Trail }
-import ../rules/building
-import ../rules/grid { Cell }
+import ../rules/building { Stroke }
+import ../rules/grid { Cell, Heading }
 import ../rules/level { Level }
 import ./playback { playback }
 import ./words
 import ./workshop { workshop }
 
+const main_button = 0
 const right_button = 2
 
 pub view Board(level: Level, shop: workshop, run: playback) {
-  var cursor: Cell? = none
-  var pointer_id = 0  // A second finger is ignored while the first is down.
+  var cursor = level.parcels[0].origin
+  var is_hovered = false
+  var is_keyed = false  // Whether it was a key that last moved the cursor.
+  var pointer_id = 0    // A second finger is ignored while the first is down.
 
   live floor = level.floor()
 
   fn press(event: PointerEvent) {
-    if shop.is_pressed or event.button is not (0 | 2) { return }
+    if shop.is_pressed or not [main_button, right_button].has(event.button) { return }
     @pointer_id = event.id
     shop.press_on(geometry.cell_under(@floor, event), event.button == right_button)
   }
@@ -27,8 +30,42 @@ pub view Board(level: Level, shop: workshop, run: playback) {
   fn move(event: PointerEvent) {
     if shop.is_pressed and event.id != @pointer_id { return }
     cell = geometry.cell_under(@floor, event)
-    @cursor = cell
+    (@cursor, @is_hovered, @is_keyed) = (cell, not event.touch, false)
     shop.drag_to(cell)
+  }
+
+  // Once a dialog or another window has the focus, the end of a drag may never be reported.
+  fn look_away() {
+    @is_keyed = false
+    shop.cancel_press()
+  }
+
+  fn step(heading: Heading, lays_belt: Bool) {
+    next = @cursor.toward(heading)
+    if not @floor.contains(next) { return }
+    if lays_belt {
+      var stroke = Stroke(@cursor)
+      stroke.reach(next)
+      shop.draw(stroke)
+    }
+
+    @cursor = next
+  }
+
+  fn press_key(event: KeyEvent) {
+    if shop.is_pressed or event.ctrl or event.alt or event.meta { return }
+    match event.key {
+      "ArrowUp" => step(:up, event.shift)
+      "ArrowRight" => step(:right, event.shift)
+      "ArrowDown" => step(:down, event.shift)
+      "ArrowLeft" => step(:left, event.shift)
+      "Enter" | " " => shop.click(@cursor)
+      "Delete" | "Backspace" => shop.draw(Stroke(@cursor, is_erasing: true))
+      else => return
+    }
+
+    @is_keyed = true
+    event.prevent_default()
   }
 
   <div class="frame">
@@ -37,6 +74,8 @@ pub view Board(level: Level, shop: workshop, run: playback) {
       class.rolling={run.is_playing}
       viewBox={geometry.view_box(@floor)}
       role="application"
+      tabindex="0"
+      class.pointed={@is_hovered or @is_keyed}
       aria-label="Sorting floor"
       style.--width={geometry.width(@floor)}
       style.--height={geometry.height(@floor)}
@@ -44,7 +83,9 @@ pub view Board(level: Level, shop: workshop, run: playback) {
       on.pointermove={move(event)}
       on.pointerup={if event.id == @pointer_id { shop.let_go() }}
       on.pointercancel={shop.cancel_press()}
-      on.pointerleave={@cursor = none}
+      on.pointerleave={@is_hovered = false}
+      on.keydown={press_key(event)}
+      on.blur={look_away()}
       on.contextmenu.prevent={}
     >
       <Plan level={level} layout={shop.preview} activity={Activity.at(run.batch, run.tick)}>
@@ -52,11 +93,14 @@ pub view Board(level: Level, shop: workshop, run: playback) {
           <Trail shipment={run.batch.shipments[run.followed]} tick={run.tick}/>
         }
       </Plan>
-      if @cursor is some(cell) { <Cursor cell={cell} shop={shop}/> }
+      <Cursor cell={@cursor} shop={shop}/>
       <Traffic layout={shop.layout} batch={run.batch} time={run.time}/>
     </svg>
   </div>
   <p class="caption">{words.tool_help(shop.tool)}</p>
+  <p class="sr-only" aria-live="polite">
+    if @is_keyed { {words.square(shop.layout, @cursor)} }
+  </p>
 }
 
 // Outlines a square, and shows faintly the machine that a click would put in place of a belt or

@@ -1,11 +1,12 @@
 // The screen on which one floor is played.
-import icons { Icon }
-import ../art/stars { Stars }
+import widgets/shortcuts
 import ../rules/batch { dispatch }
 import ../rules/bill { Bill }
 import ../rules/level { Level }
 import ./board { Board }
-import ./icon_button { IconButton }
+import ./commands { Action }
+import ./header { Header }
+import ./help { Help, Hint }
 import ./inspector { Inspector }
 import ./manifest { Manifest }
 import ./playback { playback }
@@ -17,45 +18,45 @@ import ./verdict { Verdict }
 import ./words { money }
 import ./workshop { workshop }
 
+type Overlay = hint | help
+
 pub view Screen(number: Int, level: Level) {
   // A run is always of the layout as it stands, so any change to that calls the parcels back.
   live shop = workshop(level, on.change: @run.reset())
   live batch = dispatch(@shop.layout, level.parcels)
   live score = bill.score(@shop.layout, @batch)
   live run = playback(@batch, on.finish: if @score is some(total) { progress.record(level, total) })
+  var listener = shortcuts.Listener()
+  var overlay: Overlay? = none
 
-  <div class="screen">
+  fn perform(chosen: Action) {
+    match chosen {
+      :belt => @shop.pick(:belt)
+      :wrapper => @shop.pick(commands.next_tool(toolbox.wrappers(level), @shop.tool))
+      :unwrapper => @shop.pick(:unwrapper)
+      :switch => @shop.pick(commands.next_tool(toolbox.switches(level), @shop.tool))
+      :eraser => @shop.pick(:eraser)
+      :run => @run.play_or_pause()
+      :undo => @shop.undo()
+      :redo => @shop.redo()
+      :cancel => @shop.cancel_press()
+      :hint => @overlay = :hint
+      :help => @overlay = :help
+    }
+  }
+
+  <div
+    class="screen"
+    on.keydown={if @listener.press(event, commands.all) is some(id) { perform(id) }}
+  >
     <title>"{level.title} · Wrapped at Every Border"</title>
-    <header>
-      <a
-        class="button ghost icon"
-        href="./"
-        aria-label="Back to the floors"
-        data-tip="Back to the floors"
-      >
-        <Icon name={icons.arrow_left}/>
-      </a>
-      <h1><small>"Floor {number}"</small> " {level.title}"</h1>
-      <Targets level={level}/>
-      <IconButton
-        label="Undo"
-        icon={icons.undo_2}
-        disabled={not @shop.can_undo}
-        on.click={@shop.undo()}
-      />
-      <IconButton
-        label="Redo"
-        icon={icons.redo_2}
-        disabled={not @shop.can_redo}
-        on.click={@shop.redo()}
-      />
-      <IconButton
-        label="Clear the floor"
-        icon={icons.trash_2}
-        disabled={@shop.layout.pieces.is_empty()}
-        on.click={@shop.clear()}
-      />
-    </header>
+    <Header
+      number={number}
+      level={level}
+      shop={@shop}
+      on.hint={perform(:hint)}
+      on.help={perform(:help)}
+    />
     <main>
       <div class="notice">
         <p class="brief" class.covered={@run.is_finished}>{level.brief}</p>
@@ -74,17 +75,10 @@ pub view Screen(number: Int, level: Level) {
       <Manifest floor={level.floor()} run={@run}/>
       <Receipt charges={Bill.so_far(@shop.layout, @batch, @run.tick)}/>
     </aside>
-  </div>
-}
-
-// What each star takes. Those that the player has earned are lit.
-view Targets(level: Level) {
-  live goals = ["deliver all", money(bill.budget(level.par)), money(level.par)]
-
-  <ul class="targets" aria-label="Targets">
-    for i, goal in @goals key i {
-      <li class.met={progress.stars(level) > i}><Stars count={i + 1}/>{goal}</li>
+    match @overlay {
+      some(:hint) => <Hint level={level} on.close={@overlay = none}/>
+      some(:help) => <Help on.close={@overlay = none}/>
+      none => {}
     }
-    if progress.best(level) is some(best) { <li class="met">"Your best: {money(best)}"</li> }
-  </ul>
+  </div>
 }

@@ -2,8 +2,10 @@
 import ../rules/batch { Shipment }
 import ../rules/building { Tool }
 import ../rules/floor { Floor }
-import ../rules/layout { Refusal }
+import ../rules/grid { Cell }
+import ../rules/layout { Layout, Refusal }
 import ../rules/paper { Paper }
+import ../rules/piece { Piece }
 import ../rules/trip { Fate }
 import ../rules/wrapping { Wrapping }
 
@@ -39,6 +41,32 @@ pub fn tool_help(tool: Tool) -> Text {
 
 pub fn outside(outermost: Paper?) -> Str { outermost?.name else "bare" }
 
+// Where a square is and what's on it, for someone who can't see the floor.
+pub fn square(layout: Layout, cell: Cell) -> Text {
+  position = "Column {cell.x + 1}, row {cell.y + 1}"
+  tile = layout.floor.tiles.get(cell) else return "{position}: no floor."
+  contents = match tile.fixture {
+    some(:chute(number)) => "chute {number}"
+    some(:crossing(heading)) => "a crossing going {heading.name}"
+    some(:door(address)) => "door {address.letter}"
+    none => layout.pieces.get(cell).map(piece) else "empty"
+  }
+
+  "{position}, in {land(tile.country)}: {contents}."
+}
+
+fn piece(built: Piece) -> Text {
+  match built {
+    :belt(heading) => "a belt going {heading.name}"
+    :wrapper(paper, heading) => "a {paper.name} wrapper going {heading.name}"
+    :unwrapper(heading) => "an unwrapper going {heading.name}"
+    :switch(switch) => "a switch that sends {outside(switch.looks_for)} {switch.turn.name}, "
+      + "and the rest {switch.onward.name}"
+  }
+}
+
+fn land(country: Paper?) -> Str { country?.country else "the yard" }
+
 // From the outside in, as in "red over blue".
 pub fn layers(wrapping: Wrapping) -> Text {
   if wrapping.is_bare() { return "bare" }
@@ -48,7 +76,7 @@ pub fn layers(wrapping: Wrapping) -> Text {
 pub fn status(floor: Floor, shipment: Shipment, tick: Int) -> Text {
   if shipment.fate_at(tick) is some(met) { return fate(met) }
   if tick <= shipment.departure { return "Waiting" }
-  "In {floor.country_at(shipment.stop_at(tick).cell)?.country else "the yard"}"
+  "In {land(floor.country_at(shipment.stop_at(tick).cell))}"
 }
 
 fn fate(met: Fate) -> Text {

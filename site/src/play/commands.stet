@@ -1,0 +1,36 @@
+// The keyboard's shortcuts. The keys that move about the floor are in board.stet.
+import widgets/shortcuts { Command }
+import ../rules/building { Tool }
+
+pub type Action =
+  | belt
+  | wrapper
+  | unwrapper
+  | switch
+  | eraser
+  | run
+  | undo
+  | redo
+  | cancel
+  | hint
+  | help
+
+pub const all: List<Command<Action>> = [
+  Command { id: Action.belt, label: "Belt", keys: "b" },
+  Command { id: Action.wrapper, label: "Wrapper, and then its next paper", keys: "w" },
+  Command { id: Action.unwrapper, label: "Unwrapper", keys: "u" },
+  Command { id: Action.switch, label: "Switch, and then its next paper", keys: "s" },
+  Command { id: Action.eraser, label: "Eraser", keys: "e" },
+  Command { id: Action.run, label: "Run or pause", keys: "r" },
+  Command { id: Action.undo, label: "Undo", keys: "mod+z" },
+  Command { id: Action.redo, label: "Redo", keys: "mod+shift+z" },
+  Command { id: Action.cancel, label: "Call off a drag", keys: "escape" },
+  Command { id: Action.hint, label: "Hint", keys: "h" },
+  Command { id: Action.help, label: "How to play", keys: "?" },
+]
+
+// The tool after the one in hand, or the first if that isn't among them.
+pub fn next_tool(tools: [Tool], in_hand: Tool) -> Tool {
+  index = tools.find(in_hand) else return tools[0]
+  tools[(index + 1) % tools.size]
+}

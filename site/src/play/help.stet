@@ -1,0 +1,72 @@
+// The two dialogs: how to play, and a hint for this floor.
+import icons
+import widgets/dialog
+import widgets/shortcuts
+import ../art/geometry
+import ../art/plan { Plan }
+import ../home/primer { Primer }
+import ../rules/level { Level }
+import ../rules/wrapping { max_layers }
+import ./commands
+import ./icon_button { IconButton }
+import ./words { money }
+
+pub view Help(on.close) {
+  <Card title="How to play" on.close={on.close()}>
+    <Primer/>
+    <div class="halves">
+      <div>
+        <h3>"Building"</h3>
+        <ul>
+          <li>
+            "Drag to lay belts, with any tool but the eraser. Belts can merge, but can't cross."
+          </li>
+          <li>"Click to place the tool in hand. Click again to turn the piece."</li>
+          <li>
+            "A switch sends its own paper along the large arrow, and the rest along the small one. "
+            "Drag belts out of it to aim them, and click it again to swap them."
+          </li>
+          <li>"Wrappers stand only in the yard. A parcel holds {max_layers} layers at most."</li>
+          <li>"The right button erases."</li>
+        </ul>
+        <h3>"Without a pointer"</h3>
+        <p>
+          "Tab to the floor, and move with the arrows. Hold Shift as you move to lay belts. Enter "
+          "places the tool in hand, and Delete erases."
+        </p>
+      </div>
+      <div><h3>"Shortcuts"</h3><shortcuts.Sheet commands={commands.all}/></div>
+    </div>
+  </Card>
+}
+
+pub view Hint(level: Level, on.close) {
+  var shows_model = false
+
+  <Card title="A word from the postmaster" on.close={on.close()}>
+    <p class="hint">{level.hint}</p>
+    <button aria-expanded={@shows_model} on.click={@shows_model = not @shows_model}>
+      "{if @shows_model { "Hide" } else { "Show" }} the postmaster's {money(level.par)} layout"
+    </button>
+    if @shows_model {
+      <svg
+        viewBox={geometry.view_box(level.floor())}
+        role="img"
+        aria-label="The postmaster's layout"
+      >
+        <Plan level={level} layout={level.model}/>
+      </svg>
+    }
+  </Card>
+}
+
+view Card(title: Str, children: view(), on.close) {
+  <dialog.Dialog aria-label={title} on.close={on.close()}>
+    <div class="contents">
+      <header>
+        <h2>{title}</h2><IconButton label="Close" icon={icons.x} on.click={on.close()}/>
+      </header>
+      children()
+    </div>
+  </dialog.Dialog>
+}
