@@ -33,9 +33,11 @@
 .paper-gold { fill: url(#paper-gold); }
 .paper-none { fill: var(--cream); }
 
-@keyframes pop {
-  from { scale: 0; }
-  60% { scale: 1.35; }
+@media (prefers-reduced-motion: no-preference) {
+  @keyframes pop {
+    from { scale: 0; }
+    60% { scale: 1.35; }
+  }
 }
 
 /* The manifest and the bill are on paper. */

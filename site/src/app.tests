@@ -38,3 +38,20 @@ test "a floor that's opened from the foot of the front page starts at its top" {
   tab.click(css("a.floor:last-child"))
   expect tab.bounding_box(css("h1")).y >= 0.0
 }
+
+test "the front page and the fullest floors fit a phone" {
+  tab = open_tab(each("/", "/?floor=7", "/?floor=10"))
+  tab.resize(360, 740)
+  expect not tab.overflows_horizontally(css("html"))
+}
+
+test "on a small laptop, the floor and all of its controls are in view at once" {
+  tab = open_floor(10)
+  tab.resize(1024, 640)
+  parts = ["header", "#board", ".toolbox", ".transport", ".receipt"]
+  boxes = parts.map(part => tab.bounding_box(css(part)))
+  for i, box in boxes {
+    expect box.x + box.width <= 1024.0 and box.y + box.height <= 640.0
+    expect not boxes[..i].any(other => other.overlaps(box))
+  }
+}

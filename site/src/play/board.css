@@ -16,3 +16,14 @@ svg:not(.pointed, :focus-visible) .cursor { visibility: hidden; }
 .ghost-piece { opacity: 0.6; }
 
 .caption { min-height: 1lh; margin: 0; color: var(--muted-foreground); text-align: center; }
+
+/* There's room for the longest caption, so that the floor doesn't move when the tool changes. */
+@media (max-width: 72rem) {
+  .caption { min-height: 2lh; }
+}
+
+@media (max-width: 58rem) {
+  .frame { container-type: normal; }
+  svg { width: min(100%, 85dvh * var(--width) / var(--height)); }
+  .caption { font-size: 0.85rem; }
+}

@@ -8,3 +8,19 @@ h1 small { margin-right: 6px; color: var(--primary-text); font: 600 0.85rem var(
 .targets li { display: flex; align-items: center; gap: 5px; margin: 0; white-space: nowrap; }
 .targets li:not(.met) { color: var(--muted-foreground); }
 .targets li:not(.met) :global(svg) { filter: grayscale(1); opacity: 0.6; }
+
+@media (max-width: 76rem) {
+  h1 { font-size: 1.2rem; }
+  .targets { gap: 0 12px; margin: 0; font-size: 0.85rem; }
+}
+
+@media (max-width: 58rem) {
+  header { flex-wrap: wrap; }
+  h1 { flex-basis: calc(100% - 4rem); }
+  .targets { flex: 1; flex-wrap: wrap; }
+}
+
+@media (max-width: 36rem) {
+  .targets { flex-basis: 100%; justify-content: center; }
+  .buttons { flex: 1; justify-content: space-evenly; }
+}

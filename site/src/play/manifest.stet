@@ -15,7 +15,7 @@ pub view Manifest(floor: Floor, run: playback) {
   live columns = [
     data_table.column("number", "Parcel"),
     data_table.column("route", "Route"),
-    data_table.column("status", "Fate", cell_class: "wrap"),
+    data_table.column("status", "Fate"),
   ]
   live lines = List.filled_by(run.batch.shipments.size, i => {
     shipment = run.batch.shipments[i]

@@ -34,5 +34,8 @@ fn machines(charges: Bill) -> Text {
   ]
 
   built = kinds.filter(kind => kind.0 > 0).map(((count, one, many)) => count.with_noun(one, many))
-  if built.is_empty() { "none yet" } else { built.join(", ") }
+  if built.is_empty() { return "none yet" }
+
+  // A line shouldn't break between a number and its noun.
+  built.map(item => item.replace(" ", "\u{a0}")).join(", ")
 }

@@ -22,3 +22,16 @@ main {
 .covered { visibility: hidden; }
 
 aside { grid-area: side; display: flex; flex-direction: column; gap: 10px; }
+
+/* On a narrow screen the page scrolls, with the manifest and the bill under the floor. */
+@media (max-width: 58rem) {
+  .screen {
+    grid-template: "header" "main" "side" / minmax(0, 1fr);
+    align-content: start;
+    height: auto;
+    padding: 8px;
+  }
+
+  main { grid-template-rows: none; }
+  .brief { font-size: 0.95rem; }
+}
