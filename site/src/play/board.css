@@ -15,6 +15,14 @@ svg:not(.pointed, :focus-visible) .cursor { visibility: hidden; }
 .cursor.refused > rect { fill: none; stroke: #8f9bb0; stroke-dasharray: 5 5; }
 .ghost-piece { opacity: 0.6; }
 
+.guide { fill: none; stroke: #6b5532; stroke-width: 5; stroke-dasharray: 8 12; stroke-linecap: round; }
+
+@media (prefers-reduced-motion: no-preference) {
+  .guide { animation: march 0.7s linear infinite; }
+}
+
+@keyframes march { to { stroke-dashoffset: -20; } }
+
 .caption { min-height: 1lh; margin: 0; color: var(--muted-foreground); text-align: center; }
 
 /* There's room for the longest caption, so that the floor doesn't move when the tool changes. */

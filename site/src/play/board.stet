@@ -6,6 +6,7 @@ import ../art/traffic { Traffic, Trail }
 import ../rules/building { Stroke }
 import ../rules/grid { Cell, Heading }
 import ../rules/level { Level }
+import ../rules/trip { travel }
 import ./playback { playback }
 import ./words
 import ./workshop { workshop }
@@ -13,7 +14,7 @@ import ./workshop { workshop }
 const main_button = 0
 const right_button = 2
 
-pub view Board(level: Level, shop: workshop, run: playback) {
+pub view Board(level: Level, shop: workshop, run: playback, shows_the_way: Bool) {
   var cursor = level.parcels[0].origin
   var is_hovered = false
   var is_keyed = false  // Whether it was a key that last moved the cursor.
@@ -92,6 +93,7 @@ pub view Board(level: Level, shop: workshop, run: playback) {
         if run.has_started {
           <Trail shipment={run.batch.shipments[run.followed]} tick={run.tick}/>
         }
+        if shows_the_way and shop.layout.pieces.is_empty() { <Guide level={level}/> }
       </Plan>
       <Cursor cell={@cursor} shop={shop}/>
       <Traffic layout={shop.layout} batch={run.batch} time={run.time}/>
@@ -101,6 +103,13 @@ pub view Board(level: Level, shop: workshop, run: playback) {
   <p class="sr-only" aria-live="polite">
     if @is_keyed { {words.square(shop.layout, @cursor)} }
   </p>
+}
+
+// A dashed line for a new player to trace, along the postmaster's route.
+view Guide(level: Level) {
+  live cells = travel(level.model, level.parcels[0]).stops.map(stop => stop.cell)
+
+  <path class="guide" d={geometry.route(@cells)}/>
 }
 
 // Outlines a square, and shows faintly the machine that a click would put in place of a belt or

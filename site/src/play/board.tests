@@ -63,3 +63,10 @@ test "only the papers that are in stock are offered" {
   tab = open_floor(2)
   expect tab.count(css(".tool .wrapper")) == 2 and tab.count(css(".tool .switch")) == 3
 }
+
+test "the first floor shows a line to trace until something is built" {
+  tab = open_floor(1)
+  expect tab.count(css(".guide")) == 1
+  lay_first_belt(tab)
+  expect tab.count(css(".guide")) == 0 and open_floor(2).count(css(".guide")) == 0
+}

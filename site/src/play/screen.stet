@@ -66,7 +66,7 @@ pub view Screen(number: Int, level: Level) {
           }
         </div>
       </div>
-      <Board level={level} shop={@shop} run={@run}/>
+      <Board level={level} shop={@shop} run={@run} shows_the_way={number == 1}/>
       <Toolbox level={level} shop={@shop}/>
       <Transport run={@run}/>
     </main>
