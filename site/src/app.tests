@@ -55,3 +55,10 @@ test "on a small laptop, the floor and all of its controls are in view at once" 
     expect not boxes[..i].any(other => other.overlaps(box))
   }
 }
+
+test "clicking about at random breaks nothing" {
+  set_time_limit(120s)
+  tab = open_floor(5)
+  tab.set_frame_rate(4)
+  tab.run_random_steps(80)
+}

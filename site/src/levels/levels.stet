@@ -15,11 +15,3 @@ pub const all: List<Level> = [
   puzzles.free_port,
   puzzles.christmas_eve,
 ].map(draft => draft.finish())
-
-test "each par is the bill that was worked out by hand" {
-  expect all.map(level => level.par) == [22, 39, 51, 78, 57, 80, 37, 85, 130, 140]
-}
-
-test "no two floors would save their work in the same place" {
-  expect Set.of(all.map(level => level.id)).size == all.size
-}

@@ -38,7 +38,7 @@ pub fn piece_for(layout: Layout, cell: Cell, tool: Tool) -> Piece? {
   }
 }
 
-fn tool_for(piece: Piece) -> Tool {
+pub fn tool_for(piece: Piece) -> Tool {
   match piece {
     :belt(_) => :belt
     :wrapper(paper, _) => :wrapper(paper)
@@ -74,21 +74,14 @@ fn new_switch(layout: Layout, cell: Cell, looks_for: Paper?, heading: Heading) -
   Switch { looks_for, turn: other, onward: heading }
 }
 
+// How likely it is that the player wants a switch's exit on this side.
 fn appeal(layout: Layout, cell: Cell, side: Heading) -> Int {
   neighbor = cell.toward(side)
   if layout.exits(neighbor).has(side.opposite()) { return 0 }
-  if is_connected(layout, cell, side) {
-    return if layout.arrivals(neighbor).is_empty() { 4 } else { 3 }
-  }
-
-  if layout.floor.is_open(neighbor) { 2 } else { 1 }
-}
-
-// Whether there's a piece, a crossing or a door on that side to take a parcel.
-fn is_connected(layout: Layout, cell: Cell, side: Heading) -> Bool {
-  neighbor = cell.toward(side)
-  if layout.exits(neighbor) == [side.opposite()] { return false }
-  layout.pieces.has(neighbor) or layout.floor.fixture_at(neighbor) is not none
+  if not layout.floor.tiles.has(neighbor) { return 1 }
+  if layout.floor.is_open(neighbor) and not layout.pieces.has(neighbor) { return 2 }
+  is_fed_already = layout.arrivals(neighbor).any(arrival => arrival != side)
+  if is_fed_already { 3 } else { 4 }
 }
 
 // The squares that a drag has been over, each of which touches the one before.
@@ -142,13 +135,13 @@ pub fn draw(edit layout: Layout, stroke: Stroke) {
   }
 }
 
-// The piece on this square once a belt has been drawn out of it. A switch gives up an exit that
-// leads nowhere if it can.
+// The piece on this square once a belt has been drawn out of it. A switch gives up the exit that's
+// of less use.
 fn led(layout: Layout, cell: Cell, heading: Heading) -> Piece {
   piece = layout.pieces.get(cell) else return :belt(heading)
   :switch(switch) = piece else return facing(piece, heading)
   if piece.exits().has(heading) { return piece }
-  if is_connected(layout, cell, switch.turn) and not is_connected(layout, cell, switch.onward) {
+  if appeal(layout, cell, switch.onward) < appeal(layout, cell, switch.turn) {
     return :switch(Switch { ..switch, onward: heading })
   }
 

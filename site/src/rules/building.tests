@@ -74,6 +74,12 @@ test "belts drawn out of a switch take the exits that lead nowhere" {
   expect layout == drawn(". . ^ / 1 > ?g^v / . . v")
 }
 
+test "a switch gives up an exit onto a belt that's fed from elsewhere" {
+  var layout = drawn(". . ^ v / 1 > ?g^> >")
+  drag(edit layout, [(2, 1), (2, 2)])
+  expect layout == drawn(". . ^ v / 1 > ?g^v > / . . v")
+}
+
 test "the eraser clears all that it touches, even if it turns back" {
   var layout = drawn("> -> > >")
   drag(edit layout, [(0, 0), (2, 0), (0, 0)], is_erasing: true)
