@@ -15,15 +15,15 @@
   --radius: 10px;
 }
 
-/* It's always night on the sorting floor. */
+/* It's always night on the sorting floor. The light colors are for the manifest and the bill. */
 :root {
   color-scheme: dark;
-  --background: #141c31;
-  --popover: #222d4a;
-  --accent: #2e3b5e;
-  --secondary: #2a3656;
-  --border: #364468;
-  --muted-foreground: #aeb9d2;
+  --background: light-dark(#fff8e7, #141c31);
+  --popover: light-dark(#fff8e7, #222d4a);
+  --accent: light-dark(#f3e8cd, #2e3b5e);
+  --secondary: light-dark(#f3e8cd, #2a3656);
+  --border: light-dark(#e4d6b4, #364468);
+  --muted-foreground: light-dark(#675a42, #aeb9d2);
 }
 
 /* Any shape can be filled with a paper. art/patterns.stet has the prints. */
@@ -38,15 +38,4 @@
     from { scale: 0; }
     60% { scale: 1.35; }
   }
-}
-
-/* The manifest and the bill are on paper. */
-.light {
-  --background: var(--cream);
-  --card: var(--cream);
-  --muted: #f3e8cd;
-  --accent: #f3e8cd;
-  --secondary: #f3e8cd;
-  --border: #e4d6b4;
-  --muted-foreground: #675a42;
 }
