@@ -11,6 +11,7 @@ svg {
 }
 
 svg:not(.pointed, :focus-visible) .cursor { visibility: hidden; }
+.cursor { pointer-events: none; }
 .cursor > rect { fill: #fff2; stroke: var(--ink); stroke-width: 2.5; filter: drop-shadow(0 0 1px #fff); }
 .cursor.refused > rect { fill: none; stroke: #8f9bb0; stroke-dasharray: 5 5; }
 .ghost-piece { opacity: 0.6; }

@@ -70,3 +70,10 @@ test "the first floor shows a line to trace until something is built" {
   lay_first_belt(tab)
   expect tab.count(css(".guide")) == 0 and open_floor(2).count(css(".guide")) == 0
 }
+
+test "the right button erases, whatever tool is in hand" {
+  tab = open_floor(1)
+  place(tab, "Unwrapper", 6, 2)
+  tab.right_click(css("#board .machine"))
+  expect pieces(tab) == [0, 0, 0, 0]
+}
