@@ -19,9 +19,9 @@
 :root {
   color-scheme: dark;
   --background: light-dark(#fff8e7, #141c31);
-  --popover: light-dark(#fff8e7, #222d4a);
-  --accent: light-dark(#f3e8cd, #2e3b5e);
-  --secondary: light-dark(#f3e8cd, #2a3656);
+  --popover: light-dark(#fff8e7, #1d2642);
+  --accent: light-dark(#f3e8cd, #232e4c);
+  --secondary: light-dark(#f3e8cd, #232e4c);
   --border: light-dark(#e4d6b4, #364468);
   --muted-foreground: light-dark(#675a42, #aeb9d2);
 }

@@ -22,7 +22,7 @@ h2 small { margin-left: 6px; color: var(--muted-foreground); font: 1rem var(--fo
   transition: background 0.15s, translate 0.15s;
 }
 
-.floor:hover { background: var(--accent); translate: 0 -3px; }
+.floor:hover { background: #2c385a; translate: 0 -3px; }
 .map { width: 100%; aspect-ratio: 16 / 9; }
 .record { display: flex; justify-content: space-between; gap: 4px; color: var(--muted-foreground); }
 
