@@ -1,3 +1,4 @@
+import router
 import site
 import widgets/toasts
 import widgets/tooltips
@@ -9,9 +10,11 @@ import ./play/screen { Screen }
 // The floor is named in the query, so the page works from any folder of any static host.
 const config = site.Config { base: "./" }
 
-view Page(floor: Int? = none) at "/" {
+view Page() {
+  live floor = router.query("floor")?.to_int()
+
   <Patterns/>
-  if floor is some(number) and 1 <= number <= levels.all.size {
+  if @floor is some(number) and 1 <= number <= levels.all.size {
     <Screen key={number} number={number} level={levels.all[number - 1]}/>
   } else {
     <Home/>
