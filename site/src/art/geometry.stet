@@ -72,3 +72,15 @@ test "a track curves from one side of its square to another" {
   expect track(Cell { x: 2, y: 1 }, Heading.right, Heading.up) == "M90 60 Q120 60 120 30"
   expect track(Cell { x: 0, y: 0 }, none, Heading.right) == "M0 0 Q0 0 30 0"
 }
+
+// In SVG, y grows downward, and a positive angle turns clockwise.
+test "a piece is drawn facing the square that it sends parcels to" {
+  (heading, angle, ahead) = each(
+    (Heading.right, "rotate(0)", "translate(180 60)"),
+    (Heading.down, "rotate(90)", "translate(120 120)"),
+    (Heading.left, "rotate(180)", "translate(60 60)"),
+    (Heading.up, "rotate(270)", "translate(120 0)"),
+  )
+
+  expect rotate(heading) == angle and translate(Cell { x: 2, y: 1 }.toward(heading)) == ahead
+}

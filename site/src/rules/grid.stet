@@ -17,7 +17,11 @@ pub table Heading.clockwise(self) -> Heading {
   :left  => :up
 }
 
-pub fn Heading.opposite(self) -> Heading { @clockwise().clockwise() }
+pub fn Heading.opposite(self) -> Heading {
+  claim result.dx == -@dx and result.dy == -@dy
+
+  @clockwise().clockwise()
+}
 
 pub fn Heading.from_arrow(arrow: Char) -> Heading? {
   Heading.all.first_where(heading => heading.arrow == arrow)
@@ -29,11 +33,27 @@ pub data Cell { x: Int, y: Int }
 pub Cell is Json
 
 pub fn Cell.toward(self, heading: Heading) -> Cell {
+  // The laws go by this function too, so it's held to the directions as they are on the screen.
+  claim match heading {
+    :up => result.x == @x and result.y == @y - 1
+    :right => result.x == @x + 1 and result.y == @y
+    :down => result.x == @x and result.y == @y + 1
+    :left => result.x == @x - 1 and result.y == @y
+  }
+
   Cell { x: @x + heading.dx, y: @y + heading.dy }
+}
+
+pub spec fn touches(a: Cell, b: Cell) -> Bool {
+  (a.x == b.x and (a.y == b.y + 1 or b.y == a.y + 1))
+    or (a.y == b.y and (a.x == b.x + 1 or b.x == a.x + 1))
 }
 
 // Returns none unless the two squares share a side.
 pub fn Cell.heading_to(self, other: Cell) -> Heading? {
+  claim (result is not none) == touches(self, other)
+  claim if result is some(heading) { other.x == @x + heading.dx and other.y == @y + heading.dy }
+
   Heading.all.first_where(heading => @toward(heading) == other)
 }
 
