@@ -41,6 +41,7 @@ pub fn travel(layout: Layout, parcel: Parcel) -> Trip {
     invariant stops.size > 0 and stops[stops.size - 1] == here
     invariant stops[0] == Stop { cell: parcel.origin, wrapping: parcel.wrapping }
     invariant every i in 1..stops.size { laws.is_lawful_move(layout, stops[i - 1], stops[i]) }
+    invariant stops.size <= max_stops and laws.never_repeats(stops)
     decreases max_stops - stops.size
 
     next = match advance(layout, parcel.address, here) {

@@ -63,3 +63,30 @@ test "a parcel is called back after 300 squares" {
   trip = travel(layout, parcel)
   expect trip.fate == :circling and trip.stops.size == 300
 }
+
+// Sends a bare gift for door A along a row of belts, to a last square with this number.
+fn send_far(squares: Int, last: Str) -> Trip {
+  between = squares - 2
+  floor = read_floor(".1{" .".repeat(between)} {last}")
+  layout = read_layout(floor, "1" + " >".repeat(between))
+  travel(layout, Parcel { origin: Cell { x: 0, y: 0 }, address: :a, wrapping: Wrapping.bare() })
+}
+
+test "a parcel meets whatever is on its 300th square, and never sees the next" {
+  expect send_far(300, ".A").fate == :delivered
+  expect send_far(300, ".").fate == :stranded
+  expect send_far(301, ".A").fate == :circling
+}
+
+test "a parcel is called back before it repeats a stop, and never enters a chute" {
+  expect send("1 > v \n ~ ^ <").stops.map(stop => (stop.cell.x, stop.cell.y))
+    == [(0, 0), (1, 0), (2, 0), (2, 1), (1, 1)]
+  expect send("1 <").stops.size == 2
+}
+
+test "a border comes before whatever stands behind it" {
+  layout = read_layout(read_floor(each(".1 r", ".1 r2")), "1")
+  parcel = Parcel { origin: Cell { x: 0, y: 0 }, address: :a, wrapping: Wrapping.bare() }
+  expect travel(layout, parcel).fate == :refused(:red)
+  expect travel(read_layout(read_floor(".1 r"), "1 ->"), parcel).fate == :refused(:red)
+}
