@@ -2,6 +2,7 @@
 // moves one square in each.
 import ./laws
 import ./layout { Layout }
+import ./timetable
 import ./trip { Fate, Parcel, Stop, Trip, travel }
 
 const ticks_between_parcels = 2
@@ -11,13 +12,24 @@ pub data Shipment { trip: Trip, departure: Int }
 
 pub data Batch { shipments: List<Shipment> }
 
-// Every parcel gets a lawful trip and so a fate, in the order that they were handed in.
+// Every parcel gets a lawful trip and so a fate, in the order that they were handed in. Each sets
+// out as soon as the timetable's rules let it.
 pub fn dispatch(layout: Layout, parcels: [Parcel]) -> Batch {
   claim result.shipments.size == parcels.size
   claim every i in 0..parcels.size { laws.is_lawful(layout, parcels[i], result.shipments[i].trip) }
+  claim every i in 0..parcels.size {
+    timetable.is_on_time(result.shipments[i], result.shipments[..i])
+  }
+
+  claim terminates
 
   var shipments = List<Shipment>(), departure = 0
-  for parcel in parcels {
+  for index, parcel in parcels {
+    invariant shipments.size == index
+    invariant every i in 0..index { laws.is_lawful(layout, parcels[i], shipments[i].trip) }
+    invariant departure == timetable.turn_after(shipments)
+    invariant every i in 0..index { timetable.is_on_time(shipments[i], shipments[..i]) }
+
     trip = travel(layout, parcel)
     departure = first_clear_departure(trip, shipments, earliest: departure)
     shipments.push(Shipment { trip, departure })
@@ -30,12 +42,24 @@ pub fn dispatch(layout: Layout, parcels: [Parcel]) -> Batch {
 // A chute holds a parcel back until its whole way is clear, so that belts can merge without a
 // crash.
 fn first_clear_departure(trip: Trip, ahead: [Shipment], earliest: Int = 0) -> Int {
+  claim result >= earliest and timetable.is_clear(trip, result, ahead)
+  claim every sooner in earliest..result { not timetable.is_clear(trip, sooner, ahead) }
+  claim terminates
+
   var departure = earliest
-  while ahead.any(other => would_crowd(trip, departure, other)) { departure += 1 }
+  while ahead.any(other => would_crowd(trip, departure, other)) {
+    // The floor is empty once the last parcel has gone, so the search stops there at the latest.
+    decreases timetable.empty_from(ahead) - departure
+
+    departure += 1
+  }
+
   departure
 }
 
 fn would_crowd(trip: Trip, departure: Int, other: Shipment) -> Bool {
+  claim result == not timetable.keeps_away(trip, departure, other)
+
   for index, stop in trip.stops {
     same_moment = departure + index - other.departure
     for near in same_moment - 1..=same_moment + 1 {

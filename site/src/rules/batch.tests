@@ -1,6 +1,6 @@
 import ./floor { Address }
 import ./grid { Cell }
-import ./notation { read_floor, read_layout }
+import ./notation { read_floor, read_layout, read_parcels }
 import ./wrapping { Wrapping }
 
 // Both chutes merge onto one belt, which reaches only door A. The lower one has a shorter way.
@@ -24,6 +24,26 @@ test "a parcel waits in its chute until the way is clear" {
   // The first is at the merge at tick 4, so the second can't be there until tick 6.
   expect batch.shipments.map(shipment => shipment.departure) == [0, 5, 7]
   expect batch.end() == 13
+}
+
+test "parcels share a loop, and one waits if it would be caught on a later lap" {
+  floor = read_floor("~ . . ~ \n .1 . . .A")
+  peeler = read_layout(floor, "~ v < \n 1 -> ?_>^ A")
+  batch = dispatch(peeler, read_parcels(floor, "1A/r 1A/rrr 1A/rr 1A/rrrrr 1A/rrrr"))
+
+  // The second is at the unwrapper at ticks 3, 7 and 11, and the third fits in at 5 and 9. So the
+  // fourth can't be there until 13.
+  expect batch.shipments.map(shipment => shipment.departure) == [0, 2, 4, 12, 14]
+  expect batch.delivered_by(batch.end()) == 5
+}
+
+test "two parcels don't pass through each other head on" {
+  floor = read_floor(".1 . . .A \n .2 . . ~")
+  layout = read_layout(floor, "1 ?r>^ ?r>< A \n 2 > ^")
+  batch = dispatch(layout, read_parcels(floor, "2A 1A/r"))
+
+  // Had the second left at tick 2, they'd have swapped switches between ticks 3 and 4.
+  expect batch.shipments.map(shipment => shipment.departure) == [0, 5]
 }
 
 test "no two parcels are ever on one square" (uses_upper: List<Bool>) {
