@@ -71,35 +71,64 @@ fn would_crowd(trip: Trip, departure: Int, other: Shipment) -> Bool {
 }
 
 // The tick at which the parcel's fate is known, which is one after it reaches its last stop.
-pub fn Shipment.end(self) -> Int { @departure + @trip.stops.size }
+pub fn Shipment.end(self) -> Int {
+  claim result == timetable.tick_of_last_stop(self) + 1
+
+  @departure + @trip.stops.size
+}
 
 // How many stops the parcel has made so far.
 pub fn Shipment.stops_made(self, tick: Int) -> Int {
+  claim 0 <= result <= @trip.stops.size
+  claim every i in 0..@trip.stops.size { (i < result) == (@departure + i <= tick) }
+
   (tick - @departure + 1).clamp(0, @trip.stops.size)
 }
 
 // The stop that the parcel made last. Until it sets out, that's its chute.
-pub fn Shipment.stop_at(self, tick: Int) -> Stop { @trip.stops[max(@stops_made(tick) - 1, 0)] }
+pub fn Shipment.stop_at(self, tick: Int) -> Stop {
+  claim every i, stop in @trip.stops {
+    if tick == @departure + i { result == stop }
+  }
+
+  claim if tick < @departure { result == @trip.stops[0] }
+  claim if tick > timetable.tick_of_last_stop(self) { result == @trip.stops[@trip.stops.size - 1] }
+
+  @trip.stops[max(@stops_made(tick) - 1, 0)]
+}
 
 pub fn Shipment.fate_at(self, tick: Int) -> Fate? {
+  claim if timetable.is_over(self, tick) { result == @trip.fate } else { result is none }
+
   if tick >= @end() { @trip.fate } else { none }
 }
 
 pub fn Shipment.is_returned_by(self, tick: Int) -> Bool {
+  claim result == (timetable.is_over(self, tick) and @trip.fate != :delivered)
+
   @fate_at(tick) is some(fate) and fate != :delivered
 }
 
-// The tick by which every parcel has met its fate.
+// The first tick by which every parcel has met its fate.
 pub fn Batch.end(self) -> Int {
   claim every shipment in @shipments { shipment.fate_at(result) == shipment.trip.fate }
+  claim if @shipments.is_empty() {
+    result == 0
+  } else {
+    any shipment in @shipments { not timetable.is_over(shipment, result - 1) }
+  }
 
   @shipments.map(shipment => shipment.end()).max() else 0
 }
 
 pub fn Batch.delivered_by(self, tick: Int) -> Int {
+  claim result == @shipments.count(it => timetable.is_over(it, tick) and it.trip.fate == :delivered)
+
   @shipments.count(shipment => shipment.fate_at(tick) == Fate.delivered)
 }
 
 pub fn Batch.returned_by(self, tick: Int) -> Int {
+  claim result == @shipments.count(it => timetable.is_over(it, tick) and it.trip.fate != :delivered)
+
   @shipments.count(shipment => shipment.is_returned_by(tick))
 }

@@ -4,6 +4,13 @@ import ./batch { Shipment, dispatch }
 import ./layout { Layout }
 import ./trip { Parcel, Trip }
 
+pub spec fn tick_of_last_stop(shipment: Shipment) -> Int {
+  shipment.departure + shipment.trip.stops.size - 1
+}
+
+// A parcel's fate shows from the tick after it reaches its last stop, and no sooner.
+pub spec fn is_over(shipment: Shipment, tick: Int) -> Bool { tick > tick_of_last_stop(shipment) }
+
 // A parcel sets out at the first tick, from its turn on, at which its whole way is clear.
 pub spec fn is_on_time(shipment: Shipment, ahead: [Shipment]) -> Bool {
   turn = turn_after(ahead)
@@ -55,5 +62,5 @@ pub proof fn parcels_never_collide(layout: Layout, parcels: [Parcel], a: Int, b:
 }
 
 spec fn is_under_way(shipment: Shipment, tick: Int) -> Bool {
-  shipment.departure <= tick and shipment.fate_at(tick) is none
+  shipment.departure <= tick and not is_over(shipment, tick)
 }
