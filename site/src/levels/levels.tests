@@ -11,6 +11,12 @@ test "no two floors would save their work in the same place" {
   expect Set.of(all.map(level => level.id)).size == all.size
 }
 
+test "saved work stays under the names that it has always had" {
+  expect all.map(level => level.id).join(" ")
+    == "first-border last-on two-doors neighbors already-wrapped only-red pass-the-parcel "
+      + "mislabeled free-port christmas-eve"
+}
+
 test "two lands touch only at a crossing" {
   level = all[each(0..10)]
   floor = level.floor()

@@ -1,18 +1,14 @@
-// The lowest bill that the player has had on each floor, for a batch that was all delivered.
-import json { Json }
+// The player's best bills, as they're kept in the browser.
 import storage
+import ../rules/bests { Bests }
 import ../rules/bill
+import ../rules/layout { Layout }
 import ../rules/level { Level }
 
-data Bests { by_floor: Map<Text, Int> = Map() }
-Bests is Json
+live bests = storage.slot("wrapped.bests", Bests())
 
-live bests = storage.slot("wrapped.bests", Bests {})
-
-pub fn best(level: Level) -> Int? { @bests.value.by_floor.get(level.id) }
+pub fn best(level: Level) -> Int? { @bests.value.on(level) }
 
 pub fn stars(level: Level) -> Int { bill.stars(best(level), level.par) }
 
-pub fn record(level: Level, total: Int) {
-  @bests.change(it => it.by_floor[level.id] = min(total, it.by_floor.get(level.id) else total))
-}
+pub fn record(level: Level, layout: Layout) { @bests.change(it => it.record(level, layout)) }

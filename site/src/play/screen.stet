@@ -25,7 +25,8 @@ pub view Screen(number: Int, level: Level) {
   live shop = workshop(level, on.change: @run.reset())
   live batch = dispatch(@shop.layout, level.parcels)
   live score = bill.score(@shop.layout, @batch)
-  live run = playback(@batch, on.finish: if @score is some(total) { progress.record(level, total) })
+  live run =
+    playback(@batch, on.finish: if @score is not none { progress.record(level, @shop.layout) })
   var listener = shortcuts.Listener()
   var overlay: Overlay? = none
 

@@ -88,3 +88,51 @@ test "the game can still be played when nothing can be saved" {
   tab.click("Skip to the end")
   expect tab.texts(css(".verdict b")) == ["All 3 delivered, for $22."]
 }
+
+test "a cheaper run with returns leaves the best alone" {
+  tab = open_floor(1)
+  solve_first_floor(tab)
+  tab.click("Skip to the end")
+  tab.click("Clear the floor")
+  tab.click("Skip to the end")
+  tab.reload()
+  expect tab.is_visible("Your best: $22")
+}
+
+test "a best isn't recorded until the run has finished" {
+  tab = open_floor(1)
+  solve_first_floor(tab)
+  tab.type("Time", "16")
+  expect tab.texts(css(".manifest .fate")) == List.filled(3, "Delivered")
+  expect tab.stored(:local, "wrapped.bests") is none
+  tab.type("Time", "17")
+  expect tab.stored(:local, "wrapped.bests") == `{"by_floor":{"first-border":22}}`
+}
+
+test "a tab that finishes later keeps the bests that other tabs have saved" {
+  (first, third) = (open_floor(1), open_floor(3))
+  solve_first_floor(first)
+  nearly_solve_third_floor(third)
+  place(third, "Unwrapper", 11, 4)
+  first.store(:local, "wrapped.bests", `{"by_floor":{"first-border":21,"last-on":46}}`)
+  third.click("Skip to the end")
+  first.click("Skip to the end")
+  expect first.stored(:local, "wrapped.bests")
+    == `{"by_floor":{"first-border":21,"last-on":46,"two-doors":51}}`
+
+  first.click("Back to the floors")
+  expect first.is_visible("8 of 30 stars")
+  expect first.texts(css(".record"))[..4]
+    == ["Best $21, par $22", "Best $46, par $39", "Best $51, par $51", "Par $78"]
+}
+
+test "bests that can't be read count for nothing, and the next is saved" {
+  tab = open_floor(1)
+  tab.store(:local, "wrapped.bests", "nonsense")
+  tab.reload()
+  expect tab.count(css(".met")) == 0
+  solve_first_floor(tab)
+  tab.click("Skip to the end")
+  tab.reload()
+  expect tab.is_visible("Your best: $22")
+}

@@ -1,0 +1,12 @@
+import ../levels/levels
+
+test "each floor's own layout sets a best of par there, and an empty floor sets none" {
+  var bests = Bests()
+  for level in levels.all {
+    bests.record(level, Layout(level.floor()))
+    expect bests.on(level) is none
+    bests.record(level, level.model)
+  }
+
+  expect levels.all.all(level => bests.on(level) == level.par)
+}
