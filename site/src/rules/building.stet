@@ -1,6 +1,6 @@
 // What the player's gestures do to a layout. Most of this is guessing which way a piece should
 // face, so that it seldom has to be turned by hand.
-import ./grid { Cell, Heading }
+import ./grid { Cell, Heading, touches }
 import ./layout { Layout, Refusal }
 import ./paper { Paper }
 import ./piece { Piece, Switch }
@@ -87,6 +87,7 @@ fn appeal(layout: Layout, cell: Cell, side: Heading) -> Int {
 // The squares that a drag has been over, each of which touches the one before.
 pub type Stroke { pub readonly cells: List<Cell>, pub readonly is_erasing: Bool }
   where cells.size > 0
+  claim every i in 1..@cells.size { touches(@cells[i - 1], @cells[i]) }
 
 pub fn Stroke.new(start: Cell, is_erasing: Bool = false) -> Stroke {
   Stroke { cells: [start], is_erasing }
@@ -97,7 +98,12 @@ pub fn Stroke.tip(self) -> Cell { @cells[@cells.size - 1] }
 // A quick pointer skips squares, so this walks there one at a time. Going back the way it came
 // takes back the belt that was just laid.
 pub fn Stroke.reach(edit self, target: Cell) {
+  claim @cells[0] == old @cells[0] and @cells[@cells.size - 1] == target
+  claim terminates
+
   while @tip() != target {
+    decreases (target.x - @tip().x).abs() + (target.y - @tip().y).abs()
+
     next = @tip().toward(first_step(@tip(), target))
     if not @is_erasing and @cells.size > 1 and @cells[@cells.size - 2] == next {
       @cells.truncate(@cells.size - 1)

@@ -8,9 +8,11 @@ pub type Refusal = no_ground | bolted_down | wrapper_abroad | out_of_stock
 
 pub type Layout { pub readonly floor: Floor, pub readonly pieces: Map<Cell, Piece> }
   claim every cell, piece in @pieces { may_stand(@floor, cell, piece) }
+  // Nothing that the player builds can move a border or a door.
+  claim every method { identical(@floor, old @floor) }
 
 // Paper is kept in the yard. That's why a parcel has to set out with all of its directions on.
-spec fn may_stand(floor: Floor, cell: Cell, piece: Piece) -> Bool {
+pub spec fn may_stand(floor: Floor, cell: Cell, piece: Piece) -> Bool {
   tile = floor.tiles.get(cell) else return false
   if piece is :wrapper(paper, _) {
     return tile.fixture is none and tile.country is none and floor.stock.has(paper)
@@ -19,7 +21,11 @@ spec fn may_stand(floor: Floor, cell: Cell, piece: Piece) -> Bool {
   tile.fixture is none
 }
 
-pub fn Layout.new(floor: Floor) -> Layout { Layout { floor, pieces: Map() } }
+pub fn Layout.new(floor: Floor) -> Layout {
+  claim identical(result.floor, floor) and result.pieces.is_empty()
+
+  Layout { floor, pieces: Map() }
+}
 
 // Why the piece can't go there, or none if it can.
 pub fn Layout.refusal(self, cell: Cell, piece: Piece) -> Refusal? {

@@ -6,6 +6,7 @@ import ./grid { Cell }
 import ./layout { Layout }
 import ./notation
 import ./paper { Paper }
+import ./tariff
 import ./trip { Parcel }
 
 pub data Level {
@@ -31,6 +32,8 @@ pub data Draft {
 }
 
 pub fn Draft.finish(self) -> Level {
+  claim result.par == tariff.for_clean_run(result.model, dispatch(result.model, result.parcels))
+
   floor = notation.read_floor(@floor, stock: @stock)
   parcels = notation.read_parcels(floor, @parcels)
   model = notation.read_layout(floor, @model)
