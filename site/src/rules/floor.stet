@@ -18,14 +18,22 @@ pub type Fixture =
 // A tile with no country is part of the yard, which belongs to the post office.
 pub data Tile { country: Paper? = none, fixture: Fixture? = none }
 
-pub data Floor {
-  width: Int,
-  height: Int,
-  tiles: Map<Cell, Tile>,  // A square that isn't here is a gap.
-  stock: List<Paper>,      // The papers that wrappers can be loaded with.
+pub type Floor {
+  pub readonly width: Int,
+  pub readonly height: Int,
+  pub readonly tiles: Map<Cell, Tile>,  // A square that isn't here is a gap.
+  pub readonly stock: List<Paper>,      // The papers that wrappers can be loaded with.
 }
+  // All of the ground is within the part that's drawn, and that the cursor can reach.
+  claim every cell, _ in @tiles { 0 <= cell.x < @width and 0 <= cell.y < @height }
 
 pub const chute_heading = Heading.right
+
+pub fn Floor.new(width: Int, height: Int, tiles: Map<Cell, Tile>, stock: [Paper]) -> Floor {
+  require every cell, _ in tiles { 0 <= cell.x < width and 0 <= cell.y < height }
+
+  Floor { width, height, tiles, stock }
+}
 
 pub fn Floor.country_at(self, cell: Cell) -> Paper? { (try @tiles.get(cell)).country }
 

@@ -17,19 +17,19 @@ import ./trip { Parcel }
 import ./wrapping { Wrapping }
 
 pub fn read_floor(drawing: Str, stock: [Paper] = Paper.all) -> Floor {
-  var floor = Floor { width: 0, height: 0, tiles: Map(), stock }
+  var width = 0, height = 0, tiles = Map<Cell, Tile>()
   for cell, word in words_by_cell(drawing) {
-    floor.width = max(floor.width, cell.x + 1)
-    floor.height = max(floor.height, cell.y + 1)
+    width = max(width, cell.x + 1)
+    height = max(height, cell.y + 1)
     match word[..] {
       ['~'] => {}
-      [land] => floor.tiles[cell] = Tile { country: country(land) }
-      [land, mark] => floor.tiles[cell] = Tile { country: country(land), fixture: fixture(mark) }
+      [land] => tiles[cell] = Tile { country: country(land) }
+      [land, mark] => tiles[cell] = Tile { country: country(land), fixture: fixture(mark) }
       else => panic("a floor has a word that's too long")
     }
   }
 
-  floor
+  Floor(width, height, tiles, stock)
 }
 
 pub fn read_layout(floor: Floor, drawing: Str) -> Layout {

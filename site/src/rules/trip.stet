@@ -34,6 +34,7 @@ pub fn Trip.last_stop(self) -> Stop { @stops[@stops.size - 1] }
 pub fn travel(layout: Layout, parcel: Parcel) -> Trip {
   claim laws.is_lawful(layout, parcel, result)
   claim terminates
+  claim never panics
 
   var here = Stop { cell: parcel.origin, wrapping: parcel.wrapping }
   var stops: List<Stop> = [here]
