@@ -1,7 +1,21 @@
 // What a player does with the pointer, and sees on the floor, for the page tests.
+import json
 import test_tabs { BrowserTab, css, open_tab }
+import ../levels/levels
+import ../rules/notation { read_layout }
+import ./saved { SavedLayout }
 
 pub fn open_floor(number: Int) -> BrowserTab { open_tab("/?floor={number}") }
+
+// Opens a floor with a layout that was saved earlier. The drawing's rows are separated by slashes.
+pub fn open_built_floor(number: Int, rows: Str) -> BrowserTab {
+  level = levels.all[number - 1]
+  layout = read_layout(level.floor(), rows.replace("/", "\n"))
+  tab = open_floor(number)
+  tab.store(:local, "wrapped.floor.{level.id}", json.encode(SavedLayout.of(layout)))
+  tab.reload()
+  tab
+}
 
 pub fn point(tab: BrowserTab, x: Int, y: Int) {
   tab.point_at(css("#board"), F64(60 * x), F64(60 * y))

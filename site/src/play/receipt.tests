@@ -15,3 +15,8 @@ test "the bill charges for machines at once, and for paper and returns as they h
   expect tab.texts(css(".receipt dt small"))
     == ["12 belts, 2 wrappers, 1 unwrapper, 1 switch", "7 sheets at $2", "2 parcels at $25"]
 }
+
+test "the toolbox quotes the prices that the bill charges" {
+  expect open_floor(1).texts(css(".drawer p"))
+    == ["Belt $1", "Wrap $5", "Unwrap $4", "Switch $8", "Erase"]
+}
