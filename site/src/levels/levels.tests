@@ -17,6 +17,15 @@ test "saved work stays under the names that it has always had" {
       + "mislabeled free-port christmas-eve"
 }
 
+test "every parcel starts in a chute, and has a door to go to" {
+  level = all[each(0..10)]
+  expect not level.parcels.is_empty()
+  for parcel in level.parcels {
+    expect level.floor().fixture_at(parcel.origin) is some(:chute(_))
+    expect level.floor().find(:door(parcel.address)) is not none
+  }
+}
+
 test "two lands touch only at a crossing" {
   level = all[each(0..10)]
   floor = level.floor()
