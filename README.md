@@ -4,10 +4,10 @@ A conveyor puzzle for the browser, in ten floors. Each country admits only parce
 and no machine can see past a parcel's outermost layer. Lay out belts, wrappers, unwrappers and
 switches so that every gift arrives bare at the right door, and then try to do it for less.
 
-    stet run --watch    # serves it at http://127.0.0.1:8080
-    stet test           # needs Node 22.15 or later, and Chromium
+    stet run --watch     # serves it at http://127.0.0.1:8080
+    stet test --scripts  # needs Node 22.15 or later, and Chromium
     stet prove
-    stet release        # writes site/dist, which works from any folder of a static host
+    stet release         # writes site/dist, which works from any folder of a static host
 
 It's written in Stet, whose pages are experimental. This one has only been tried in Chromium.
 
@@ -36,39 +36,88 @@ Decided here:
 - A switch can pick out bare gifts, but it can't read their addresses.
 - A parcel holds five layers at most. It's returned if it meets a wrapper when it's full, or an
   unwrapper when it's bare.
+- A parcel is returned if a border refuses it, which comes before whatever is behind the border, or
+  if it runs out of belt, is led into a gap or a chute, or reaches a door that can't take it.
 - A parcel is returned if it would come back to a square in the same paper, or pass its 300th square.
-- Belts merge, but don't cross. A chute holds each parcel until its way is clear.
+- Belts merge, but don't cross. A parcel's turn comes two ticks after the one before it sets out,
+  and its chute then holds it until its way is clear.
 - A belt costs $1, an unwrapper $4, a wrapper $5, a switch $8, a sheet of paper $2 and a return $25.
 - Delivering everything earns one star, a bill at most a fifth over par earns two, and par earns
   three. Par is the bill for the layout in the floor's hint, and a cheaper one may exist.
 
 ## What's proved
 
-These hold for every floor, layout and parcel. [laws.stet](site/src/rules/laws.stet) states the
-rules of a trip.
+These hold for every floor, layout and batch. The rules are stated apart from the code, with their
+own numbers, in [laws.stet](site/src/rules/laws.stet),
+[timetable.stet](site/src/rules/timetable.stet) and [tariff.stet](site/src/rules/tariff.stet).
+
+A trip:
 
 - A parcel never enters a country unless its outermost layer is that country's color.
 - A wrapper adds one layer on the outside, an unwrapper takes the outside one off, and nothing else
   changes the paper. No parcel has more than five layers.
-- A parcel leaves each square the way that the square sends it, and a switch goes by the outermost
-  layer alone.
+- A parcel leaves each square the way that the square sends it, for the next square in that
+  direction, and a switch goes by the outermost layer alone.
 - A parcel counts as delivered if, and only if, it ends at its own door with no wrapping.
-- A parcel is only returned for one of the causes in the rules, and the fate that it's given is true.
-- Working out a trip always ends, and a batch has one trip, with its fate, for each parcel.
-- A run has a score if, and only if, every parcel was delivered.
-- No piece stands on a gap or a fixture, and no wrapper stands outside a yard or has paper that's out
-  of stock. That includes a layout that's read from storage.
+- A parcel never goes over a gap or into a chute, is never on one square twice in the same paper, and
+  never passes its 300th square.
+- The rules allow just one trip for a parcel, and that's the one that it gets. So it's returned when
+  they say so and only then, and the cause that it's given is true.
+- Working out a trip always ends, without a panic. A batch has one trip, with its fate, for each
+  parcel.
 
-The proofs say nothing of a call that panics, and they take on trust which square lies in each
-direction.
+The timetable:
+
+- From its chute to its last stop, a parcel never shares a square with another, or moves onto one as
+  another leaves it.
+- Each parcel sets out at the first tick that allows that, from its turn on. The search for that tick
+  always ends.
+- A parcel moves one square in each tick, and its fate is known from the tick after its last stop,
+  and no sooner. A batch ends at the first tick when every fate is known.
+
+The money:
+
+- At each tick, the bill is the prices above for every piece, for each sheet that has gone on so far,
+  and for each return so far. For a parcel that starts in a chute, a sheet is charged just where it
+  gains a layer.
+- A run has a score if, and only if, every parcel was delivered, and the score is the whole bill.
+- A score earns the stars that the rules give it, and a cheaper one never earns fewer. Par is the bill
+  for the hint's layout.
+- Recording a layout changes a best only if it delivers that floor's whole batch, for less than any
+  best that's there. The best is then that bill, and the other floors' are left alone. No change to
+  the bests can raise one or drop one.
+
+Building:
+
+- No piece stands on a gap or a fixture, and no wrapper stands outside a yard or has paper that's out
+  of stock. That includes a layout that's read from storage. Building never changes the floor itself.
+- A drag reaches the square under the pointer without skipping any.
+- A layout that's turned into its saved list of pieces, and back, has the same pieces.
+
+### Where the proofs stop
+
+- They're about the rules, and not about the page. That the page passes them the right layout and
+  tick, and draws their answers, is only tested.
+- The bests are proved as a value. When the page records one, and keeping them in the browser, are
+  only tested. Saved bests are believed, so they can be edited by hand, and if they can't be read the
+  player starts again with none. If two tabs save within a few milliseconds, one save may be lost.
+- Apart from a single trip, they say nothing of a call that panics, as it would if a sum overflowed.
+
+## What's checked as it runs
+
+- A layout that's recorded for a best has to be on that level's floor.
+- When the site is built, each hint's layout has to deliver its whole batch.
 
 ## What's only tested
 
-- The amounts on the bill, the stars, and the timetable that keeps parcels apart.
-- That each floor's par can be reached with drags and clicks.
-- What gestures build, undo, and saving, including from two tabs.
-- All that the page draws and says. Page tests read back the manifest, the bill, the cutaway and
-  parts of the floor, and compare them with answers that were worked out by hand.
+- Reading the floors from their drawings, that each parcel starts in a chute, and that each floor's
+  par can be reached with drags and clicks.
+- What gestures build, undo, and saving as text, including from two tabs.
+- All that the page draws and says. Page tests read back the manifest with every kind of fate, the
+  bill with its counts of pieces, the bests, the cutaway and parts of the floor, and compare them with
+  answers that were worked out by hand.
+- That the built site works at the top of a static host and in a folder, by
+  [a script](site/test/served-from-a-folder.mjs) that plays it in Chromium.
 
 ## The code
 
