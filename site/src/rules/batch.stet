@@ -27,8 +27,10 @@ pub fn dispatch(layout: Layout, parcels: [Parcel]) -> Batch {
   for index, parcel in parcels {
     invariant shipments.size == index
     invariant departure == timetable.turn_after(shipments)
+
     // The prover can find this one by itself, but only after a long search.
     invariant every i in 0..index { laws.is_lawful(layout, parcels[i], shipments[i].trip) }
+
     // A later parcel never changes when an earlier one sets out.
     invariant every i in 0..index { timetable.is_on_time(shipments[i], shipments[..i]) }
 
