@@ -65,6 +65,33 @@ test "two tabs share a layout, and neither can undo the other's work" {
   expect first.is_visible("Run the batch")
 }
 
+test "a tab that couldn't save doesn't later erase what another tab has built" {
+  first = open_floor(1)
+  first.set_storage_full(true)
+  drag(first, [(6, 0), (7, 0)])
+  first.set_storage_full(false)
+  second = open_floor(1)
+  solve_first_floor(second)
+  drag(first, [(6, 4), (7, 4)])
+  second.reload()
+  expect pieces(second) == [7, 1, 1, 0]
+  expect first.is_visible("Your changes couldn't be saved on this device.")
+}
+
+test "a tab that missed another's save catches up, and says why its move wasn't made" {
+  tab = open_floor(1)
+  saved = `{"pieces":[{"cell":{"x":6,"y":2},"piece":{"unwrapper":"right"}}]}`
+  tab.store(:local, "wrapped.floor.first-border", saved, is_heard: false)
+  drag(tab, [(6, 0), (7, 0)])
+  expect tab.stored(:local, "wrapped.floor.first-border") == saved
+  expect pieces(tab) == [0, 0, 1, 0] and tab.is_disabled("Undo")
+  expect tab.is_visible("Another tab had changed this floor, so your move wasn't made.")
+
+  drag(tab, [(6, 0), (7, 0)])
+  tab.reload()
+  expect pieces(tab) == [2, 0, 1, 0]
+}
+
 test "saved pieces that break the rules are left out" {
   tab = open_floor(1)
   saved = `
