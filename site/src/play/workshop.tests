@@ -1,0 +1,72 @@
+import json
+import test_tabs { BrowserTab, css }
+import ./player { open_floor, pieces }
+
+with test_tabs
+
+const key = "wrapped.floor.first-border"
+
+type Move = lay_belt | undo | redo | clear
+type Step = move(Move, is_storage_full: Bool) | other_tab_saves(is_heard: Bool) | reload
+type Steps = List<Step> where it.size <= 12
+
+// This tab lays only belts, and the other saves one more unwrapper each time. So the numbers of
+// pieces tell whose layout it is.
+test "a move is saved, but never over a layout that this tab hasn't shown" (steps: Steps) {
+  set_time_limit(120s)
+  tab = open_floor(1)
+  var other_saves = 0, is_behind = false
+  for step in steps {
+    (shown, saved) = (pieces(tab), saved_pieces(tab))
+    match step {
+      :move(move, is_storage_full) => {
+        tab.set_storage_full(is_storage_full)
+        make(tab, move)
+        tab.set_storage_full(false)
+        if is_behind { expect saved_pieces(tab) == saved }
+        if pieces(tab) != shown and pieces(tab) != saved_pieces(tab) {
+          expect is_behind or is_storage_full
+          expect tab.is_visible("Your changes couldn't be saved on this device.")
+        }
+      }
+      :other_tab_saves(is_heard) => {
+        other_saves += 1
+        tab.store(:local, key, unwrappers(other_saves), is_heard: is_heard)
+        is_behind = true
+      }
+      :reload => {
+        tab.reload()
+        expect pieces(tab) == saved
+      }
+    }
+
+    if pieces(tab) == saved_pieces(tab) { is_behind = false }
+  }
+}
+
+fn make(tab: BrowserTab, move: Move) {
+  match move {
+    :lay_belt => tab.press_in(css("#board"), "shift+right")
+    :undo => tab.press("ctrl+z")
+    :redo => tab.press("ctrl+shift+z")
+    :clear => if tab.is_enabled("Clear the floor") { tab.click("Clear the floor") }
+  }
+}
+
+// They stand in Rubria, clear of the row that the belts are laid along.
+fn unwrappers(count: Int) -> Text {
+  pieces = List.filled_by(count, i => saved.Placed {
+    cell: Cell { x: 6 + i % 3, y: [0, 2, 3, 4][i / 3] },
+    piece: :unwrapper(:right),
+  })
+
+  json.encode(SavedLayout { pieces })
+}
+
+// This counts as `pieces` does.
+fn saved_pieces(tab: BrowserTab) -> List<Int> {
+  text = tab.stored(:local, key) else ""
+  ["belt", "wrapper", "unwrapper", "switch"].map(
+    kind => text.split_text("\"{kind}\"").list().size - 1
+  )
+}
