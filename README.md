@@ -19,6 +19,10 @@ You can pause and scrub through a run, and pick any parcel in the manifest to fo
 Each floor has a hint, and `?` lists the keys, which are enough to play with. Your layouts and best
 bills are saved in the browser.
 
+Tabs share what's saved, and a tab that's behind doesn't save over another's pieces. If it missed a
+save, it catches up at your next move, and tells you that the move wasn't made. If it fell behind
+because its own save failed, it says that it can't save, until it's reloaded.
+
 ## The rules
 
 From the brief:
@@ -112,7 +116,7 @@ Building:
 
 - Reading the floors from their drawings, that each parcel starts in a chute, and that each floor's
   par can be reached with drags and clicks.
-- What gestures build, undo, and saving as text, including from two tabs.
+- What gestures build, undo, and saving as text, including from two tabs of which one is behind.
 - All that the page draws and says. Page tests read back the manifest with every kind of fate, the
   bill with its counts of pieces, the bests, the cutaway and parts of the floor, and compare them with
   answers that were worked out by hand.

@@ -92,6 +92,15 @@ test "a tab that missed another's save catches up, and says why its move wasn't 
   expect pieces(tab) == [2, 0, 1, 0]
 }
 
+test "a layout that has gone from storage is saved again at the next move" {
+  tab = open_floor(1)
+  solve_first_floor(tab)
+  tab.store(:local, "wrapped.floor.first-border", none, is_heard: false)
+  drag(tab, [(6, 0), (7, 0)])
+  tab.reload()
+  expect pieces(tab) == [9, 1, 1, 0]
+}
+
 test "saved pieces that break the rules are left out" {
   tab = open_floor(1)
   saved = `

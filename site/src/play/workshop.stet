@@ -75,9 +75,21 @@ pub helper workshop(level: Level, on.change) {
     save()
   }
 
+  // A tab can miss another's save, so this never replaces pieces that the player wasn't shown.
   fn save() {
-    @slot.set(SavedLayout.of(@layout))
-    on.change()
+    (shown, next) = (copy @slot.value, SavedLayout.of(@layout))
+    is_behind = @slot.change(newest => {
+      if newest != shown and not newest.pieces.is_empty() { return true }
+      newest = copy next
+      false
+    })
+
+    if is_behind {
+      reload()
+      toasts.show("Another tab had changed this floor, so your move wasn't made.")
+    } else {
+      on.change()
+    }
   }
 
   // Another tab has changed this floor. The history goes, or Undo would erase that tab's work.

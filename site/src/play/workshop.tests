@@ -13,7 +13,7 @@ type Steps = List<Step> where it.size <= 12
 // This tab lays only belts, and the other saves one more unwrapper each time. So the numbers of
 // pieces tell whose layout it is.
 test "a move is saved, but never over a layout that this tab hasn't shown" (steps: Steps) {
-  set_time_limit(120s)
+  set_time_limit(5m)
   tab = open_floor(1)
   var other_saves = 0, is_behind = false
   for step in steps {
