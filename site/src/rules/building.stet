@@ -10,6 +10,8 @@ pub type Tool = belt | wrapper(Paper) | unwrapper | switch(looks_for: Paper?) | 
 // A click with a tool. On a piece that the tool would have made, it turns that piece, or swaps a
 // switch's exits. Returns why nothing was built, if the square can't take it.
 pub fn apply(edit layout: Layout, cell: Cell, tool: Tool) -> Refusal? {
+  claim identical(layout.floor, old layout.floor)
+
   piece = piece_for(layout, cell, tool) else {
     layout.remove(cell)
     return none
@@ -124,6 +126,8 @@ fn first_step(from: Cell, to: Cell) -> Heading {
 
 // Lays belts along a stroke. The machines that it passes through stay, and are turned to follow it.
 pub fn draw(edit layout: Layout, stroke: Stroke) {
+  claim identical(layout.floor, old layout.floor)
+
   if stroke.is_erasing {
     for cell in stroke.cells { layout.remove(cell) }
     return
