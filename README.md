@@ -11,6 +11,23 @@ switches so that every gift arrives bare at the right door, and then try to do i
 
 It's written in Stet, whose pages are experimental. This one has only been tried in Chromium.
 
+## Open questions
+
+The brief doesn't settle these. Each says what the game does today.
+
+- **Should a cleared layout be recoverable later?** Undo lasts only until you leave the floor or
+  reload, or another tab changes it. The layout that earned a best isn't kept.
+- **Should saves outlast a crash?** A browser that's killed can lose the last minute of layouts and
+  bests. Stet's `:unsent` area would keep them, but players' saves would have to be moved there.
+- **Should a damaged save be reported, or partly kept?** One entry that can't be read empties that
+  floor, or all of the bests, with no message. Bests that were edited by hand are believed.
+- **Should a layout that couldn't be saved last while the page is open?** The page says that the save
+  failed, and the layout goes when you leave the floor.
+- **Should two drags out of a switch always set both exits?** It keeps an exit that leads to a belt,
+  a crossing or a door, so the second drag can replace the first. Clicking it in between avoids that.
+- **Are the larger floors playable enough on a phone?** A square is 21 pixels on a screen that's 360
+  wide, and the floor can't be zoomed.
+
 ## Playing
 
 Drag across the floor to lay belts. Pick a machine and click to place it, and click it again to turn
@@ -21,7 +38,8 @@ bills are saved in the browser.
 
 Tabs share what's saved, and a tab that's behind doesn't save over another's pieces. If it missed a
 save, it catches up at your next move, and tells you that the move wasn't made. If it fell behind
-because its own save failed, it says that it can't save, until it's reloaded.
+because its own save failed, it says that it can't save, until it's reloaded. If two tabs save within
+a few milliseconds, one of the two changes may be lost.
 
 ## The rules
 
@@ -88,23 +106,23 @@ The money:
 - A score earns the stars that the rules give it, and a cheaper one never earns fewer. Par is the bill
   for the hint's layout.
 - Recording a layout changes a best only if it delivers that floor's whole batch, for less than any
-  best that's there. The best is then that bill, and the other floors' are left alone. No change to
-  the bests can raise one or drop one.
+  best that's there. The best is then that bill, and the other floors' are left alone. So recording
+  never raises a best or drops one.
 
 Building:
 
 - No piece stands on a gap or a fixture, and no wrapper stands outside a yard or has paper that's out
-  of stock. That includes a layout that's read from storage. Building never changes the floor itself.
-- A drag reaches the square under the pointer without skipping any.
+  of stock. That includes a layout that's read from storage.
+- A click or a drag never changes the floor itself.
+- A drag's path reaches the square that it's pulled to, without skipping any.
 - A layout that's turned into its saved list of pieces, and back, has the same pieces.
 
 ### Where the proofs stop
 
 - They're about the rules, and not about the page. That the page passes them the right layout and
   tick, and draws their answers, is only tested.
-- The bests are proved as a value. When the page records one, and keeping them in the browser, are
-  only tested. Saved bests are believed, so they can be edited by hand, and if they can't be read the
-  player starts again with none. If two tabs save within a few milliseconds, one save may be lost.
+- Nothing is proved about keeping layouts and bests in the browser. When the page records a best, and
+  that nothing else in it changes one, are only tested.
 - Apart from a single trip, they say nothing of a call that panics, as it would if a sum overflowed.
 
 ## What's checked as it runs
