@@ -2,126 +2,10 @@
 // Serves the built site as a plain static host would, at its top and in a folder, and plays it in
 // Chromium. The page tests can't see a mistake here, since they always serve it at the top.
 import assert from "node:assert/strict";
-import { spawn, spawnSync } from "node:child_process";
-import { once } from "node:events";
-import { mkdtemp, readFile, rm } from "node:fs/promises";
-import { createServer } from "node:http";
+import { mkdtemp, rm } from "node:fs/promises";
 import { tmpdir } from "node:os";
-import { extname, join } from "node:path";
-import { setTimeout as sleep } from "node:timers/promises";
-
-const patienceMs = 30_000;
-const contentTypes = {
-  ".css": "text/css",
-  ".html": "text/html",
-  ".js": "text/javascript",
-  ".mjs": "text/javascript",
-  ".svg": "image/svg+xml",
-};
-
-// Nothing is served outside the folder, and there's no fallback to index.html.
-async function serve(folder, problems) {
-  const server = createServer(async (request, response) => {
-    const path = new URL(request.url, "http://127.0.0.1").pathname;
-    const name = path.slice(folder.length) || "index.html";
-    const file = join(process.env.SITE, name);
-    const body = path.startsWith(folder) && (await readFile(file).catch(() => null));
-    if (!body) {
-      problems.push(`the host has nothing at ${path}`);
-      response.writeHead(404).end();
-      return;
-    }
-
-    const type = contentTypes[extname(name)] ?? "application/octet-stream";
-    response.writeHead(200, { "content-type": type }).end(body);
-  });
-
-  await once(server.listen(0, "127.0.0.1"), "listening");
-  return server;
-}
-
-function findChromium() {
-  const { CHROME, CHROME_PATH } = process.env;
-  const names = [CHROME, CHROME_PATH, "chromium", "chromium-browser", "google-chrome"];
-  const found = names.find((name) => name && spawnSync(name, ["--version"]).status === 0);
-  return found ?? assert.fail("Chromium isn't on PATH");
-}
-
-// Chromium is driven by its DevTools protocol, over two pipes. A zero byte ends each message.
-function launchChromium(profile, problems) {
-  const flags = [
-    "--headless",
-    "--log-level=3",
-    "--remote-debugging-pipe",
-    "--disable-background-networking",
-    `--user-data-dir=${profile}`,
-  ];
-
-  // Root can't have Chromium's sandbox.
-  if (process.getuid() === 0 || process.env.STET_NO_BROWSER_SANDBOX) flags.push("--no-sandbox");
-  const child = spawn(findChromium(), flags, {
-    stdio: ["ignore", "ignore", "inherit", "pipe", "pipe"],
-    timeout: 10 * patienceMs,
-  });
-
-  const waiting = new Map();
-  let lastId = 0;
-  let unread = "";
-  child.stdio[4].setEncoding("utf8").on("data", (chunk) => {
-    const messages = (unread + chunk).split("\0");
-    unread = messages.pop();
-    for (const message of messages.map((text) => JSON.parse(text))) {
-      waiting.get(message.id)?.(message);
-      if (message.method === "Runtime.exceptionThrown") problems.push(JSON.stringify(message));
-    }
-  });
-
-  const exited = once(child, "exit");
-  function send(method, params = {}, sessionId) {
-    const id = ++lastId;
-    child.stdio[3].write(JSON.stringify({ id, method, params, sessionId }) + "\0");
-    const reply = new Promise((resolve) => waiting.set(id, resolve));
-    return Promise.race([reply, exited.then(() => assert.fail("Chromium stopped"))]);
-  }
-
-  return { send, close: () => (child.kill(), exited) };
-}
-
-async function openTab(browser, url) {
-  const { targetId } = (await browser.send("Target.createTarget", { url: "about:blank" })).result;
-  const attached = await browser.send("Target.attachToTarget", { targetId, flatten: true });
-  const send = (method, params) => browser.send(method, params, attached.result.sessionId);
-  await send("Runtime.enable");
-  await send("Page.navigate", { url });
-
-  // There's no answer while one page is giving way to the next.
-  const ask = async (expression) =>
-    (await send("Runtime.evaluate", { expression })).result?.result.value;
-  const find = (selector) => `document.querySelector(${JSON.stringify(selector)})`;
-
-  async function until(expression) {
-    const deadline = Date.now() + patienceMs;
-    while ((await ask(expression)) !== true) {
-      if (Date.now() > deadline) {
-        const shown = await ask("location.href + '\\n' + document.body.innerText");
-        assert.fail(`This never came true: ${expression}\nThe tab shows ${shown}`);
-      }
-
-      await sleep(50);
-    }
-  }
-
-  return {
-    until,
-    click: (selector) => until(`(${find(selector)}.click(), true)`),
-    shows: (selector, text) => until(`${find(selector)}.textContent === ${JSON.stringify(text)}`),
-    async reload() {
-      await ask("window.isStale = true");
-      await send("Page.reload");
-      await until("!window.isStale");
-    },
-  };
-}
+import { join } from "node:path";
+import { launchChromium, openTab, serve } from "./support/browser.mjs";
 
 // The first floor's answer, as the page would have saved it.
 const piece = (x, y, piece) => ({ cell: { x, y }, piece });
