@@ -59,6 +59,7 @@ export function launchChromium(profile, problems) {
   const child = spawn(findChromium(), flags, {
     stdio: ["ignore", "ignore", "inherit", "pipe", "pipe"],
     timeout: 10 * patienceMs,
+    detached: true,
   });
 
   const waiting = new Map();
@@ -81,7 +82,9 @@ export function launchChromium(profile, problems) {
     return Promise.race([reply, exited.then(() => assert.fail("Chromium stopped"))]);
   }
 
-  return { send, close: () => (child.kill(), exited) };
+  // A crash takes the whole group of processes, so that none is left to finish writing.
+  const crash = () => (process.kill(-child.pid, "SIGKILL"), exited);
+  return { send, crash, close: () => (child.kill(), exited) };
 }
 
 export async function openTab(browser, url) {
@@ -112,6 +115,18 @@ export async function openTab(browser, url) {
     until,
     click: (selector) => until(`(${find(selector)}.click(), true)`),
     shows: (selector, text) => until(`${find(selector)}.textContent === ${JSON.stringify(text)}`),
+    has: (selector, count) =>
+      until(`document.querySelectorAll(${JSON.stringify(selector)}).length === ${count}`),
+
+    // The keys go to the element that has the focus, and are written as in "Shift+ArrowUp".
+    async press(keys) {
+      for (const chord of keys.split(" ")) {
+        const event = { key: chord.split("+").pop(), modifiers: chord.startsWith("Shift+") ? 8 : 0 };
+        await send("Input.dispatchKeyEvent", { type: "keyDown", ...event });
+        await send("Input.dispatchKeyEvent", { type: "keyUp", ...event });
+      }
+    },
+
     async reload() {
       await ask("window.isStale = true");
       await send("Page.reload");

@@ -1,0 +1,49 @@
+#!/usr/bin/env node
+// Kills Chromium two seconds after a save, and opens the game again in the same profile. The page
+// tests can't do that, so they only imitate what a crash takes.
+import assert from "node:assert/strict";
+import { mkdtemp, rm } from "node:fs/promises";
+import { tmpdir } from "node:os";
+import { join } from "node:path";
+import { setTimeout as sleep } from "node:timers/promises";
+import { launchChromium, openTab, serve } from "./support/browser.mjs";
+
+const problems = [];
+const profile = await mkdtemp(join(tmpdir(), "wrapped-"));
+const server = await serve("/", problems);
+const home = `http://127.0.0.1:${server.address().port}/`;
+let browser = launchChromium(profile, problems);
+
+async function crashAndReopen() {
+  await sleep(2000);
+  await browser.crash();
+  browser = launchChromium(profile, problems);
+  return openTab(browser, home);
+}
+
+// Builds the $22 layout, and runs it.
+async function winFirstFloor(tab) {
+  const right = (count) => " Shift+ArrowRight".repeat(count);
+  await tab.until(`(document.querySelector("#board").focus(), true)`);
+  await tab.press(`w${right(2)} Enter${right(1)} Shift+ArrowDown${right(3)} u Enter${right(2)}`);
+  await tab.press(`Shift+ArrowDown${right(1)}`);
+  await tab.click(`[aria-label="Skip to the end"]`);
+  await tab.shows(".verdict b", "All 3 delivered, for $22.");
+}
+
+try {
+  await winFirstFloor(await openTab(browser, `${home}?floor=1`));
+
+  const tab = await crashAndReopen();
+  await tab.shows(".record", "Best $22, par $22");
+  await tab.click("a.floor");
+  await tab.has("#board .belt", 7);
+  await tab.has("#board .machine", 2);
+} finally {
+  await browser.close();
+  server.close().closeAllConnections();
+  await rm(profile, { recursive: true, force: true, maxRetries: 10 });
+  for (const problem of problems) console.error(problem);
+}
+
+assert.deepEqual(problems, []);
