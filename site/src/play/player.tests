@@ -7,12 +7,15 @@ import ./saved { SavedLayout }
 
 pub fn open_floor(number: Int) -> BrowserTab { open_tab("/?floor={number}") }
 
-// Opens a floor with a layout that was saved earlier. The drawing's rows are separated by slashes.
+// A layout as it's saved. The drawing's rows are separated by slashes.
+pub fn saved_text(number: Int, rows: Str) -> Text {
+  json.encode(SavedLayout.of(read_layout(levels.all[number - 1].floor(), rows.replace("/", "\n"))))
+}
+
+// Opens a floor with a layout that was saved earlier.
 pub fn open_built_floor(number: Int, rows: Str) -> BrowserTab {
-  level = levels.all[number - 1]
-  layout = read_layout(level.floor(), rows.replace("/", "\n"))
   tab = open_floor(number)
-  tab.store(:local, "wrapped.floor.{level.id}", json.encode(SavedLayout.of(layout)))
+  tab.store(:local, "wrapped.floor.{levels.all[number - 1].id}", saved_text(number, rows))
   tab.reload()
   tab
 }

@@ -1,0 +1,45 @@
+// What's kept from one visit to the next, whatever happens in between.
+import test_tabs { BrowserTab, css, open_blank_tab }
+import ./player { pieces, saved_text }
+
+with test_tabs
+
+const layout_key = "wrapped.floor.first-border"
+const bests_key = "wrapped.bests"
+
+// The first floor's $22 layout with a spare belt, which is just above the square beside the chute.
+const spare_belt = ". > / 1 > +r> v / . . . > = > -> > v / . . . . . . . . >"
+
+type Move = erase_spare | lay_belt | clear | undo | run
+
+// A crash can take all that was lately written to `:local`. This takes it back to how it began.
+test "after any two moves, a crash loses nothing, and an earlier version's save doesn't come back" {
+  tab = open_blank_tab()
+  earlier = [
+    (layout_key, saved_text(1, spare_belt)),
+    (bests_key, `{"by_floor":{"first-border":24,"last-on":46}}`),
+  ]
+
+  for (key, text) in earlier { tab.store(:local, key, text) }
+  tab.visit("/?floor=1")
+  expect pieces(tab) == [8, 1, 1, 0] and tab.is_visible("Your best: $24")
+  for move in [each(Move.all), each(Move.all)] { make(tab, move) }
+  shown = (pieces(tab), tab.texts(css(".met")))
+
+  for key in tab.stored_keys(:local) { tab.store(:local, key, none, is_heard: false) }
+  for (key, text) in earlier { tab.store(:local, key, text, is_heard: false) }
+  tab.reload()
+  expect (pieces(tab), tab.texts(css(".met"))) == shown
+  tab.visit("/?floor=2")
+  expect tab.is_visible("Your best: $46")
+}
+
+fn make(tab: BrowserTab, move: Move) {
+  match move {
+    :erase_spare => for key in ["right", "up", "delete"] { tab.press_in(css("#board"), key) }
+    :lay_belt => tab.press_in(css("#board"), "shift+down")
+    :clear => if tab.is_enabled("Clear the floor") { tab.click("Clear the floor") }
+    :undo => tab.press("ctrl+z")
+    :run => if tab.is_enabled("Skip to the end") { tab.click("Skip to the end") }
+  }
+}
