@@ -17,8 +17,6 @@ The brief doesn't settle these. Each says what the game does today.
 
 - **Should a cleared layout be recoverable later?** Undo lasts only until you leave the floor or
   reload, or another tab changes it. The layout that earned a best isn't kept.
-- **Should saves outlast a crash?** A browser that's killed can lose the last minute of layouts and
-  bests. Stet's `:unsent` area would keep them, but players' saves would have to be moved there.
 - **Should a damaged save be reported, or partly kept?** One entry that can't be read empties that
   floor, or all of the bests, with no message. Bests that were edited by hand are believed.
 - **Should a layout that couldn't be saved last while the page is open?** The page says that the save
@@ -33,8 +31,16 @@ The brief doesn't settle these. Each says what the game does today.
 Drag across the floor to lay belts. Pick a machine and click to place it, and click it again to turn
 it. Drag belts out of a switch to aim its two exits, and click it to swap them. Then run the batch.
 You can pause and scrub through a run, and pick any parcel in the manifest to follow its cutaway.
-Each floor has a hint, and `?` lists the keys, which are enough to play with. Your layouts and best
-bills are saved in the browser.
+Each floor has a hint, and `?` lists the keys, which are enough to play with.
+
+## What's saved
+
+Your layouts and best bills are saved in the browser, and outlast its being killed. After a crash
+they come back a moment after the page opens, and a move that's made in that moment wins over them.
+
+What an earlier version saved still opens, and is never changed. Its layout stands in until this
+version has saved that floor, even as empty, and is ignored from then on. Of its best and this
+version's, the lower counts.
 
 Tabs share what's saved, and a tab that's behind doesn't save over another's pieces. If it missed a
 save, it catches up at your next move, and tells you that the move wasn't made. If it fell behind

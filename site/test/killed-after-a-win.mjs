@@ -31,14 +31,38 @@ async function winFirstFloor(tab) {
   await tab.shows(".verdict b", "All 3 delivered, for $22.");
 }
 
-try {
-  await winFirstFloor(await openTab(browser, `${home}?floor=1`));
+// The game is opened over a belt and a best that an earlier version has left on disk.
+async function saveAsEarlierVersion() {
+  const tab = await openTab(browser, home);
+  await tab.shows("h1", "Wrapped at Every Border");
+  const saves = {
+    "wrapped.floor.first-border": `{"pieces":[{"cell":{"x":1,"y":1},"piece":{"belt":"up"}}]}`,
+    "wrapped.bests": `{"by_floor":{"first-border":30}}`,
+  };
 
-  const tab = await crashAndReopen();
+  await tab.until(`(Object.assign(localStorage, ${JSON.stringify(saves)}), true)`);
+  await browser.quit();
+  browser = launchChromium(profile, problems);
+}
+
+try {
+  await saveAsEarlierVersion();
+  let tab = await openTab(browser, `${home}?floor=1`);
+  await tab.has("#board .belt", 1);
+  await winFirstFloor(tab);
+
+  tab = await crashAndReopen();
   await tab.shows(".record", "Best $22, par $22");
   await tab.click("a.floor");
   await tab.has("#board .belt", 7);
   await tab.has("#board .machine", 2);
+  await tab.click(`[aria-label="Clear the floor"]`);
+
+  tab = await crashAndReopen();
+  await tab.shows(".record", "Best $22, par $22");
+  await tab.click("a.floor");
+  await tab.shows("h1", "Floor 1 The First Border");
+  await tab.has("#board .belt", 0);
 } finally {
   await browser.close();
   server.close().closeAllConnections();

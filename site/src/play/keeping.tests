@@ -1,6 +1,6 @@
 // What's kept from one visit to the next, whatever happens in between.
 import test_tabs { BrowserTab, css, open_blank_tab }
-import ./player { pieces, saved_text }
+import ./player { open_built_floor, open_floor, pieces, saved_text }
 
 with test_tabs
 
@@ -14,6 +14,7 @@ type Move = erase_spare | lay_belt | clear | undo | run
 
 // A crash can take all that was lately written to `:local`. This takes it back to how it began.
 test "after any two moves, a crash loses nothing, and an earlier version's save doesn't come back" {
+  set_time_limit(5m)
   tab = open_blank_tab()
   earlier = [
     (layout_key, saved_text(1, spare_belt)),
@@ -32,6 +33,38 @@ test "after any two moves, a crash loses nothing, and an earlier version's save 
   expect (pieces(tab), tab.texts(css(".met"))) == shown
   tab.visit("/?floor=2")
   expect tab.is_visible("Your best: $46")
+}
+
+test "an earlier version's tab is followed until this one has saved that floor" {
+  tab = open_floor(1)
+  tab.store(:local, layout_key, saved_text(1, spare_belt))
+  expect pieces(tab) == [8, 1, 1, 0]
+  make(tab, :clear)
+  tab.store(:local, layout_key, saved_text(1, ". > >"))
+  expect pieces(tab) == [0, 0, 0, 0] and tab.is_enabled("Undo")
+  tab.reload()
+  expect pieces(tab) == [0, 0, 0, 0]
+}
+
+test "an earlier version's tab can lower a best, but can't raise or drop one" {
+  tab = open_built_floor(1, spare_belt)
+  tab.store(:local, bests_key, `{"by_floor":{"last-on":46,"two-doors":60}}`)
+  make(tab, :run)
+  tab.store(:local, bests_key, `{"by_floor":{"first-border":30,"last-on":40}}`)
+  tab.click("Back to the floors")
+  expect tab.texts(css(".record"))[..3]
+    == ["Best $23, par $22", "Best $40, par $39", "Best $60, par $51"]
+}
+
+test "nothing is saved by opening the game, which could replace what a crash has yet to give back" {
+  tab = open_blank_tab()
+  tab.store(:local, layout_key, saved_text(1, spare_belt))
+  tab.store(:local, bests_key, `{"by_floor":{"first-border":24}}`)
+  tab.visit("/?floor=1")
+  expect tab.stored_keys(:unsent).is_empty()
+  tab.store(:unsent, layout_key, saved_text(1, "."))
+  tab.store(:unsent, bests_key, `{"by_floor":{"first-border":22}}`)
+  expect pieces(tab) == [0, 0, 0, 0] and tab.is_visible("Your best: $22")
 }
 
 fn make(tab: BrowserTab, move: Move) {

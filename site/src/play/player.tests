@@ -15,7 +15,7 @@ pub fn saved_text(number: Int, rows: Str) -> Text {
 // Opens a floor with a layout that was saved earlier.
 pub fn open_built_floor(number: Int, rows: Str) -> BrowserTab {
   tab = open_floor(number)
-  tab.store(:local, "wrapped.floor.{levels.all[number - 1].id}", saved_text(number, rows))
+  tab.store(:unsent, "wrapped.floor.{levels.all[number - 1].id}", saved_text(number, rows))
   tab.reload()
   tab
 }

@@ -1,4 +1,4 @@
-import test_tabs { css, role, wait }
+import test_tabs { TabStorageArea, css, role, wait }
 import ./player { drag, nearly_solve_third_floor, open_floor, pieces, place, solve_first_floor }
 
 with test_tabs
@@ -81,9 +81,10 @@ test "a tab that couldn't save doesn't later erase what another tab has built" {
 test "a tab that missed another's save catches up, and says why its move wasn't made" {
   tab = open_floor(1)
   saved = `{"pieces":[{"cell":{"x":6,"y":2},"piece":{"unwrapper":"right"}}]}`
-  tab.store(:local, "wrapped.floor.first-border", saved, is_heard: false)
+  area = each(TabStorageArea.unsent, TabStorageArea.local)  // An earlier version's tab uses :local.
+  tab.store(area, "wrapped.floor.first-border", saved, is_heard: false)
   drag(tab, [(6, 0), (7, 0)])
-  expect tab.stored(:local, "wrapped.floor.first-border") == saved
+  expect tab.stored(area, "wrapped.floor.first-border") == saved
   expect pieces(tab) == [0, 0, 1, 0] and tab.is_disabled("Undo")
   expect tab.is_visible("Another tab had changed this floor, so your move wasn't made.")
 
@@ -95,7 +96,7 @@ test "a tab that missed another's save catches up, and says why its move wasn't 
 test "a layout that has gone from storage is saved again at the next move" {
   tab = open_floor(1)
   solve_first_floor(tab)
-  tab.store(:local, "wrapped.floor.first-border", none, is_heard: false)
+  tab.store(:unsent, "wrapped.floor.first-border", none, is_heard: false)
   drag(tab, [(6, 0), (7, 0)])
   tab.reload()
   expect pieces(tab) == [9, 1, 1, 0]
@@ -109,10 +110,10 @@ test "saved pieces that break the rules are left out" {
     {"cell":{"x":999,"y":2},"piece":{"belt":"up"}},
     {"cell":{"x":2,"y":2},"piece":{"wrapper":["red","right"]}}]}
     `
-  tab.store(:local, "wrapped.floor.first-border", saved)
+  tab.store(:unsent, "wrapped.floor.first-border", saved)
   tab.reload()
   expect pieces(tab) == [0, 1, 0, 0]
-  tab.store(:local, "wrapped.floor.first-border", "nonsense")
+  tab.store(:unsent, "wrapped.floor.first-border", "nonsense")
   tab.reload()
   expect pieces(tab) == [0, 0, 0, 0]
 }
@@ -140,9 +141,9 @@ test "a best isn't recorded until the run has finished" {
   solve_first_floor(tab)
   tab.type("Time", "16")
   expect tab.texts(css(".manifest .fate")) == List.filled(3, "Delivered")
-  expect tab.stored(:local, "wrapped.bests") is none
+  expect tab.stored(:unsent, "wrapped.bests") is none
   tab.type("Time", "17")
-  expect tab.stored(:local, "wrapped.bests") == `{"by_floor":{"first-border":22}}`
+  expect tab.stored(:unsent, "wrapped.bests") == `{"by_floor":{"first-border":22}}`
 }
 
 test "a tab that finishes later keeps the bests that other tabs have saved" {
@@ -150,10 +151,10 @@ test "a tab that finishes later keeps the bests that other tabs have saved" {
   solve_first_floor(first)
   nearly_solve_third_floor(third)
   place(third, "Unwrapper", 11, 4)
-  first.store(:local, "wrapped.bests", `{"by_floor":{"first-border":21,"last-on":46}}`)
+  first.store(:unsent, "wrapped.bests", `{"by_floor":{"first-border":21,"last-on":46}}`)
   third.click("Skip to the end")
   first.click("Skip to the end")
-  expect first.stored(:local, "wrapped.bests")
+  expect first.stored(:unsent, "wrapped.bests")
     == `{"by_floor":{"first-border":21,"last-on":46,"two-doors":51}}`
 
   first.click("Back to the floors")
@@ -164,7 +165,7 @@ test "a tab that finishes later keeps the bests that other tabs have saved" {
 
 test "bests that can't be read count for nothing, and the next is saved" {
   tab = open_floor(1)
-  tab.store(:local, "wrapped.bests", "nonsense")
+  tab.store(:unsent, "wrapped.bests", "nonsense")
   tab.reload()
   expect tab.count(css(".met")) == 0
   solve_first_floor(tab)

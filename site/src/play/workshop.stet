@@ -13,7 +13,20 @@ import ./words
 type Press { stroke: Stroke, has_moved: Bool = false }
 
 pub helper workshop(level: Level, on.change) {
-  live slot = storage.slot("wrapped.floor.{level.id}", SavedLayout {}, on.outside_change: reload())
+  // Only `:unsent` outlasts a crash. What an earlier version left in `:local` stands in until
+  // something is saved there. It's never copied as the floor opens, since after a crash that would
+  // replace newer work that's still on its way back.
+  live key = "wrapped.floor.{level.id}"
+
+  live earlier = storage.slot<SavedLayout>(
+    @key,
+    SavedLayout {},
+    on.outside_change: if @slot.found is none { reload() },
+  )
+
+  live slot =
+    storage.slot<SavedLayout>(@key, @earlier.value, area: :unsent, on.outside_change: reload())
+
   pub var layout = @slot.value.restore(level.floor())
   pub var tool = Tool.belt
   var history = undo.History<Layout>.new(max_steps: 200)
@@ -78,6 +91,7 @@ pub helper workshop(level: Level, on.change) {
   // A tab can miss another's save, so this never replaces pieces that the player wasn't shown.
   fn save() {
     (shown, next) = (copy @slot.value, SavedLayout.of(@layout))
+    @earlier.read_again()
     is_behind = @slot.change(newest => {
       if newest != shown and not newest.pieces.is_empty() { return true }
       newest = copy next

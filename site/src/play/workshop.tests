@@ -31,7 +31,7 @@ test "a move is saved, but never over a layout that this tab hasn't shown" (step
       }
       :other_tab_saves(is_heard) => {
         other_saves += 1
-        tab.store(:local, key, unwrappers(other_saves), is_heard: is_heard)
+        tab.store(:unsent, key, unwrappers(other_saves), is_heard: is_heard)
         is_behind = true
       }
       :reload => {
@@ -65,7 +65,7 @@ fn unwrappers(count: Int) -> Text {
 
 // This counts as `pieces` does.
 fn saved_pieces(tab: BrowserTab) -> List<Int> {
-  text = tab.stored(:local, key) else ""
+  text = tab.stored(:unsent, key) else ""
   ["belt", "wrapper", "unwrapper", "switch"].map(
     kind => text.split_text("\"{kind}\"").list().size - 1
   )

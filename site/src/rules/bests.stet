@@ -22,6 +22,16 @@ pub fn Bests.new() -> Bests {
 
 pub fn Bests.on(self, level: Level) -> Int? { @by_floor.get(level.id) }
 
+// Takes the lower of the two bests for each floor.
+pub fn Bests.merge(edit self, other: Bests) {
+  claim every id, theirs in other.by_floor { @by_floor.get(id) is some(now) and now <= theirs }
+  claim every id, now in @by_floor {
+    (old @by_floor).get(id) == now or other.by_floor.get(id) == now
+  }
+
+  for id, theirs in other.by_floor { @by_floor[id] = min(theirs, @by_floor.get(id) else theirs) }
+}
+
 // This runs the level's batch for itself, so that no caller can hand in a total that wasn't earned.
 pub fn Bests.record(edit self, level: Level, layout: Layout) {
   require layout.floor == level.floor()

@@ -84,7 +84,8 @@ export function launchChromium(profile, problems) {
 
   // A crash takes the whole group of processes, so that none is left to finish writing.
   const crash = () => (process.kill(-child.pid, "SIGKILL"), exited);
-  return { send, crash, close: () => (child.kill(), exited) };
+  const quit = () => (send("Browser.close").catch(() => {}), exited);
+  return { send, crash, quit, close: () => (child.kill(), exited) };
 }
 
 export async function openTab(browser, url) {
