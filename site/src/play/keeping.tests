@@ -1,14 +1,8 @@
 // What's kept from one visit to the next, whatever happens in between.
 import test_tabs { BrowserTab, css, open_blank_tab }
-import ./player { open_built_floor, open_floor, pieces, saved_text }
+import ./player { bests_key, layout_key, open_built_floor, open_floor, pieces, saved_text, spare_belt }
 
 with test_tabs
-
-const layout_key = "wrapped.floor.first-border"
-const bests_key = "wrapped.bests"
-
-// The first floor's $22 layout with a spare belt, which is just above the square beside the chute.
-const spare_belt = ". > / 1 > +r> v / . . . > = > -> > v / . . . . . . . . >"
 
 type Move = erase_spare | lay_belt | clear | undo | run
 

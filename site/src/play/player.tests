@@ -5,6 +5,13 @@ import ../levels/levels
 import ../rules/notation { read_layout }
 import ./saved { SavedLayout }
 
+pub const bests_key = "wrapped.bests"
+pub const layout_key = "wrapped.floor.first-border"
+
+// The first floor's $22 layout, and the same with a spare belt at 1, 0.
+pub const cheapest = ". . / 1 > +r> v / . . . > = > -> > v / . . . . . . . . >"
+pub const spare_belt = ". > / 1 > +r> v / . . . > = > -> > v / . . . . . . . . >"
+
 pub fn open_floor(number: Int) -> BrowserTab { open_tab("/?floor={number}") }
 
 // A layout as it's saved. The drawing's rows are separated by slashes.
