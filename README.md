@@ -17,8 +17,6 @@ The brief doesn't settle these. Each says what the game does today.
 
 - **Should a cleared layout be recoverable later?** Undo lasts only until you leave the floor or
   reload, or another tab changes it. The layout that earned a best isn't kept.
-- **Should a damaged save be reported, or partly kept?** One entry that can't be read empties that
-  floor, or all of the bests, with no message. Bests that were edited by hand are believed.
 - **Should a layout that couldn't be saved last while the page is open?** The page says that the save
   failed, and the layout goes when you leave the floor.
 - **Should two drags out of a switch always set both exits?** It keeps an exit that leads to a belt,
@@ -41,6 +39,11 @@ they come back a moment after the page opens, and a move that's made in that mom
 What an earlier version saved still opens, and is never changed. Its layout stands in until this
 version has saved that floor, even as empty, and is ignored from then on. Of its best and this
 version's, the lower counts.
+
+From a damaged save, every piece and best that can be read is kept, and the rest are left out. A piece
+that can't stand on its square is damaged, and so is a best that's negative or isn't a whole number.
+Other edited bests are believed. If nothing can be read, as when the text isn't JSON, the floor or the
+bests start empty. Either way the page says so, each time that it opens, until the save is replaced.
 
 Tabs share what's saved, and a tab that's behind doesn't save over another's pieces. If it missed a
 save, it catches up at your next move, and tells you that the move wasn't made. If it fell behind

@@ -1,6 +1,6 @@
-// Saves that have been damaged, by this version's area or an earlier one's.
+// Saves that are damaged, whether this version wrote them or an earlier one did.
 import json
-import test_tabs { BrowserTab, TabStorageArea, css, open_blank_tab, open_tab }
+import test_tabs { BrowserTab, TabStorageArea, css, open_blank_tab, open_tab, wait }
 import ../levels/levels
 import ./player { bests_key, cheapest, layout_key, pieces, saved_text }
 import ./saved { SavedLayout }
@@ -42,6 +42,29 @@ test "a switch with both exits up is left out, and the rest of the layout opens"
   tab = open_with("/?floor=1", each(areas), [(layout_key, saved)])
   expect pieces(tab) == [7, 1, 1, 0] and tab.is_visible(some_pieces_lost)
   expect tab.texts(css(".receipt dd"))[0] == "$16"
+}
+
+test "a save of which nothing can be read starts empty, and says so until it's replaced" {
+  text = each("nonsense", "", "null", `{}`, `{"pieces":[{"cell"`, `{"pieces":7,"by_floor":[22]}`)
+  tab = open_with("/?floor=1", each(areas), [(bests_key, text), (layout_key, text)])
+  expect pieces(tab) == [0, 0, 0, 0] and tab.count(css(".met")) == 0
+  expect tab.is_visible(all_pieces_lost) and tab.is_visible(all_bests_lost)
+  tab.press_in(css("#board"), "shift+right")
+  wait(1s)
+  expect pieces(tab) == [1, 0, 0, 0] and not tab.is_visible(all_pieces_lost)
+}
+
+test "an earlier version's layout doesn't come back in place of a damaged one" {
+  tab = open_with("/?floor=1", :unsent, [(layout_key, "nonsense")])
+  tab.store(:local, layout_key, saved_text(1, cheapest))
+  tab.reload()
+  expect pieces(tab) == [0, 0, 0, 0] and tab.is_visible(all_pieces_lost)
+}
+
+test "damaged text is still on the device after it's been replaced" {
+  tab = open_with("/?floor=1", :unsent, [(layout_key, "nonsense")])
+  tab.press_in(css("#board"), "shift+right")
+  expect tab.stored_keys(:unsent).any(key => tab.stored(:unsent, key) == "nonsense")
 }
 
 // Each is a way to spoil one entry of the bests, and one entry of a layout.

@@ -1,6 +1,8 @@
 // What's kept from one visit to the next, whatever happens in between.
 import test_tabs { BrowserTab, css, open_blank_tab }
-import ./player { bests_key, layout_key, open_built_floor, open_floor, pieces, saved_text, spare_belt }
+import ./player {
+  bests_key, layout_key, open_built_floor, open_floor, pieces, saved_text, spare_belt,
+}
 
 with test_tabs
 

@@ -4,12 +4,24 @@ import ../rules/bests { Bests }
 import ../rules/bill
 import ../rules/layout { Layout }
 import ../rules/level { Level }
+import ./damage
 
 // Only `:unsent` outlasts a crash. An earlier version saved in `:local`, and a tab of it that's
 // still open may go on doing so.
-live earlier = storage.slot("wrapped.bests", Bests())
-live slot = storage.slot("wrapped.bests", Bests(), area: :unsent)
+live earlier = storage.slot("wrapped.bests", Bests(), from_text: Bests.salvage)
+live slot = storage.slot("wrapped.bests", Bests(), from_text: Bests.salvage, area: :unsent)
 live bests = merged(@slot.value, @earlier.value)
+
+// A save here takes in the earlier version's good bests, so its damage matters only until then.
+live is_damaged = (@slot.found else @earlier.value).is_damaged
+
+live loss = if @bests.is_empty() {
+  "you start with no bests"
+} else {
+  "some of your bests are missing"
+}
+
+live notice = damage.notice(if @is_damaged { @loss } else { none })
 
 pub fn best(level: Level) -> Int? { @bests.on(level) }
 
@@ -18,12 +30,15 @@ pub fn stars(level: Level) -> Int { bill.stars(best(level), level.par) }
 pub fn record(level: Level, layout: Layout) {
   inherited = copy @earlier.value
   @slot.change(it => {
-    it.merge(inherited)
+    it = merged(it, inherited)
     it.record(level, layout)
   })
 }
 
-fn merged(take ours: Bests, theirs: Bests) -> Bests {
-  ours.merge(theirs)
-  ours
+// The result is a new value, so it's saved in place of a damaged one even if no best has changed.
+fn merged(ours: Bests, theirs: Bests) -> Bests {
+  var all = Bests()
+  all.merge(ours)
+  all.merge(theirs)
+  all
 }

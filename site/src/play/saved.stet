@@ -6,9 +6,27 @@ import ../rules/layout { Layout, may_stand }
 import ../rules/piece { Piece }
 
 pub data Placed { cell: Cell, piece: Piece }
-pub data SavedLayout { pieces: List<Placed> = [] }
 
-pub SavedLayout is Json
+pub data SavedLayout {
+  pieces: List<Placed> = [],
+  is_damaged: Bool = false,  // Whether some of the text that it was read from had to be left out.
+}
+
+Placed is Json
+pub SavedLayout is Json { skip is_damaged }
+
+// Reads a piece at a time, so that one that's damaged doesn't take the others with it. The result
+// is never none, or a slot would put its default in place of a save that's there.
+pub fn SavedLayout.salvage(text: Str) -> SavedLayout? {
+  claim result is not none
+
+  options = json.Options { allow_duplicates: true }
+  document = json.parse_with(text, options) catch _ { return SavedLayout { is_damaged: true } }
+  entries = document.at("pieces").as_list() else return SavedLayout { is_damaged: true }
+  if json.try_decode<SavedLayout>(text) is some(whole) { return whole }
+  pieces = entries.filter_map(entry => json.try_decode<Placed>(entry.json()))
+  SavedLayout { pieces, is_damaged: pieces.size < entries.count() }
+}
 
 pub fn SavedLayout.of(layout: Layout) -> SavedLayout {
   claim every placed in result.pieces { layout.pieces.get(placed.cell) == placed.piece }
@@ -28,6 +46,11 @@ pub fn SavedLayout.restore(self, floor: Floor) -> Layout {
   var layout = Layout(floor)
   for placed in @pieces { layout.place(placed.cell, placed.piece) }
   layout
+}
+
+// Whether all that was saved comes back on this floor.
+pub fn SavedLayout.is_whole(self, floor: Floor) -> Bool {
+  not @is_damaged and @restore(floor).pieces.size == @pieces.size
 }
 
 // Saving loses nothing, so a layout's bill and its trips are the same after a reload.

@@ -3,9 +3,11 @@ import storage
 import extra/undo
 import widgets/toasts
 import ../rules/building { Stroke, Tool }
+import ../rules/floor { Floor }
 import ../rules/grid { Cell }
 import ../rules/layout { Layout }
 import ../rules/level { Level }
+import ./damage
 import ./saved { SavedLayout }
 import ./words
 
@@ -21,12 +23,19 @@ pub helper workshop(level: Level, on.change) {
   live earlier = storage.slot<SavedLayout>(
     @key,
     SavedLayout {},
+    from_text: SavedLayout.salvage,
     on.outside_change: if @slot.found is none { reload() },
   )
 
-  live slot =
-    storage.slot<SavedLayout>(@key, @earlier.value, area: :unsent, on.outside_change: reload())
+  live slot = storage.slot<SavedLayout>(
+    @key,
+    @earlier.value,
+    from_text: SavedLayout.salvage,
+    area: :unsent,
+    on.outside_change: reload(),
+  )
 
+  live notice = damage.notice(loss(@slot.value, level.floor()))
   pub var layout = @slot.value.restore(level.floor())
   pub var tool = Tool.belt
   var history = undo.History<Layout>.new(max_steps: 200)
@@ -113,6 +122,12 @@ pub helper workshop(level: Level, on.change) {
     @history.clear()
     on.change()
   }
+}
+
+fn loss(saved: SavedLayout, floor: Floor) -> Str? {
+  if saved.is_whole(floor) { return none }
+  if saved.restore(floor).pieces.is_empty() { return "this floor starts empty" }
+  "this floor is missing some pieces"
 }
 
 fn drawn(take layout: Layout, stroke: Stroke) -> Layout {

@@ -6,19 +6,44 @@ import ./layout { Layout }
 import ./level { Level }
 import ./tariff
 
-pub type Bests { by_floor: Map<Text, Int> = Map() }
+pub type Bests {
+  by_floor: Map<Text, Int> = Map(),
+  pub readonly is_damaged: Bool = false,  // Whether some of the saved text had to be left out.
+}
+  claim every _, best in @by_floor { best >= 0 }
   // No best is ever lost, and none ever goes up.
   claim every method {
     every id, was in old @by_floor { @by_floor.get(id) is some(now) and now <= was }
   }
 
-pub Bests is Json
+pub Bests is Json { skip is_damaged }
 
 pub fn Bests.new() -> Bests {
   claim result.by_floor.is_empty()
 
   Bests {}
 }
+
+// Reads a best at a time, so that one that's damaged doesn't take the others with it. The result is
+// only an optional since a slot asks for one.
+pub fn Bests.salvage(text: Str) -> Bests? {
+  options = json.Options { allow_duplicates: true }
+  document = json.parse_with(text, options) catch _ { return Bests { is_damaged: true } }
+  entries = document.at("by_floor").as_object() else return Bests { is_damaged: true }
+  if json.try_decode<Bests>(text) is some(whole) { return whole }
+  var by_floor = Map<Text, Int>(), is_damaged = false
+  for entry in entries {
+    if json.try_decode<Int>(entry.value.json()) is some(best) and best >= 0 {
+      by_floor[entry.name] = min(best, by_floor.get(entry.name) else best)
+    } else {
+      is_damaged = true
+    }
+  }
+
+  Bests { by_floor, is_damaged }
+}
+
+pub fn Bests.is_empty(self) -> Bool { @by_floor.is_empty() }
 
 pub fn Bests.on(self, level: Level) -> Int? { @by_floor.get(level.id) }
 
