@@ -11,25 +11,25 @@ switches so that every gift arrives bare at the right door, and then try to do i
 
 It's written in Stet, whose pages are experimental. This one has only been tried in Chromium.
 
-## Open questions
-
-The brief doesn't settle these. Each says what the game does today.
-
-- **Should a cleared layout be recoverable later?** Undo lasts only until you leave the floor or
-  reload, or another tab changes it. The layout that earned a best isn't kept.
-- **Should a layout that couldn't be saved last while the page is open?** The page says that the save
-  failed, and the layout goes when you leave the floor.
-- **Should two drags out of a switch always set both exits?** It keeps an exit that leads to a belt,
-  a crossing or a door, so the second drag can replace the first. Clicking it in between avoids that.
-- **Are the larger floors playable enough on a phone?** A square is 21 pixels on a screen that's 360
-  wide, and the floor can't be zoomed.
-
 ## Playing
 
 Drag across the floor to lay belts. Pick a machine and click to place it, and click it again to turn
 it. Drag belts out of a switch to aim its two exits, and click it to swap them. Then run the batch.
 You can pause and scrub through a run, and pick any parcel in the manifest to follow its cutaway.
 Each floor has a hint, and `?` lists the keys, which are enough to play with.
+
+When a drag leaves a switch by a new side, the side that was last dragged out of it stays an exit. The
+other exit moves, and takes the same parcels as before. Clicking the switch, to swap its exits or to
+change its paper, doesn't change which side that is. If no drag has left it since it was placed, or
+since the last Undo, Redo or replacing or reopening of the layout, it gives up the exit that's of
+less use.
+
+Every floor opens whole, and can be zoomed until a square is at least 44 pixels on a screen that's 360
+wide. Use the buttons under it, two fingers, Ctrl with the wheel, or `+`, `-` and `0`. Two fingers,
+the wheel or the middle button pan it, but never out of sight, and it follows the keyboard's cursor.
+One finger builds. A second calls off the first one's drag, and nothing is built until both have
+lifted. None of this changes the layout, the run or what Undo does. A drag that leaves the frame
+stops at the last square that shows.
 
 ## What's saved
 
@@ -45,10 +45,20 @@ that can't stand on its square is damaged, and so is a best that's negative or i
 Other edited bests are believed. If nothing can be read, as when the text isn't JSON, the floor or the
 bests start empty. Either way the page says so, each time that it opens, until the save is replaced.
 
+The layout that earned each floor's best is kept, and "Back to my best" restores it, as one move that
+Undo takes back. Only a lower bill replaces it, and clearing the floor asks nothing. It's offered only
+if it's undamaged, and delivers every parcel for exactly the best that's shown. A best that has no such
+layout, such as one from an earlier version, keeps its stars, and gains one from the first run that
+equals or beats it.
+
 Tabs share what's saved, and a tab that's behind doesn't save over another's pieces. If it missed a
 save, it catches up at your next move, and tells you that the move wasn't made. If it fell behind
-because its own save failed, it says that it can't save, until it's reloaded. If two tabs save within
-a few milliseconds, one of the two changes may be lost.
+because its own save failed, it says that it can't save that floor, until it's reloaded.
+
+There are two limits:
+
+- With storage full, the page warns, and the layout that wasn't saved is lost on leaving the floor.
+- Of two saves at the same instant, from two tabs, one may be lost.
 
 ## The rules
 
