@@ -63,6 +63,9 @@ try {
   await tab.click("a.floor");
   await tab.shows("h1", "Floor 1 The First Border");
   await tab.has("#board .belt", 0);
+  await tab.click(`[aria-label="Back to my best"]:enabled`);
+  await tab.has("#board .belt", 7);
+  await tab.has("#board .machine", 2);
 } finally {
   await browser.close();
   server.close().closeAllConnections();

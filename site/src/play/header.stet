@@ -2,13 +2,14 @@
 import icons { Icon }
 import ../art/stars { Stars }
 import ../rules/bill
+import ../rules/layout { Layout }
 import ../rules/level { Level }
 import ./icon_button { IconButton }
 import ./progress
 import ./words { money }
 import ./workshop { workshop }
 
-pub view Header(number: Int, level: Level, shop: workshop, on.hint, on.help) {
+pub view Header(number: Int, level: Level, shop: workshop, best_layout: Layout?, on.hint, on.help) {
   <header>
     <a
       class="button ghost icon"
@@ -38,6 +39,12 @@ pub view Header(number: Int, level: Level, shop: workshop, on.hint, on.help) {
         icon={icons.trash_2}
         disabled={shop.layout.pieces.is_empty()}
         on.click={shop.clear()}
+      />
+      <IconButton
+        label="Back to my best"
+        icon={icons.trophy}
+        disabled={best_layout is none or best_layout == shop.layout}
+        on.click={shop.replace_layout(best_layout else return)}
       />
       <button class="ghost" on.click={on.hint()}><Icon name={icons.lightbulb}/>"Hint"</button>
       <IconButton label="How to play" icon={icons.circle_question_mark} on.click={on.help()}/>

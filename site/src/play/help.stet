@@ -28,6 +28,7 @@ pub view Help(on.close) {
           </li>
           <li>"Wrappers stand only in the yard. A parcel holds {max_layers} layers at most."</li>
           <li>"The right button erases."</li>
+          <li>"The trophy, “Back to my best”, brings back the layout that earned your best."</li>
         </ul>
         <h3>"Without a pointer"</h3>
         <p>

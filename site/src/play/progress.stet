@@ -1,4 +1,5 @@
 // The player's best bills, as they're kept in the browser.
+import page { Storage }
 import storage
 import ../rules/bests { Bests }
 import ../rules/bill
@@ -6,10 +7,12 @@ import ../rules/layout { Layout }
 import ../rules/level { Level }
 import ./damage
 
+const key = "wrapped.bests"
+
 // Only `:unsent` outlasts a crash. An earlier version saved in `:local`, and a tab of it that's
 // still open may go on doing so.
-live earlier = storage.slot("wrapped.bests", Bests(), from_text: Bests.salvage)
-live slot = storage.slot("wrapped.bests", Bests(), from_text: Bests.salvage, area: :unsent)
+live earlier = storage.slot(key, Bests(), from_text: Bests.salvage)
+live slot = storage.slot(key, Bests(), from_text: Bests.salvage, area: :unsent)
 live bests = merged(@slot.value, @earlier.value)
 
 // A save here takes in the earlier version's good bests, so its damage matters only until then.
@@ -27,12 +30,20 @@ pub fn best(level: Level) -> Int? { @bests.on(level) }
 
 pub fn stars(level: Level) -> Int { bill.stars(best(level), level.par) }
 
-pub fn record(level: Level, layout: Layout) {
+// Returns false if the bests couldn't be saved.
+pub fn record(level: Level, layout: Layout) -> Bool {
+  // Once a save has failed, a slot won't save over another tab's. But bests can always be merged.
+  if @slot.has_failed and Storage.get(:unsent, key) is some(text) {
+    if Bests.salvage(text) is some(newest) { @slot.set(merged(@slot.value, newest)) }
+  }
+
   inherited = copy @earlier.value
   @slot.change(it => {
     it = merged(it, inherited)
     it.record(level, layout)
   })
+
+  not @slot.has_failed
 }
 
 // The result is a new value, so it's saved in place of a damaged one even if no best has changed.

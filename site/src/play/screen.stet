@@ -8,9 +8,9 @@ import ./commands { Action }
 import ./header { Header }
 import ./help { Help, Hint }
 import ./inspector { Inspector }
+import ./kept { kept }
 import ./manifest { Manifest }
 import ./playback { playback }
-import ./progress
 import ./receipt { Receipt }
 import ./toolbox { Toolbox }
 import ./transport { Transport }
@@ -25,8 +25,8 @@ pub view Screen(number: Int, level: Level) {
   live shop = workshop(level, on.change: @run.reset())
   live batch = dispatch(@shop.layout, level.parcels)
   live score = bill.score(@shop.layout, @batch)
-  live run =
-    playback(@batch, on.finish: if @score is not none { progress.record(level, @shop.layout) })
+  live best = kept(level)
+  live run = playback(@batch, on.finish: if @score is not none { @best.record(@shop.layout) })
   var listener = shortcuts.Listener()
   var overlay: Overlay? = none
 
@@ -55,6 +55,7 @@ pub view Screen(number: Int, level: Level) {
       number={number}
       level={level}
       shop={@shop}
+      best_layout={@best.layout}
       on.hint={perform(:hint)}
       on.help={perform(:help)}
     />

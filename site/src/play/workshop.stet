@@ -79,7 +79,9 @@ pub helper workshop(level: Level, on.change) {
 
   pub fn draw(stroke: Stroke) { commit(drawn(@layout, stroke)) }
 
-  pub fn clear() { commit(Layout(level.floor())) }
+  pub fn replace_layout(next: Layout) { commit(next) }
+
+  pub fn clear() { replace_layout(Layout(level.floor())) }
 
   pub fn undo() {
     cancel_press()
