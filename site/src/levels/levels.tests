@@ -1,4 +1,4 @@
-import ../rules/building { Stroke, apply, draw, tool_for }
+import ../rules/building { LastDrags, Stroke, apply, draw, tool_for }
 import ../rules/floor { Fixture }
 import ../rules/grid { Cell, Heading }
 import ../rules/layout { Layout }
@@ -41,17 +41,17 @@ test "two lands touch only at a crossing" {
 
 test "every par can be reached by drags and clicks" {
   level = all[each(0..10)]
-  var layout = Layout(level.floor())
+  var layout = Layout(level.floor()), last_drags = LastDrags()
   for cell, piece in level.model.pieces { _ = apply(edit layout, cell, tool_for(piece)) }
   for cell, piece in level.model.pieces {
-    if piece is not :switch(_) { drag_out(edit layout, cell, piece.onward()) }
+    if piece is not :switch(_) { drag_out(edit layout, edit last_drags, cell, piece.onward()) }
   }
 
   for cell, piece in level.model.pieces {
     :switch(switch) = piece else continue
     for exit in [switch.onward, switch.turn] {
       if layout.exits(cell).has(exit) { continue }
-      drag_out(edit layout, cell, exit)
+      drag_out(edit layout, edit last_drags, cell, exit)
     }
 
     if layout.pieces.get(cell) != piece { _ = apply(edit layout, cell, tool_for(piece)) }
@@ -60,8 +60,8 @@ test "every par can be reached by drags and clicks" {
   expect layout == level.model
 }
 
-fn drag_out(edit layout: Layout, cell: Cell, heading: Heading) {
+fn drag_out(edit layout: Layout, edit last_drags: LastDrags, cell: Cell, heading: Heading) {
   var stroke = Stroke(cell)
   stroke.reach(cell.toward(heading))
-  draw(edit layout, stroke)
+  draw(edit layout, edit last_drags, stroke)
 }

@@ -24,7 +24,7 @@ pub view Help(on.close) {
           <li>"Click to place the tool in hand. Click again to turn the piece."</li>
           <li>
             "A switch sends its own paper along the large arrow, and the rest along the small one. "
-            "Drag belts out of it to aim them, and click it again to swap them."
+            "The last two belts that you drag out of it aim them. Click it again to swap them."
           </li>
           <li>"Wrappers stand only in the yard. A parcel holds {max_layers} layers at most."</li>
           <li>"The right button erases."</li>

@@ -2,7 +2,7 @@
 import storage
 import extra/undo
 import widgets/toasts
-import ../rules/building { Stroke, Tool }
+import ../rules/building { LastDrags, Stroke, Tool }
 import ../rules/floor { Floor }
 import ../rules/grid { Cell }
 import ../rules/layout { Layout }
@@ -40,13 +40,18 @@ pub helper workshop(level: Level, on.change) {
   pub var tool = Tool.belt
   var history = undo.History<Layout>.new(max_steps: 200)
   var press: Press? = none
+  var last_drags = LastDrags()
 
   pub live can_undo = @history.can_undo()
   pub live can_redo = @history.can_redo()
   pub live is_pressed = @press is not none
 
   // A drag shows at once, but it isn't part of the layout until it's let go.
-  pub live preview = if @press is some(press) { drawn(@layout, press.stroke) } else { @layout }
+  pub live preview = if @press is some(press) {
+    drawn(@layout, copy @last_drags, press.stroke)
+  } else {
+    @layout
+  }
 
   pub fn pick(chosen: Tool) { @tool = chosen }
 
@@ -77,24 +82,36 @@ pub helper workshop(level: Level, on.change) {
     commit(next)
   }
 
-  pub fn draw(stroke: Stroke) { commit(drawn(@layout, stroke)) }
+  pub fn draw(stroke: Stroke) {
+    var next = copy @layout
+    building.draw(edit next, edit @last_drags, stroke)
+    commit(next)
+  }
 
-  pub fn replace_layout(next: Layout) { commit(next) }
+  pub fn replace_layout(next: Layout) {
+    @last_drags.clear()
+    commit(next)
+  }
 
   pub fn clear() { replace_layout(Layout(level.floor())) }
 
   pub fn undo() {
     cancel_press()
-    if @history.undo(edit @layout) { save() }
+    if not @history.undo(edit @layout) { return }
+    @last_drags.clear()
+    save()
   }
 
   pub fn redo() {
     cancel_press()
-    if @history.redo(edit @layout) { save() }
+    if not @history.redo(edit @layout) { return }
+    @last_drags.clear()
+    save()
   }
 
   fn commit(next: Layout) {
     if next == @layout { return }
+    @last_drags.retain((cell, _) => next.pieces.get(cell) is some(:switch(_)))
     @history.record(replace(edit @layout, next))
     save()
   }
@@ -122,6 +139,7 @@ pub helper workshop(level: Level, on.change) {
     cancel_press()
     @layout = @slot.value.restore(level.floor())
     @history.clear()
+    @last_drags.clear()
     on.change()
   }
 }
@@ -132,7 +150,7 @@ fn loss(saved: SavedLayout, floor: Floor) -> Str? {
   "this floor is missing some pieces"
 }
 
-fn drawn(take layout: Layout, stroke: Stroke) -> Layout {
-  building.draw(edit layout, stroke)
+fn drawn(take layout: Layout, take last_drags: LastDrags, stroke: Stroke) -> Layout {
+  building.draw(edit layout, edit last_drags, stroke)
   layout
 }

@@ -124,8 +124,11 @@ fn first_step(from: Cell, to: Cell) -> Heading {
   if dy > 0 { :down } else { :up }
 }
 
+// For each switch that a drag has left, the side by which the last one did.
+pub type LastDrags = Map<Cell, Heading>
+
 // Lays belts along a stroke. The machines that it passes through stay, and are turned to follow it.
-pub fn draw(edit layout: Layout, stroke: Stroke) {
+pub fn draw(edit layout: Layout, edit last_drags: LastDrags, stroke: Stroke) {
   claim identical(layout.floor, old layout.floor)
 
   if stroke.is_erasing {
@@ -136,7 +139,8 @@ pub fn draw(edit layout: Layout, stroke: Stroke) {
   for i in 1..stroke.cells.size {
     (from, to) = (stroke.cells[i - 1], stroke.cells[i])
     heading = from.heading_to(to) else panic("a stroke has a gap")
-    layout.place(from, led(layout, from, heading))
+    layout.place(from, led(layout, from, heading, last_drags.get(from)))
+    if layout.pieces.get(from) is some(:switch(_)) { last_drags[from] = heading }
 
     // A belt that's joined keeps its way, unless the two would meet head on.
     if layout.pieces.get(to) is none or layout.pieces.get(to) == Piece.belt(heading.opposite()) {
@@ -145,15 +149,30 @@ pub fn draw(edit layout: Layout, stroke: Stroke) {
   }
 }
 
-// The piece on this square once a belt has been drawn out of it. A switch gives up the exit that's
-// of less use.
-fn led(layout: Layout, cell: Cell, heading: Heading) -> Piece {
+// The piece on this square once a belt has been drawn out of it. A switch keeps the exit that was
+// last dragged out of it. If there's none, it gives up the one that's of less use.
+fn led(layout: Layout, cell: Cell, heading: Heading, last_drag: Heading?) -> Piece {
+  claim result.exits().has(heading)
+
+  // The parcels that went by the last drag's side still do, and the others go by the new one.
+  claim if layout.pieces.get(cell) is some(:switch(was)) and last_drag is some(side) {
+    every outermost: Paper? {
+      if Piece.switch(was).exits().has(side) and not Piece.switch(was).exits().has(heading) {
+        result.exit(outermost)
+          == if Piece.switch(was).exit(outermost) == side { side } else { heading }
+      }
+    }
+  }
+
   piece = layout.pieces.get(cell) else return :belt(heading)
   :switch(switch) = piece else return facing(piece, heading)
   if piece.exits().has(heading) { return piece }
-  if appeal(layout, cell, switch.onward) < appeal(layout, cell, switch.turn) {
-    return :switch(Switch { ..switch, onward: heading })
+  keeps_turn = if last_drag is some(side) {
+    side == switch.turn
+  } else {
+    appeal(layout, cell, switch.onward) < appeal(layout, cell, switch.turn)
   }
 
+  if keeps_turn { return :switch(Switch { ..switch, onward: heading }) }
   :switch(Switch { ..switch, turn: heading })
 }

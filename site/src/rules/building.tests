@@ -6,10 +6,12 @@ const floor = read_floor("""
   .  .  .  .  ~  rA
   """)
 
+// Each of these is like the first drag after the floor is opened.
 fn drag(edit layout: Layout, corners: [(Int, Int)], is_erasing: Bool = false) {
   var stroke = Stroke(Cell { x: corners[0].0, y: corners[0].1 }, is_erasing: is_erasing)
   for (x, y) in corners { stroke.reach(Cell { x, y }) }
-  draw(edit layout, stroke)
+  var last_drags = LastDrags()
+  draw(edit layout, edit last_drags, stroke)
 }
 
 fn click(edit layout: Layout, x: Int, y: Int, tool: Tool) {
@@ -100,4 +102,20 @@ test "no drag ever removes a machine" (corners: List<(Near, Near)>) {
   var layout = drawn("+r> ?gv> / 1 -> ?_^v")
   drag(edit layout, [(1, 1)] + corners.map(((x, y)) => (Int(x), Int(y))))
   expect layout.pieces.count((_, piece) => piece is not :belt(_)) == 4
+}
+
+// Each drag may come after a click that swaps the exits.
+test "the last two sides that were dragged out of a switch are its exits" (
+  drags: List<(Heading, Bool)>,
+) {
+  var layout = drawn(". / 1 > ?gv> >"), last_drags = LastDrags(), sides = List<Heading>()
+  cell = Cell { x: 2, y: 1 }
+  for (side, swaps_first) in drags {
+    if swaps_first { click(edit layout, 2, 1, :switch(Paper.green)) }
+    var stroke = Stroke(cell)
+    stroke.reach(cell.toward(side))
+    draw(edit layout, edit last_drags, stroke)
+    if sides.last() != side { sides.push(side) }
+    expect sides[max(sides.size - 2, 0)..].all(dragged => layout.exits(cell).has(dragged))
+  }
 }
