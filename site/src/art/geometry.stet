@@ -1,4 +1,5 @@
 // Where things go in a drawing of a floor.
+import page { Rect }
 import ../rules/floor { Floor }
 import ../rules/grid { Cell, Heading }
 
@@ -10,21 +11,21 @@ pub fn width(floor: Floor) -> Int { floor.width * square + 2 * margin }
 pub fn height(floor: Floor) -> Int { floor.height * square + 2 * margin }
 
 // The origin is the middle of the top left square.
-pub fn view_box(floor: Floor) -> Text {
-  corner = -margin - square / 2
-  "{corner} {corner} {width(floor)} {height(floor)}"
+const corner = -margin - square / 2
+
+pub fn view_box(floor: Floor) -> Text { "{corner} {corner} {width(floor)} {height(floor)}" }
+
+pub fn bounds(floor: Floor) -> Rect {
+  Rect { x: F64(corner), y: F64(corner), width: F64(width(floor)), height: F64(height(floor)) }
 }
 
-// The square that's nearest to the pointer, for an event on the floor's <svg>.
-pub fn cell_under(floor: Floor, event: PointerEvent) -> Cell {
-  Cell {
-    x: nearest_square(event.x / event.width * F64(width(floor)), floor.width),
-    y: nearest_square(event.y / event.height * F64(height(floor)), floor.height),
-  }
+// The square that's nearest to a point of the drawing.
+pub fn nearest_cell(floor: Floor, x: F64, y: F64) -> Cell {
+  Cell { x: nearest_square(x, floor.width), y: nearest_square(y, floor.height) }
 }
 
-fn nearest_square(distance: F64, count: Int) -> Int {
-  ((distance - F64(margin)) / F64(square)).floor().to_int_clamped(0, count - 1)
+fn nearest_square(position: F64, count: Int) -> Int {
+  (position / F64(square) + 0.5).floor().to_int_clamped(0, count - 1)
 }
 
 pub fn translate(cell: Cell) -> Text { "translate({cell.x * square} {cell.y * square})" }

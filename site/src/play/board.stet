@@ -1,4 +1,5 @@
 // The floor as something to build on.
+import extra/zoomable/buttons
 import ../art/geometry
 import ../art/machines { Machine }
 import ../art/plan { Activity, Plan }
@@ -8,6 +9,7 @@ import ../rules/grid { Cell, Heading }
 import ../rules/level { Level }
 import ../rules/trip { travel }
 import ./playback { playback }
+import ./viewport { Viewport }
 import ./words
 import ./workshop { workshop }
 
@@ -16,6 +18,7 @@ const right_button = 2
 
 pub view Board(level: Level, shop: workshop, run: playback, shows_the_way: Bool) {
   var cursor = level.parcels[0].origin
+  var viewport = Viewport(level.floor())
   var is_hovered = false
   var is_keyed = false  // Whether it was a key that last moved the cursor.
   var pointer_id = 0    // A second finger is ignored while the first is down.
@@ -25,12 +28,12 @@ pub view Board(level: Level, shop: workshop, run: playback, shows_the_way: Bool)
   fn press(event: PointerEvent) {
     if shop.is_pressed or not [main_button, right_button].has(event.button) { return }
     @pointer_id = event.id
-    shop.press_on(geometry.cell_under(@floor, event), event.button == right_button)
+    shop.press_on(@viewport.cell_under(event), event.button == right_button)
   }
 
   fn move(event: PointerEvent) {
     if shop.is_pressed and event.id != @pointer_id { return }
-    cell = geometry.cell_under(@floor, event)
+    cell = @viewport.cell_under(event)
     (@cursor, @is_hovered, @is_keyed) = (cell, not event.touch, false)
     shop.drag_to(cell)
   }
@@ -73,7 +76,7 @@ pub view Board(level: Level, shop: workshop, run: playback, shows_the_way: Bool)
     <svg
       id="board"
       class.rolling={run.is_playing}
-      viewBox={geometry.view_box(@floor)}
+      viewBox={@viewport.view_box()}
       role="application"
       tabindex="0"
       class.pointed={@is_hovered or @is_keyed}
@@ -99,7 +102,14 @@ pub view Board(level: Level, shop: workshop, run: playback, shows_the_way: Bool)
       <Traffic layout={shop.layout} batch={run.batch} time={run.time}/>
     </svg>
   </div>
-  <p class="caption">{words.tool_help(shop.tool)}</p>
+  <div class="footer">
+    <p class="caption">{words.tool_help(shop.tool)}</p>
+    <buttons.Buttons
+      can_zoom_in={@viewport.can_zoom_in()}
+      can_zoom_out={@viewport.is_zoomed()}
+      on.zoom={@viewport.zoom_step(value)}
+    />
+  </div>
   <p class="sr-only" aria-live="polite">
     if @is_keyed { {words.square(shop.layout, @cursor)} }
   </p>

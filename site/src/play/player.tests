@@ -76,3 +76,33 @@ pub fn nearly_solve_third_floor(tab: BrowserTab) {
   place(tab, "Switch for green", 11, 3)
   drag(tab, [(11, 3), (11, 5)])
 }
+
+pub fn open_on_phone(number: Int) -> BrowserTab {
+  tab = open_floor(number)
+  tab.resize(360, 740)
+  tab
+}
+
+// The squares that have a piece in what's saved, by column and then by row.
+pub fn saved_cells(tab: BrowserTab, number: Int) -> List<(Int, Int)> {
+  text = tab.stored(:unsent, "wrapped.floor.{levels.all[number - 1].id}") else return []
+  json.decode<SavedLayout>(text).pieces.map(placed => (placed.cell.x, placed.cell.y)).sorted()
+}
+
+// The left, top, width and height of the part of the drawing that's in the frame.
+pub fn view_box(tab: BrowserTab) -> List<F64> {
+  text = tab.attribute(css("#board"), "viewBox") else panic("the floor has no viewBox")
+  text.words().list().map(word => word.to_float() else panic("that isn't a number"))
+}
+
+// In pixels.
+pub fn square_size(tab: BrowserTab) -> F64 {
+  60.0 * tab.bounding_box(css("#board")).width / view_box(tab)[2]
+}
+
+// Whether the whole of this square is in the frame.
+pub fn shows(tab: BrowserTab, x: Int, y: Int) -> Bool {
+  box = view_box(tab)
+  (left, top) = (F64(60 * x - 30) - box[0], F64(60 * y - 30) - box[1])
+  0.0 <= left <= box[2] - 60.0 and 0.0 <= top <= box[3] - 60.0
+}

@@ -1,0 +1,62 @@
+// The part of a floor that's in its frame. The frame has the floor's shape, so at a scale of 1 the
+// whole floor fills it.
+import page { Rect }
+import extra/gestures { Motion }
+import extra/zoomable/zoom { Extent, Zoom }
+import ../art/geometry
+import ../rules/floor { Floor }
+import ../rules/grid { Cell }
+
+// Doubling would skip the sizes at which a finger can build and still see a few rows.
+const step = 1.5
+const most_scale = step * step * step
+
+// `whole` and `shown` are in the drawing's units.
+pub type Viewport { floor: Floor, whole: Rect, zoom: Zoom }
+
+pub fn Viewport.new(floor: Floor) -> Viewport {
+  Viewport { floor, whole: geometry.bounds(floor), zoom: Zoom.new() }
+}
+
+pub fn Viewport.can_zoom_in(self) -> Bool { @zoom.scale < most_scale }
+
+pub fn Viewport.is_zoomed(self) -> Bool { @zoom.scale > 1.0 }
+
+pub fn Viewport.shown(self) -> Rect {
+  (width, height) = (@whole.width / @zoom.scale, @whole.height / @zoom.scale)
+  Rect {
+    x: @whole.x + @zoom.x * @whole.width - width / 2.0,
+    y: @whole.y + @zoom.y * @whole.height - height / 2.0,
+    width,
+    height,
+  }
+}
+
+pub fn Viewport.view_box(self) -> Text {
+  box = @shown()
+  "{box.x} {box.y} {box.width} {box.height}"
+}
+
+// The square that's nearest to the pointer, for an event on the floor's <svg>. A drag that leaves
+// the frame stays at its edge, so that nothing is built out of sight.
+pub fn Viewport.cell_under(self, event: PointerEvent) -> Cell {
+  box = @shown()
+  geometry.nearest_cell(
+    @floor,
+    box.x + (event.x / event.width).clamp(0.0, 1.0) * box.width,
+    box.y + (event.y / event.height).clamp(0.0, 1.0) * box.height,
+  )
+}
+
+// The motion is in the pixels of a frame of this size.
+pub fn Viewport.follow(edit self, motion: Motion, width: F64, height: F64) {
+  @zoom.follow(motion, Extent(width, width), Extent(height, height), most_scale)
+}
+
+// Zooms by one step about the middle of the frame: in if `asked` is over 1, and otherwise out. If
+// it's 0, the whole floor shows.
+pub fn Viewport.zoom_step(edit self, asked: F64) {
+  scale = if asked > 1.0 { step } else if asked > 0.0 { 1.0 / step } else { 0.0 }
+  (width, height) = (@whole.width, @whole.height)
+  @follow(Motion { x: width / 2.0, y: height / 2.0, scale }, width, height)
+}

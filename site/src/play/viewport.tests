@@ -1,0 +1,101 @@
+import test_tabs { BrowserTab, css }
+import ../levels/levels
+import ./player {
+  drag, open_floor, open_on_phone, saved_cells, shows, solve_first_floor, square_size, start_drag,
+}
+
+with test_tabs
+
+type Change = zoom(x: u8, y: u8, tenths: u8) | pan(dx: i8, dy: i8) | step(is_in: Bool)
+
+fn after(floor: Floor, changes: [Change]) -> Viewport {
+  var viewport = Viewport(floor)
+  for change in changes {
+    match change {
+      :zoom(x, y, tenths) =>
+        viewport.follow(Motion { x: F64(x), y: F64(y), scale: F64(tenths) / 10.0 }, 255.0, 255.0)
+      :pan(dx, dy) =>
+        viewport.follow(Motion { x: 0.0, y: 0.0, dx: F64(dx), dy: F64(dy) }, 255.0, 255.0)
+      :step(is_in) => viewport.zoom_step(if is_in { 2.0 } else { 0.5 })
+    }
+  }
+
+  viewport
+}
+
+test "the frame never leaves the floor, and one step shows all of it again" (
+  changes: List<Change>,
+) {
+  floor = levels.all[9].floor()
+  var viewport = after(floor, changes)
+  (box, whole) = (viewport.shown(), geometry.bounds(floor))
+  expect whole.x - 0.001 <= box.x and box.x + box.width <= whole.x + whole.width + 0.001
+  expect whole.y - 0.001 <= box.y and box.y + box.height <= whole.y + whole.height + 0.001
+  viewport.zoom_step(0.0)
+  expect viewport.shown() == whole and not viewport.is_zoomed()
+}
+
+test "the steps in and out end where they should" {
+  floor = levels.all[9].floor()
+  (zoom_in, zoom_out) = (Change.step(true), Change.step(false))
+  expect not after(floor, [zoom_in, zoom_in, zoom_in, zoom_out, zoom_in]).can_zoom_in()
+  expect not after(floor, List.filled(3, zoom_in) + List.filled(3, zoom_out)).is_zoomed()
+}
+
+test "on a phone, every floor opens whole, and zooms until a square is 44 pixels" {
+  set_time_limit(5m)
+  tab = open_on_phone(each(1..=10))
+  expect tab.is_disabled("Zoom out") and tab.is_disabled("Show all")
+  frame = tab.bounding_box(css("#board"))
+  expect not tab.bounding_box(css(".zoomable-buttons")).overlaps(frame)
+  for _ in 0..2 { tab.click("Zoom in") }
+  expect square_size(tab) >= 44.0 and tab.bounding_box(css("#board")) == frame
+}
+
+test "the buttons cover no square, and the floor doesn't move when the caption changes" {
+  tab = open_floor(10)
+  tab.resize(each(600, 930, 1024, 1160, 1350), 640)
+  frame = tab.bounding_box(css("#board"))
+  expect not tab.bounding_box(css(".zoomable-buttons")).overlaps(frame)
+  tab.click("Switch for green")
+  expect tab.bounding_box(css("#board")) == frame
+}
+
+test "at each zoom, a click and a drag build on the squares under the pointer" {
+  tab = open_floor(10)
+  for _ in 0..each(0..=3) { tab.click("Zoom in") }
+
+  // These are just inside the corners of the square at 7, 4.
+  for (x, y) in [(392.0, 212.0), (448.0, 268.0)] {
+    tab.point_at(css("#board"), x, y)
+    tab.pointer_down()
+    tab.pointer_up()
+    expect saved_cells(tab, 10) == [(7, 4)]
+  }
+
+  drag(tab, [(6, 3), (8, 3)])
+  expect saved_cells(tab, 10) == [(6, 3), (7, 3), (7, 4), (8, 3)]
+}
+
+test "a drag that leaves the frame builds nothing out of sight" {
+  tab = open_on_phone(10)
+  for _ in 0..3 { tab.click("Zoom in") }
+  expect shows(tab, 7, 4) and not shows(tab, 7, 6)
+  drag(tab, [(7, 4), (7, 7)])
+  expect saved_cells(tab, 10) == [(7, 4), (7, 5)]
+}
+
+test "zooming leaves the layout, the run and Undo alone, and the next floor opens whole" {
+  tab = open_floor(1)
+  solve_first_floor(tab)
+  tab.click("Skip to the end")
+  built = saved_cells(tab, 1)
+  for button in ["Zoom in", "Zoom in", "Zoom out", "Show all", "Zoom in"] { tab.click(button) }
+  expect saved_cells(tab, 1) == built and tab.is_visible("All 3 delivered, for $22.")
+  tab.click("Undo")
+  expect player.pieces(tab) == [8, 1, 0, 0] and tab.is_enabled("Show all")
+  tab.click("Redo")
+  tab.click("Skip to the end")
+  tab.click("Next floor")
+  expect tab.is_disabled("Show all")
+}
