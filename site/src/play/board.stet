@@ -8,6 +8,7 @@ import ../rules/building { Stroke }
 import ../rules/grid { Cell, Heading }
 import ../rules/level { Level }
 import ../rules/trip { travel }
+import ./fingers { fingers }
 import ./playback { playback }
 import ./viewport { Viewport }
 import ./words
@@ -16,22 +17,26 @@ import ./workshop { workshop }
 const main_button = 0
 const right_button = 2
 
-pub view Board(level: Level, shop: workshop, run: playback, shows_the_way: Bool) {
+pub view Board(level: Level, shop: workshop, run: playback, hand: fingers, shows_the_way: Bool) {
   var cursor = level.parcels[0].origin
   var viewport = Viewport(level.floor())
   var is_hovered = false
   var is_keyed = false  // Whether it was a key that last moved the cursor.
-  var pointer_id = 0    // A second finger is ignored while the first is down.
+  var pointer_id = 0    // Whose press it is.
 
   live floor = level.floor()
+  live is_busy = shop.is_pressed or hand.is_pinching
 
   fn press(event: PointerEvent) {
-    if shop.is_pressed or not [main_button, right_button].has(event.button) { return }
+    // A hand that rests on the screen doesn't interrupt a pen or a mouse.
+    if event.touch and (hand.is_touching or not shop.is_pressed) { hand.land_on_floor(event) }
+    if @is_busy or not [main_button, right_button].has(event.button) { return }
     @pointer_id = event.id
     shop.press_on(@viewport.cell_under(event), event.button == right_button)
   }
 
   fn move(event: PointerEvent) {
+    if hand.move(event) is some(motion) { @viewport.follow(motion, event.width, event.height) }
     if shop.is_pressed and event.id != @pointer_id { return }
     cell = @viewport.cell_under(event)
     (@cursor, @is_hovered, @is_keyed) = (cell, not event.touch, false)
@@ -57,7 +62,7 @@ pub view Board(level: Level, shop: workshop, run: playback, shows_the_way: Bool)
   }
 
   fn press_key(event: KeyEvent) {
-    if shop.is_pressed or event.ctrl or event.alt or event.meta { return }
+    if @is_busy or event.ctrl or event.alt or event.meta { return }
     match event.key {
       "ArrowUp" => step(:up, event.shift)
       "ArrowRight" => step(:right, event.shift)

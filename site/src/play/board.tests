@@ -46,14 +46,11 @@ test "a drag that goes out and comes back builds nothing" {
   expect pieces(tab) == [0, 0, 0, 0]
 }
 
-test "a touch that's interrupted builds nothing, and a second finger is ignored" {
+test "a touch that's interrupted builds nothing" {
   tab = open_floor(1)
   board = css("#board")
   tab.finger_down(board, 60.0, 60.0)
   tab.finger_move(board, 120.0, 60.0)
-  tab.finger_down(board, 420.0, 120.0, finger: 2)
-  tab.finger_move(board, 480.0, 120.0, finger: 2)
-  tab.finger_up(finger: 2)
   expect pieces(tab) == [2, 0, 0, 0]
   tab.cancel_touch()
   expect pieces(tab) == [0, 0, 0, 0] and tab.is_disabled("Undo")

@@ -5,6 +5,7 @@ import ../rules/bill { Bill }
 import ../rules/level { Level }
 import ./board { Board }
 import ./commands { Action }
+import ./fingers { fingers }
 import ./header { Header }
 import ./help { Help, Hint }
 import ./inspector { Inspector }
@@ -27,6 +28,7 @@ pub view Screen(number: Int, level: Level) {
   live score = bill.score(@shop.layout, @batch)
   live best = kept(level)
   live run = playback(@batch, on.finish: if @score is not none { @best.record(@shop.layout) })
+  live hand = fingers(on.pinch: @shop.cancel_press())
   var listener = shortcuts.Listener()
   var overlay: Overlay? = none
 
@@ -49,6 +51,9 @@ pub view Screen(number: Int, level: Level) {
   <div
     class="screen"
     on.keydown={if @listener.press(event, commands.all) is some(id) { perform(id) }}
+    on.pointerdown={@hand.land_anywhere(event)}
+    on.pointerup={@hand.lift(event)}
+    on.pointercancel={@hand.lift(event)}
   >
     <title>"{level.title} · Wrapped at Every Border"</title>
     <Header
@@ -68,7 +73,7 @@ pub view Screen(number: Int, level: Level) {
           }
         </div>
       </div>
-      <Board level={level} shop={@shop} run={@run} shows_the_way={number == 1}/>
+      <Board level={level} shop={@shop} run={@run} hand={@hand} shows_the_way={number == 1}/>
       <Toolbox level={level} shop={@shop}/>
       <Transport run={@run}/>
     </main>
