@@ -60,3 +60,18 @@ pub fn Viewport.zoom_step(edit self, asked: F64) {
   (width, height) = (@whole.width, @whole.height)
   @follow(Motion { x: width / 2.0, y: height / 2.0, scale }, width, height)
 }
+
+// Pans as little as it takes to show this square, and a bit of those round it.
+pub fn Viewport.bring_into_view(edit self, cell: Cell) {
+  box = @shown()
+  dx = overshoot(cell.x, box.x, box.width) * @zoom.scale
+  dy = overshoot(cell.y, box.y, box.height) * @zoom.scale
+  @follow(Motion { x: 0.0, y: 0.0, dx: -dx, dy: -dy }, @whole.width, @whole.height)
+}
+
+// How far past the end of a span this row or column reaches. It's negative if it's before the
+// start.
+fn overshoot(line: Int, start: F64, size: F64) -> F64 {
+  (middle, reach) = (F64(line * geometry.square), 0.75 * F64(geometry.square))
+  max(middle + reach - (start + size), 0.0) + min(middle - reach - start, 0.0)
+}

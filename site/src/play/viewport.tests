@@ -2,6 +2,7 @@ import test_tabs { BrowserTab, css }
 import ../levels/levels
 import ./player {
   drag, open_floor, open_on_phone, saved_cells, shows, solve_first_floor, square_size, start_drag,
+  view_box,
 }
 
 with test_tabs
@@ -33,6 +34,16 @@ test "the frame never leaves the floor, and one step shows all of it again" (
   expect whole.y - 0.001 <= box.y and box.y + box.height <= whole.y + whole.height + 0.001
   viewport.zoom_step(0.0)
   expect viewport.shown() == whole and not viewport.is_zoomed()
+}
+
+test "any square can be brought into view, at the same zoom" (changes: List<Change>, x: u8, y: u8) {
+  var viewport = after(levels.all[9].floor(), changes)
+  (cell, before) = (Cell { x: x % 15, y: y % 9 }, viewport.shown())
+  viewport.bring_into_view(cell)
+  box = viewport.shown()
+  expect box.x <= F64(60 * cell.x - 30) and F64(60 * cell.x + 30) <= box.x + box.width
+  expect box.y <= F64(60 * cell.y - 30) and F64(60 * cell.y + 30) <= box.y + box.height
+  expect box.width == before.width
 }
 
 test "the steps in and out end where they should" {
@@ -98,4 +109,70 @@ test "zooming leaves the layout, the run and Undo alone, and the next floor open
   tab.click("Skip to the end")
   tab.click("Next floor")
   expect tab.is_disabled("Show all")
+}
+
+test "the wheel pans as far as the floor's edge, and a click then builds under the pointer" {
+  tab = open_floor(10)
+  for _ in 0..2 { tab.click("Zoom in") }
+  tab.scroll_by(css("#board"), 5000.0, 5000.0)
+  expect shows(tab, 14, 8) and not shows(tab, 7, 4) and tab.is_disabled("Undo")
+  drag(tab, [(13, 6)])
+  expect saved_cells(tab, 10) == [(13, 6)]
+  tab.scroll_by(css("#board"), -5000.0, -5000.0)
+  expect shows(tab, 0, 0)
+}
+
+test "the wheel scrolls the page while the whole floor shows" {
+  tab = open_on_phone(10)
+  (frame, size) = (tab.bounding_box(css("#board")), square_size(tab))
+  tab.scroll_by(css("#board"), 0.0, 100.0)
+  expect tab.bounding_box(css("#board")).y < frame.y and square_size(tab) == size
+}
+
+test "the wheel doesn't move the floor under a press" {
+  tab = open_floor(10)
+  tab.click("Zoom in")
+  before = view_box(tab)
+  start_drag(tab, [(7, 4)])
+  tab.scroll_by(css("#board"), 0.0, 100.0)
+  tab.pointer_up()
+  expect view_box(tab) == before and saved_cells(tab, 10) == [(7, 4)]
+}
+
+test "the keyboard's cursor stays in view as it moves, and as the floor is zoomed" {
+  tab = open_on_phone(10)
+  for key in ["+", "+", "+"] { tab.press_in(css("#board"), key) }
+  expect shows(tab, 0, 1) and tab.is_disabled("Zoom in")
+  for x in 1..=14 {
+    tab.press("right")
+    expect shows(tab, x, 1)
+  }
+
+  for _ in 0..7 { tab.press("down") }
+  tab.press("-")
+  expect shows(tab, 14, 8) and tab.is_enabled("Zoom in")
+  tab.press("0")
+  expect tab.is_disabled("Show all")
+  tab.press_in("Zoom in", "enter")
+  expect shows(tab, 14, 8) and not shows(tab, 0, 0) and tab.is_disabled("Undo")
+}
+
+test "tabbing to a zoomed floor shows the cursor, but a tap at its edge doesn't move it" {
+  tab = open_floor(10)
+  for _ in 0..3 { tab.click("Zoom in") }
+  before = view_box(tab)
+  if each(true, false) {
+    tab.press("shift+tab")
+    expect tab.is_focused(css("#board")) and shows(tab, 0, 1)
+  } else {
+    tab.finger_down(css("#board"), 420.0, 165.0)
+    tab.finger_up()
+    expect view_box(tab) == before and saved_cells(tab, 10) == [(7, 3)]
+  }
+}
+
+test "how to play explains zooming and panning" {
+  tab = open_floor(1)
+  tab.click("How to play")
+  expect tab.is_visible("Zooming and panning")
 }

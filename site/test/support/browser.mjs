@@ -113,7 +113,9 @@ export async function openTab(browser, url) {
   }
 
   return {
+    ask,
     until,
+    mouse: (event) => send("Input.dispatchMouseEvent", event),
     click: (selector) => until(`(${find(selector)}.click(), true)`),
     shows: (selector, text) => until(`${find(selector)}.textContent === ${JSON.stringify(text)}`),
     has: (selector, count) =>
