@@ -42,6 +42,15 @@ test "an earlier version's tab is followed until this one has saved that floor" 
   expect pieces(tab) == [0, 0, 0, 0]
 }
 
+test "a tab that missed a floor being cleared doesn't bring an earlier version's layout back" {
+  tab = open_floor(1)
+  tab.store(:local, layout_key, saved_text(1, spare_belt))
+  tab.store(:unsent, layout_key, saved_text(1, "."), is_heard: false)
+  make(tab, :lay_belt)
+  expect pieces(tab) == [0, 0, 0, 0] and tab.stored(:unsent, layout_key) == saved_text(1, ".")
+  expect tab.is_visible("Another tab had changed this floor, so your move wasn't made.")
+}
+
 test "an earlier version's tab can lower a best, but can't raise or drop one" {
   tab = open_built_floor(1, spare_belt)
   tab.store(:local, bests_key, `{"by_floor":{"last-on":46,"two-doors":60}}`)

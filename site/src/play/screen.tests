@@ -98,6 +98,7 @@ test "a layout that has gone from storage is saved again at the next move" {
   solve_first_floor(tab)
   tab.store(:unsent, "wrapped.floor.first-border", none, is_heard: false)
   drag(tab, [(6, 0), (7, 0)])
+  expect pieces(tab) == [9, 1, 1, 0] and tab.is_enabled("Undo")
   tab.reload()
   expect pieces(tab) == [9, 1, 1, 0]
 }
