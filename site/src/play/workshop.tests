@@ -44,6 +44,17 @@ test "a move is saved, but never over a layout that this tab hasn't shown" (step
   }
 }
 
+test "after any move in a tab that missed a change, the floor shows what's saved" {
+  set_time_limit(5m)
+  tab = open_floor(1)
+  for move in [Move.lay_belt, Move.lay_belt, Move.lay_belt, Move.undo] { make(tab, move) }
+  missed = each(some(unwrappers(1)), some(unwrappers(0)), none)
+  tab.store(:unsent, key, missed, is_heard: false)
+  make(tab, each(Move.all))
+  expect pieces(tab) == saved_pieces(tab)
+  if missed is not none { expect tab.stored(:unsent, key) == missed }
+}
+
 fn make(tab: BrowserTab, move: Move) {
   match move {
     :lay_belt => tab.press_in(css("#board"), "shift+right")
