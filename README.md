@@ -51,7 +51,7 @@ if it's undamaged, and delivers every parcel for exactly the best that's shown. 
 layout, such as one from an earlier version, keeps its stars, and gains one from the first run that
 equals or beats it.
 
-Tabs share what's saved, and a tab that's behind doesn't save over another's pieces. If it missed a
+Tabs share what's saved, and a tab that's behind doesn't save over another's work. If it missed a
 save, it catches up at your next move, and tells you that the move wasn't made. If it fell behind
 because its own save failed, it says that it can't save that floor, until it's reloaded.
 

@@ -1,4 +1,5 @@
 // The layout that the player is building on one floor, and the gesture that's under way.
+import page { Storage }
 import storage
 import extra/undo
 import widgets/toasts
@@ -116,12 +117,19 @@ pub helper workshop(level: Level, on.change) {
     save()
   }
 
-  // A tab can miss another's save, so this never replaces pieces that the player wasn't shown.
+  // A tab can miss another's save, so this never replaces a layout that the player wasn't shown.
   fn save() {
     (shown, next) = (copy @slot.value, SavedLayout.of(@layout))
+
+    // A save that has gone, as when the browser's data is erased, isn't another tab's work.
+    if @slot.found is not none and Storage.get(:unsent, @key) is none {
+      @slot.set(next)
+      return on.change()
+    }
+
     @earlier.read_again()
     is_behind = @slot.change(newest => {
-      if newest != shown and not newest.pieces.is_empty() { return true }
+      if newest != shown { return true }
       newest = copy next
       false
     })
