@@ -127,6 +127,10 @@ The money:
 - Recording a layout changes a best only if it delivers that floor's whole batch, for less than any
   best that's there. The best is then that bill, and the other floors' are left alone. So recording
   never raises a best or drops one.
+- Merging two sets of bests gives each floor the lower of the two, and drops none. No best is negative.
+- A kept layout is offered if, and only if, it was read whole and delivers every parcel for exactly
+  the best. A run replaces it if, and only if, that run earns the best and the kept layout isn't
+  offered. Reading it from its text is only tested.
 
 Building:
 
@@ -134,6 +138,9 @@ Building:
   of stock. That includes a layout that's read from storage.
 - A click or a drag never changes the floor itself.
 - A drag's path reaches the square that it's pulled to, without skipping any.
+- Given the side that was last dragged out of a switch, a drag by a new side leaves the parcels that
+  went that way as they were, and sends the others by the new side. Remembering which side that is,
+  and forgetting it, are only tested.
 - A layout that's turned into its saved list of pieces, and back, has the same pieces.
 
 ### Where the proofs stop
@@ -141,7 +148,8 @@ Building:
 - They're about the rules, and not about the page. That the page passes them the right layout and
   tick, and draws their answers, is only tested.
 - Nothing is proved about keeping layouts and bests in the browser. When the page records a best, and
-  that nothing else in it changes one, are only tested.
+  that nothing else in it changes one, are only tested. So is that the page offers a kept layout for
+  the same best that it shows.
 - Apart from a single trip, they say nothing of a call that panics, as it would if a sum overflowed.
 
 ## What's checked as it runs
@@ -154,6 +162,11 @@ Building:
 - Reading the floors from their drawings, that each parcel starts in a chute, and that each floor's
   par can be reached with drags and clicks.
 - What gestures build, undo, and saving as text, including from two tabs of which one is behind.
+- Opening an earlier version's saves, and reading damaged ones.
+- That saves outlast a crash, by page tests that imitate one, and by
+  [a script](site/test/killed-after-a-win.mjs) that kills Chromium.
+- Zooming and panning, and that a click or a drag builds under the pointer at each zoom. The fingers
+  are Chromium's simulated ones, and [a script](site/test/panned-with-a-mouse.mjs) tries the mouse.
 - All that the page draws and says. Page tests read back the manifest with every kind of fate, the
   bill with its counts of pieces, the bests, the cutaway and parts of the floor, and compare them with
   answers that were worked out by hand.
@@ -170,7 +183,8 @@ Building:
 | play/ | The screen for one floor, and its state |
 | home/ | The front page |
 
-Of Stet's parts, it uses the look, data_table, undo, icons, dialog, toasts, tooltips and shortcuts.
-It leaves out zoomable, since a drag on the floor lays belts and can't also pan, so the larger floors
-have small squares on a phone. It leaves out panes, since the floor already scales to the room that
-it has. The bill's four lines are a description list, with nothing to sort, and not a data_table.
+Of Stet's parts, it uses the look, data_table, undo, icons, dialog, toasts, tooltips, shortcuts,
+gestures, and zoomable's rules and buttons. It leaves out the Zoomable view, which pans by one finger
+and by the arrows, since here those build. It leaves out panes, since the floor already scales to the
+room that it has. The bill's four lines are a description list, with nothing to sort, and not a
+data_table.
