@@ -31,6 +31,71 @@ One finger builds. A second calls off the first one's drag, and nothing is built
 lifted. None of this changes the layout, the run or what Undo does. A drag that leaves the frame
 stops at the last square that shows.
 
+## Designing
+
+Under "Your floors", start a design, blank or as a copy of any floor: one of the ten, a friend's or your
+own. A copy has the floor's title, and no layout. A blank one is 8 by 5, all yard, with every paper in
+stock. A design has:
+
+- A title of 1 to 40 characters, which can't all be spaces. A character is a Unicode code point.
+- A size from 3 by 3 to 16 by 10. Resizing keeps the top left, and new squares are gaps.
+- Squares that are painted by dragging, as gap, yard or a country. Lands may touch without a crossing,
+  and that border is drawn and checked too.
+- Chutes 1 to 4, in yards only, and doors A to E and crossings on any ground. Each goes where a click or
+  a drag ends, in place of whatever is there. Placing a chute or a door again moves it, with its parcels.
+  Clicking a crossing again turns it. The eraser takes fixtures and pieces, and leaves the ground.
+- A stock of any of the four papers, or none.
+- Up to 12 parcels, in order, each with a chute, a door and up to five layers of any paper.
+
+An edit removes whatever can no longer stand: pieces, fixtures, and the parcels of a chute or a door
+that went. The page says what went, and one Undo brings it all back. Designing and playing share one
+history, in which a spell of typing in the title is one step. Zoom, fingers and keys work as in play.
+
+A design without parcels can be built on, but not run. Once it has a best, with its kept layout, that
+best is its par and it can be shared. Until then the page says what's missing, and shows no par or stars.
+
+Two floors are the same puzzle when their size, ground, fixtures, stock and batch match. A best and its
+kept layout belong to the puzzle, so every design and friend's floor with that puzzle shows them, and
+they outlast any edit or deletion. The ten floors stand apart, even from an exact copy.
+
+## Sharing
+
+A link opens its floor for play, empty, with the author's title and par, and their layout as its hint.
+It earns no best, and changes no design. The floor is listed under "From friends" until it's deleted,
+which also deletes the player's layout there. Another link to the same puzzle opens the same entry. If
+its par is lower, its par, title and hint take over, and otherwise nothing changes.
+
+A link that's cut short, can't be read, breaks a rule of designing, has no parcels, or whose layout
+doesn't deliver them all, is refused whole, and nothing is saved.
+
+If the hint has a switch for a paper that no parcel could wear, the player is offered that switch too,
+since par might otherwise be out of reach.
+
+### A link's format
+
+A link is the site's address, `?shared#`, and then these bytes in URL-safe base64, without padding. It
+has no par, which is worked out by running its layout.
+
+| Bytes | What they hold |
+|-|-|
+| 1 | The format's version, which is 1 |
+| 2 | The width, and then the height |
+| 1 | The stock: the sum of 1 for red, 2 for green, 4 for blue and 8 for gold |
+| 1 | The number of parcels |
+| 1 for each square | 0 for a gap. Otherwise 16 × (1 + its country's *paper*, which is none in a yard) + its *fixture* |
+| 8 for each parcel | Its chute's column and row, from 0; its door, from 0 for A; and five *papers*, from the inside out, with any nones last |
+| 1 for each square | The *piece* there in the author's layout |
+| 1 | The title's size in bytes |
+| The rest | The title, in UTF-8 |
+
+- Squares go a row at a time, from the top left.
+- A *paper* is 0 for none, 1 red (Rubria), 2 green (Verdania), 3 blue (Azuria) or 4 gold (Aurelia).
+- A *way* is 0 for up, 1 right, 2 down or 3 left.
+- A *fixture* is 0 for none, 1 to 4 for that chute, 5 to 9 for doors A to E, or 10 + *way* for a crossing.
+- A *piece* is 0 for none, 4 + *way* for a belt, 8 + *way* for an unwrapper, or 8 + 4 × *paper* + *way*
+  for a wrapper. A switch is 32 + 16 × the *paper* that it picks out + 4 × that paper's *way* + the
+  others' *way*.
+
 ## What's saved
 
 Your layouts and best bills are saved in the browser, and outlast its being killed. After a crash
@@ -55,9 +120,16 @@ Tabs share what's saved, and a tab that's behind doesn't save over another's wor
 save, it catches up at your next move, and tells you that the move wasn't made. If it fell behind
 because its own save failed, it says that it can't save that floor, until it's reloaded.
 
+Designs, even unfinished, and friends' floors are saved by the same rules. A damaged design keeps every
+square, paper, parcel and piece that can be read and can still stand. If its title is lost it's "Untitled
+floor", and if its size is lost it's the least that holds its squares. A friend's floor can't be trusted
+in part, so a damaged one is listed as unreadable until its link is opened again, and the player's layout
+and best wait for that. A tab whose floor is deleted in another says that it's gone.
+
 There are two limits:
 
-- With storage full, the page warns, and the layout that wasn't saved is lost on leaving the floor.
+- With storage full, the page warns, and the layout, design or friend's floor that wasn't saved is lost
+  on leaving the floor.
 - Of two saves at the same instant, from two tabs, one may be lost.
 
 ## The rules
