@@ -6,9 +6,9 @@
 .manifest :global(tbody tr:hover) { --row-background: #f8eed6; }
 .manifest :global(tbody tr:has([aria-current="true"])) { --row-background: #fbe3a4; }
 
-.parcel { display: flex; align-items: center; gap: 8px; width: 100%; padding: 0; }
-.parcel :global(svg) { width: 34px; height: 34px; }
-.number { min-width: 2ch; text-align: end; }
+.parcel { display: flex; align-items: center; gap: 8px; width: 100%; padding: 0 0 0 6px; }
+.parcel :global(svg) { flex: none; width: 34px; height: 34px; }
+.number { flex: none; width: 2.5ch; text-align: end; }
 .number, .layers { color: var(--muted-foreground); }
 .layers { display: block; font-size: 0.75rem; white-space: normal; }
 

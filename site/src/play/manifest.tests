@@ -72,3 +72,12 @@ test "the largest batch is listed in full" {
   tab.click("Skip to the end")
   expect tab.texts(css(".manifest .fate")) == List.filled(10, "Ran out of belt")
 }
+
+test "a number of two digits has room, and keeps its parcel in line with the others" {
+  tab = open_floor(10)
+  tab.resize(each(360, 1400), 1000)
+  (edge, ten) = (tab.bounding_box(css(".manifest")).x, css(".manifest span.number", text: "10"))
+  expect tab.bounding_box(ten).x >= edge + 6.0 and not tab.overflows_horizontally(ten)
+  pictures = tab.bounding_boxes(css(".manifest .parcel svg"))
+  expect pictures[9].x == pictures[0].x
+}
