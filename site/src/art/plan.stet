@@ -3,7 +3,7 @@ import ../rules/batch { Batch }
 import ../rules/floor { Address }
 import ../rules/grid { Cell }
 import ../rules/layout { Layout }
-import ../rules/level { Level }
+import ../rules/puzzle { Puzzle }
 import ./belts { Belts }
 import ./fixtures { Bridge, Chute, Customs, Door }
 import ./geometry
@@ -28,22 +28,22 @@ pub fn Activity.at(batch: Batch, tick: Int) -> Activity {
 }
 
 // The children are drawn on the belts, under the machines.
-pub view Plan(level: Level, layout: Layout, activity: Activity = Activity {}, children: view()) {
-  live tiles = level.floor().tiles
+pub view Plan(puzzle: Puzzle, layout: Layout, activity: Activity = Activity {}, children: view()) {
+  live tiles = puzzle.floor.tiles
 
   for cell, tile in @tiles {
     if tile.fixture is some(:crossing(heading)) {
       <g transform={geometry.translate(cell)}><Bridge heading={heading}/></g>
     }
   }
-  <Ground floor={level.floor()}/>
+  <Ground floor={puzzle.floor}/>
   <Belts layout={layout}/>
   children()
   for cell, tile in @tiles {
     fixture = tile.fixture else continue
     <g transform={geometry.translate(cell)}>
       match fixture {
-        :chute(number) => <Chute number={number} addresses={level.addresses_from(cell)}/>
+        :chute(number) => <Chute number={number} addresses={puzzle.addresses_from(cell)}/>
         :crossing(heading) => <Customs
           heading={heading}
           country={tile.country}

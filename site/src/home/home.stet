@@ -54,12 +54,12 @@ view StartLink() {
 view FloorCard(number: Int, level: Level) {
   <a class="floor" href="?floor={number}">
     <svg class="map" viewBox={geometry.view_box(level.floor())} aria-hidden="true">
-      <Plan level={level} layout={Layout(level.floor())}/>
+      <Plan puzzle={level.puzzle()} layout={Layout(level.floor())}/>
     </svg>
     <b>"{number}. {level.title}"</b>
     <span class="record">
       <Stars count={progress.stars(level)}/>
-      if progress.best(level) is some(best) {
+      if progress.best(level.puzzle()) is some(best) {
         "Best {money(best)}, par {money(level.par)}"
       } else {
         "Par {money(level.par)}"

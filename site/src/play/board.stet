@@ -157,7 +157,7 @@ pub view Board(level: Level, shop: workshop, run: playback, hand: fingers, shows
       on.blur={look_away()}
       on.contextmenu.prevent={}
     >
-      <Plan level={level} layout={shop.preview} activity={Activity.at(run.batch, run.tick)}>
+      <Plan puzzle={level.puzzle()} layout={shop.preview} activity={Activity.at(run.batch, run.tick)}>
         if run.has_started {
           <Trail shipment={run.batch.shipments[run.followed]} tick={run.tick}/>
         }

@@ -60,6 +60,6 @@ view Targets(level: Level) {
     for i, goal in @goals key i {
       <li class.met={progress.stars(level) > i}><Stars count={i + 1}/>{goal}</li>
     }
-    if progress.best(level) is some(best) { <li class="met">"Your best: {money(best)}"</li> }
+    if progress.best(level.puzzle()) is some(best) { <li class="met">"Your best: {money(best)}"</li> }
   </ul>
 }

@@ -65,7 +65,7 @@ pub view Hint(level: Level, on.close) {
         role="img"
         aria-label="The postmaster's layout"
       >
-        <Plan level={level} layout={level.model}/>
+        <Plan puzzle={level.puzzle()} layout={level.model}/>
       </svg>
     }
   </Card>

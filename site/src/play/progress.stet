@@ -5,6 +5,7 @@ import ../rules/bests { Bests }
 import ../rules/bill
 import ../rules/layout { Layout }
 import ../rules/level { Level }
+import ../rules/puzzle { Puzzle }
 import ./damage
 
 const key = "wrapped.bests"
@@ -26,12 +27,12 @@ live loss = if @bests.is_empty() {
 
 live notice = damage.notice(if @is_damaged { @loss } else { none })
 
-pub fn best(level: Level) -> Int? { @bests.on(level) }
+pub fn best(puzzle: Puzzle) -> Int? { @bests.on(puzzle) }
 
-pub fn stars(level: Level) -> Int { bill.stars(best(level), level.par) }
+pub fn stars(level: Level) -> Int { bill.stars(best(level.puzzle()), level.par) }
 
 // Returns false if the bests couldn't be saved.
-pub fn record(level: Level, layout: Layout) -> Bool {
+pub fn record(puzzle: Puzzle, layout: Layout) -> Bool {
   // Once a save has failed, a slot won't save over another tab's. But bests can always be merged.
   if @slot.has_failed and Storage.get(:unsent, key) is some(text) {
     if Bests.salvage(text) is some(newest) { @slot.set(merged(@slot.value, newest)) }
@@ -40,7 +41,7 @@ pub fn record(level: Level, layout: Layout) -> Bool {
   inherited = copy @earlier.value
   @slot.change(it => {
     it = merged(it, inherited)
-    it.record(level, layout)
+    it.record(puzzle, layout)
   })
 
   not @slot.has_failed

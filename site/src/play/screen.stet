@@ -26,7 +26,7 @@ pub view Screen(number: Int, level: Level) {
   live shop = workshop(level, on.change: @run.reset())
   live batch = dispatch(@shop.layout, level.parcels)
   live score = bill.score(@shop.layout, @batch)
-  live best = kept(level)
+  live best = kept(level.puzzle())
   live run = playback(@batch, on.finish: if @score is not none { @best.record(@shop.layout) })
   live hand = fingers(on.pinch: @shop.cancel_press())
   var listener = shortcuts.Listener()
@@ -35,9 +35,9 @@ pub view Screen(number: Int, level: Level) {
   fn perform(chosen: Action) {
     match chosen {
       :belt => @shop.pick(:belt)
-      :wrapper => @shop.pick(commands.next_tool(toolbox.wrappers(level), @shop.tool))
+      :wrapper => @shop.pick(commands.next_tool(toolbox.wrappers(level.puzzle()), @shop.tool))
       :unwrapper => @shop.pick(:unwrapper)
-      :switch => @shop.pick(commands.next_tool(toolbox.switches(level), @shop.tool))
+      :switch => @shop.pick(commands.next_tool(toolbox.switches(level.puzzle()), @shop.tool))
       :eraser => @shop.pick(:eraser)
       :run => @run.play_or_pause()
       :undo => @shop.undo()
@@ -74,7 +74,7 @@ pub view Screen(number: Int, level: Level) {
         </div>
       </div>
       <Board level={level} shop={@shop} run={@run} hand={@hand} shows_the_way={number == 1}/>
-      <Toolbox level={level} shop={@shop}/>
+      <Toolbox puzzle={level.puzzle()} shop={@shop}/>
       <Transport run={@run}/>
     </main>
     <aside>

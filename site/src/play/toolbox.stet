@@ -3,25 +3,25 @@ import icons { Icon }
 import ../art/machines { Machine }
 import ../rules/bill
 import ../rules/building { Tool }
-import ../rules/level { Level }
+import ../rules/puzzle { Puzzle }
 import ../rules/piece { Switch }
 import ./words
 import ./workshop { workshop }
 
-pub fn wrappers(level: Level) -> List<Tool> {
-  level.floor().stock.map(paper => Tool.wrapper(paper))
+pub fn wrappers(puzzle: Puzzle) -> List<Tool> {
+  puzzle.floor.stock.map(paper => Tool.wrapper(paper))
 }
 
-pub fn switches(level: Level) -> List<Tool> {
-  level.papers().map(paper => Tool.switch(paper)) + [Tool.switch(none)]
+pub fn switches(puzzle: Puzzle) -> List<Tool> {
+  puzzle.papers().map(paper => Tool.switch(paper)) + [Tool.switch(none)]
 }
 
-pub view Toolbox(level: Level, shop: workshop) {
+pub view Toolbox(puzzle: Puzzle, shop: workshop) {
   <div class="toolbox">
     <Drawer title="Belt" price={bill.belt_price} tools={[Tool.belt]} shop={shop}/>
-    <Drawer title="Wrap" price={bill.wrapper_price} tools={wrappers(level)} shop={shop}/>
+    <Drawer title="Wrap" price={bill.wrapper_price} tools={wrappers(puzzle)} shop={shop}/>
     <Drawer title="Unwrap" price={bill.unwrapper_price} tools={[Tool.unwrapper]} shop={shop}/>
-    <Drawer title="Switch" price={bill.switch_price} tools={switches(level)} shop={shop}/>
+    <Drawer title="Switch" price={bill.switch_price} tools={switches(puzzle)} shop={shop}/>
     <Drawer title="Erase" price={none} tools={[Tool.eraser]} shop={shop}/>
   </div>
 }

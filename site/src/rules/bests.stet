@@ -3,7 +3,7 @@ import json { Json }
 import ./batch { dispatch }
 import ./bill
 import ./layout { Layout }
-import ./level { Level }
+import ./puzzle { Puzzle }
 import ./tariff
 
 pub type Bests {
@@ -45,7 +45,7 @@ pub fn Bests.salvage(text: Str) -> Bests? {
 
 pub fn Bests.is_empty(self) -> Bool { @by_floor.is_empty() }
 
-pub fn Bests.on(self, level: Level) -> Int? { @by_floor.get(level.id) }
+pub fn Bests.on(self, puzzle: Puzzle) -> Int? { @by_floor.get(puzzle.id) }
 
 // Takes the lower of the two bests for each floor.
 pub fn Bests.merge(edit self, other: Bests) {
@@ -57,19 +57,20 @@ pub fn Bests.merge(edit self, other: Bests) {
   for id, theirs in other.by_floor { @by_floor[id] = min(theirs, @by_floor.get(id) else theirs) }
 }
 
-// This runs the level's batch for itself, so that no caller can hand in a total that wasn't earned.
-pub fn Bests.record(edit self, level: Level, layout: Layout) {
-  require layout.floor == level.floor()
-  spec sent = dispatch(layout, level.parcels)
+// This runs the puzzle's batch for itself, so that no caller can hand in a total that wasn't
+// earned.
+pub fn Bests.record(edit self, puzzle: Puzzle, layout: Layout) {
+  require layout.floor == puzzle.floor
+  spec sent = dispatch(layout, puzzle.parcels)
   spec total = tariff.for_clean_run(layout, sent)
   spec is_clean = every shipment in sent.shipments { shipment.trip.fate == :delivered }
-  spec before = (old @by_floor).get(level.id)
+  spec before = (old @by_floor).get(puzzle.id)
   spec is_lower = before is not some(was) or total < was
-  claim @by_floor.get(level.id) == if is_clean and is_lower { some(total) } else { before }
+  claim @by_floor.get(puzzle.id) == if is_clean and is_lower { some(total) } else { before }
   claim every id: Text {
-    id == level.id or @by_floor.get(id) == (old @by_floor).get(id)
+    id == puzzle.id or @by_floor.get(id) == (old @by_floor).get(id)
   }
 
-  score = bill.score(layout, dispatch(layout, level.parcels)) else return
-  @by_floor[level.id] = min(score, @on(level) else score)
+  score = bill.score(layout, dispatch(layout, puzzle.parcels)) else return
+  @by_floor[puzzle.id] = min(score, @on(puzzle) else score)
 }

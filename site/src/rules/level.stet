@@ -1,11 +1,11 @@
-// One puzzle: a floor, the batch that has to cross it, and a layout that does the job.
+// A puzzle that's ready to be played, with a layout that does the job.
 import ./batch { dispatch }
 import ./bill
-import ./floor { Address, Floor }
-import ./grid { Cell }
+import ./floor { Floor }
 import ./layout { Layout }
 import ./notation
 import ./paper { Paper }
+import ./puzzle { Puzzle }
 import ./tariff
 import ./trip { Parcel }
 
@@ -43,14 +43,4 @@ pub fn Draft.finish(self) -> Level {
 
 pub fn Level.floor(self) -> read Floor { @model.floor }
 
-// The doors that a chute's parcels are meant for.
-pub fn Level.addresses_from(self, chute: Cell) -> List<Address> {
-  Address.all.filter(address => @parcels.any(it => it.origin == chute and it.address == address))
-}
-
-// The papers that a parcel on this floor could ever be wearing.
-pub fn Level.papers(self) -> List<Paper> {
-  Paper.all.filter(paper => {
-    @floor().stock.has(paper) or @parcels.any(parcel => parcel.wrapping.layers.has(paper))
-  })
-}
+pub fn Level.puzzle(self) -> Puzzle { Puzzle { id: @id, floor: @floor(), parcels: @parcels } }
