@@ -1,0 +1,31 @@
+// Designs for the tests to share.
+import ./design { Design, Sketch, Title }
+import ./notation { read_floor, read_layout, read_parcels }
+import ./paper { Paper }
+
+// Layouts for Next Door, by their bills. A drawing's rows are separated by slashes.
+pub const for_15 = ". / 1 > +r> -> >"
+pub const for_19 = "> > > > / 1 > +r> -> >"
+
+pub fn drawn(title: Title, ground: Str, stock: [Paper], parcels: Str, layout: Str) -> Design {
+  floor = read_floor(ground.replace("/", "\n"), stock: stock)
+  Design.of(Sketch {
+    ..Design.copied(title, floor, read_parcels(floor, parcels)).sketch(),
+    pieces: read_layout(floor, layout.replace("/", "\n")).pieces,
+  })
+}
+
+pub fn next_door(layout: Str, title: Title = "Next Door", parcels: Str = "1A 1A") -> Design {
+  drawn(title, ". . . r r r / .1 . . r r rA / . . . r r r", [:red], parcels, layout)
+}
+
+// It's at every limit at once, and its layout costs $1181.
+pub fn largest(title: Title) -> Design {
+  drawn(
+    title,
+    ".1" + " .".repeat(14) + " .A" + ("/" + " .".repeat(16)).repeat(9),
+    Paper.all,
+    "1A/rgbyr ".repeat(12),
+    "1" + " ->".repeat(5) + " >".repeat(9) + ("/" + " ?y<v".repeat(16)).repeat(9),
+  )
+}
