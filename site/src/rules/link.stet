@@ -1,0 +1,50 @@
+// The floor's part of a link, which holds a design with its author's best layout.
+import codec
+import ./batch { dispatch }
+import ./bill
+import ./design { Design, is_sound }
+import ./level { Level }
+import ./packing { Flaw }
+import ./puzzle { Puzzle }
+import ./tariff
+
+pub type Refusal = flawed(Flaw) | no_parcels | unsolved
+
+// None of the ten floors has an id that starts with this.
+const id_prefix = "made-"
+
+// The id spells out the whole puzzle, and isn't a hash, so no link can be made to collide with
+// another's.
+pub fn puzzle_of(design: Design) -> Puzzle {
+  id = id_prefix + codec.base64_url(packing.pack_puzzle(design))
+  Puzzle { id, floor: design.floor(), parcels: design.parcels }
+}
+
+pub fn write(design: Design) -> Text { codec.base64_url(packing.pack(design)) }
+
+// A link has no par to be edited by hand. That's worked out here, by running its layout.
+pub fn open(code: Str) -> Level {
+  claim if succeeds {
+    is_sound(result.model.floor, result.parcels) and result.parcels.size > 0
+  }
+
+  claim if succeeds {
+    sent = dispatch(result.model, result.parcels)
+    (every shipment in sent.shipments { shipment.trip.fate == :delivered })
+      and result.par == tariff.for_clean_run(result.model, sent)
+  }
+
+  bytes = codec.from_base64_exact(code, codec.base64_url_safe) else fail Refusal.flawed(:unreadable)
+  design = packing.unpack(bytes) catch flaw { fail Refusal.flawed(flaw) }
+  if design.parcels.is_empty() { fail Refusal.no_parcels }
+  Level {
+    id: puzzle_of(design).id,
+    title: design.title,
+    brief: "A friend designed this floor, and its par is their own best. Can you match it?",
+    hint: "This floor can be won for par. The author's own layout came with the link.",
+    parcels: design.parcels,
+    model: design.layout,
+    par: bill.score(design.layout, dispatch(design.layout, design.parcels))
+      else fail Refusal.unsolved,
+  }
+}
