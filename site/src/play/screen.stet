@@ -73,7 +73,7 @@ pub view Screen(number: Int, level: Level) {
           }
         </div>
       </div>
-      <Board level={level} shop={@shop} run={@run} hand={@hand} shows_the_way={number == 1}/>
+      <Board puzzle={level.puzzle()} shop={@shop} run={@run} hand={@hand} guide={if number == 1 { level } else { none }}/>
       <Toolbox puzzle={level.puzzle()} shop={@shop}/>
       <Transport run={@run}/>
     </main>

@@ -10,6 +10,7 @@ import ../rules/layout { Layout }
 import ../rules/level { Level }
 import ./damage
 import ./saved { SavedLayout }
+import ./stage { Gesture }
 import ./words
 
 // A press that never leaves its square is a click.
@@ -56,25 +57,36 @@ pub helper workshop(level: Level, on.change) {
 
   pub fn pick(chosen: Tool) { @tool = chosen }
 
-  pub fn press_on(cell: Cell, is_erasing: Bool) {
+  pub fn follow(gesture: Gesture) {
+    match gesture {
+      :press(cell, is_erasing) => press_on(cell, is_erasing)
+      :drag(cell) => drag_to(cell)
+      :let_go => let_go()
+      :call_off => cancel_press()
+      :click(cell) => click(cell)
+      :draw(stroke) => draw(stroke)
+    }
+  }
+
+  fn press_on(cell: Cell, is_erasing: Bool) {
     @press = Press { stroke: Stroke(cell, is_erasing: is_erasing or @tool == :eraser) }
   }
 
-  pub fn drag_to(cell: Cell) {
+  fn drag_to(cell: Cell) {
     if edit @press is some(press) and press.stroke.tip() != cell {
       press.stroke.reach(cell)
       press.has_moved = true
     }
   }
 
-  pub fn let_go() {
+  fn let_go() {
     some(Press { stroke, has_moved }) = @press.take() else return
     if has_moved or stroke.is_erasing { draw(stroke) } else { click(stroke.tip()) }
   }
 
   pub fn cancel_press() { @press = none }
 
-  pub fn click(cell: Cell) {
+  fn click(cell: Cell) {
     var next = copy @layout
     if building.apply(edit next, cell, @tool) is some(refusal) {
       toasts.show(words.refusal(refusal))
@@ -83,7 +95,7 @@ pub helper workshop(level: Level, on.change) {
     commit(next)
   }
 
-  pub fn draw(stroke: Stroke) {
+  fn draw(stroke: Stroke) {
     var next = copy @layout
     building.draw(edit next, edit @last_drags, stroke)
     commit(next)

@@ -1,0 +1,195 @@
+// The frame that a floor is worked on in. It zooms and pans, and turns the pointer, the fingers and
+// the keys into gestures on squares.
+import page
+import extra/gestures
+import extra/zoomable/buttons
+import ../art/geometry
+import ../rules/building { Stroke }
+import ../rules/grid { Cell, Heading }
+import ../rules/layout { Layout }
+import ./fingers { fingers }
+import ./viewport { Viewport }
+import ./words
+
+pub type Gesture =
+  | press(Cell, is_erasing: Bool)
+  | drag(Cell)
+  | let_go
+  | call_off
+  | click(Cell)  // This and the next are the keys', which have no press to wait out.
+  | draw(Stroke)
+
+const main_button = 0
+const middle_button = 1
+const right_button = 2
+
+// `drawing` is given the cursor's square.
+pub view Stage(
+  layout: Layout,
+  start: Cell,
+  caption: Str,
+  is_pressed: Bool,
+  hand: fingers,
+  is_rolling: Bool = false,
+  drawing: view(Cell),
+  on.gesture: Gesture,
+) {
+  var cursor = start
+  var viewport = Viewport(layout.floor)
+  var is_hovered = false
+  var is_keyed = false                // Whether it was a key that last moved the cursor.
+  var pointer_id = 0                  // Whose press it is.
+  var grab = gestures.Pointers.new()  // The middle button, while it's panning.
+
+  // This outlasts the focus, so that the zoom's buttons keep the keyboard's cursor in view too.
+  var follows_cursor = false
+
+  live floor = layout.floor
+  live is_busy = is_pressed or hand.is_pinching
+
+  fn press(event: PointerEvent) {
+    // A hand that rests on the screen doesn't interrupt a pen or a mouse.
+    if event.touch and (hand.is_touching or not is_pressed) { hand.land_on_floor(event) }
+    if event.button == middle_button and not @is_busy { @grab.press(event) }
+    if @is_busy or not [main_button, right_button].has(event.button) { return }
+    @pointer_id = event.id
+    on.gesture(:press(@viewport.cell_under(event), event.button == right_button))
+  }
+
+  fn move(event: PointerEvent) {
+    if (hand.move(event) else @grab.move(event)) is some(motion) {
+      @viewport.follow(motion, event.width, event.height)
+    }
+
+    if is_pressed and event.id != @pointer_id { return }
+    point(event)
+    on.gesture(:drag(@cursor))
+  }
+
+  fn point(event: PointerEvent) {
+    @cursor = @viewport.cell_under(event)
+    (@is_hovered, @is_keyed, @follows_cursor) = (not event.touch, false, false)
+  }
+
+  fn lift(event: PointerEvent) {
+    @grab.cancel(event)
+    if event.id == @pointer_id { on.gesture(:let_go) }
+  }
+
+  // While the whole floor shows there's nothing to pan, so the wheel scrolls the page. The floor
+  // stays still under a press, which would otherwise build where the pointer no longer is.
+  fn turn_wheel(event: PointerEvent) {
+    if not (event.ctrl or event.meta or @viewport.is_zoomed()) { return }
+    event.prevent_default()
+    if is_pressed { return }
+    var motion = gestures.wheel(event)
+    if event.shift and motion.dx == 0.0 { (motion.dx, motion.dy) = (motion.dy, 0.0) }
+    @viewport.follow(motion, event.width, event.height)
+    point(event)
+  }
+
+  fn zoom(asked: F64) {
+    if is_pressed { return }
+    @viewport.zoom_step(asked)
+    if @follows_cursor { follow_cursor() }
+  }
+
+  fn follow_cursor() {
+    @follows_cursor = true
+    @viewport.bring_into_view(@cursor)
+  }
+
+  // A click gives the focus too, and the floor mustn't move under that.
+  fn take_focus() {
+    if not @is_hovered and page.exists("#board:focus-visible") { follow_cursor() }
+  }
+
+  // Once a dialog or another window has the focus, the end of a drag may never be reported.
+  fn look_away() {
+    @is_keyed = false
+    call_off()
+  }
+
+  fn call_off() {
+    @grab = gestures.Pointers.new()
+    on.gesture(:call_off)
+  }
+
+  fn step(heading: Heading, draws: Bool) {
+    next = @cursor.toward(heading)
+    if not @floor.contains(next) { return }
+    if draws {
+      var stroke = Stroke(@cursor)
+      stroke.reach(next)
+      on.gesture(:draw(stroke))
+    }
+
+    @cursor = next
+  }
+
+  fn press_key(event: KeyEvent) {
+    if @is_busy or event.ctrl or event.alt or event.meta { return }
+    match event.key {
+      "ArrowUp" => step(:up, event.shift)
+      "ArrowRight" => step(:right, event.shift)
+      "ArrowDown" => step(:down, event.shift)
+      "ArrowLeft" => step(:left, event.shift)
+      "Enter" | " " => on.gesture(:click(@cursor))
+      "Delete" | "Backspace" => on.gesture(:draw(Stroke(@cursor, is_erasing: true)))
+      "+" | "=" => zoom(2.0)
+      "-" => zoom(0.5)
+      "0" => zoom(0.0)
+      else => return
+    }
+
+    @is_keyed = true
+    follow_cursor()
+    event.prevent_default()
+  }
+
+  <div class="frame">
+    <svg
+      id="board"
+      class.rolling={is_rolling}
+      viewBox={@viewport.view_box()}
+      role="application"
+      tabindex="0"
+      class.pointed={@is_hovered or @is_keyed}
+      aria-label="Sorting floor"
+      style.--width={geometry.width(@floor)}
+      style.--height={geometry.height(@floor)}
+      on.pointerdown={press(event)}
+      on.pointermove={move(event)}
+      on.pointerup={lift(event)}
+      on.pointercancel={call_off()}
+      on.pointerleave={@is_hovered = false}
+      on.mousedown={if event.button == middle_button { event.prevent_default() }}
+      on.wheel={turn_wheel(event)}
+      on.keydown={press_key(event)}
+      on.focus={take_focus()}
+      on.blur={look_away()}
+      on.contextmenu.prevent={}
+    >
+      drawing(@cursor)
+    </svg>
+  </div>
+  <div class="footer">
+    <p class="caption">{caption}</p>
+    <buttons.Buttons
+      can_zoom_in={@viewport.can_zoom_in()}
+      can_zoom_out={@viewport.is_zoomed()}
+      on.zoom={zoom(value)}
+    />
+  </div>
+  <p class="sr-only" aria-live="polite">
+    if @is_keyed { {words.square(layout, @cursor)} }
+  </p>
+}
+
+// Outlines a square. The children are drawn faintly on it.
+pub view Cursor(cell: Cell, is_refused: Bool, children: view()) {
+  <g class="cursor" class.refused={is_refused} transform={geometry.translate(cell)}>
+    <rect x="-29" y="-29" width="58" height="58" rx="8"/>
+    <g class="ghost-piece">children()</g>
+  </g>
+}
