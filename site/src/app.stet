@@ -5,7 +5,7 @@ import widgets/tooltips
 import ./art/patterns { Patterns }
 import ./home/home { Home }
 import ./levels/levels
-import ./play/screen { Screen }
+import ./play/screen { LevelScreen }
 
 // The floor is named in the query, so the page works from any folder of any static host.
 const config = site.Config { base: "./" }
@@ -15,7 +15,7 @@ view Page() {
 
   <Patterns/>
   if @floor is some(number) and 1 <= number <= levels.all.size {
-    <Screen key={number} number={number} level={levels.all[number - 1]}/>
+    <LevelScreen key={number} origin={:numbered(number)} level={levels.all[number - 1]}/>
   } else {
     <Home/>
   }

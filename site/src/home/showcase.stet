@@ -21,7 +21,11 @@ pub view Showcase() {
 
   <figure class="showcase" class.rolling={@run.is_playing}>
     <svg viewBox={geometry.view_box(demo.floor())} role="img" aria-label={demo.title}>
-      <Plan puzzle={demo.puzzle()} layout={demo.model} activity={Activity.at(@run.batch, @run.tick)}/>
+      <Plan
+        puzzle={demo.puzzle()}
+        layout={demo.model}
+        activity={Activity.at(@run.batch, @run.tick)}
+      />
       <Traffic layout={demo.model} batch={@run.batch} time={@run.time}/>
     </svg>
     <IconButton

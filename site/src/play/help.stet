@@ -51,20 +51,16 @@ pub view Help(on.close) {
   </Card>
 }
 
-pub view Hint(level: Level, on.close) {
+pub view Hint(level: Level, setter: Str, on.close) {
   var shows_model = false
 
-  <Card title="A word from the postmaster" on.close={on.close()}>
+  <Card title="A word from the {setter}" on.close={on.close()}>
     <p class="hint">{level.hint}</p>
     <button aria-expanded={@shows_model} on.click={@shows_model = not @shows_model}>
-      "{if @shows_model { "Hide" } else { "Show" }} the postmaster's {money(level.par)} layout"
+      "{if @shows_model { "Hide" } else { "Show" }} the {setter}'s {money(level.par)} layout"
     </button>
     if @shows_model {
-      <svg
-        viewBox={geometry.view_box(level.floor())}
-        role="img"
-        aria-label="The postmaster's layout"
-      >
+      <svg viewBox={geometry.view_box(level.floor())} role="img" aria-label="The {setter}'s layout">
         <Plan puzzle={level.puzzle()} layout={level.model}/>
       </svg>
     }

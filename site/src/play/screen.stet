@@ -2,32 +2,71 @@
 import widgets/shortcuts
 import ../rules/batch { dispatch }
 import ../rules/bill { Bill }
+import ../rules/layout { Layout }
 import ../rules/level { Level }
+import ../rules/puzzle { Puzzle }
 import ./board { Board }
 import ./commands { Action }
 import ./fingers { fingers }
-import ./header { Header }
+import ./frame { Brief, Frame }
+import ./header { Header, PlayButtons }
 import ./help { Help, Hint }
 import ./inspector { Inspector }
 import ./kept { kept }
 import ./manifest { Manifest }
+import ./placard { Origin, Placard }
 import ./playback { playback }
 import ./receipt { Receipt }
 import ./toolbox { Toolbox }
 import ./transport { Transport }
 import ./verdict { Verdict }
-import ./words { money }
+import ./worksheet { worksheet }
 import ./workshop { workshop }
 
 type Overlay = hint | help
 
-pub view Screen(number: Int, level: Level) {
-  // A run is always of the layout as it stands, so any change to that calls the parcels back.
-  live shop = workshop(level, on.change: @run.reset())
-  live batch = dispatch(@shop.layout, level.parcels)
-  live score = bill.score(@shop.layout, @batch)
+// One of the ten floors, or a friend's.
+pub view LevelScreen(level: Level, origin: Origin) {
+  live sheet = worksheet(level)
   live best = kept(level.puzzle())
-  live run = playback(@batch, on.finish: if @score is not none { @best.record(@shop.layout) })
+
+  <Screen
+    placard={Placard.of(level, origin)}
+    puzzle={level.puzzle()}
+    layout={@sheet.layout}
+    can_undo={@sheet.can_undo}
+    can_redo={@sheet.can_redo}
+    best={@best}
+    on.build={@sheet.commit(value)}
+    on.undo={@sheet.undo()}
+    on.redo={@sheet.redo()}
+  />
+}
+
+// The children go after the header.
+pub view Screen(
+  placard: Placard,
+  puzzle: Puzzle,
+  layout: Layout,
+  can_undo: Bool,
+  can_redo: Bool,
+  best: kept,
+  children: view(),
+  on.build: Layout,
+  on.undo,
+  on.redo,
+) {
+  // A run is always of the layout as it stands, so any change to that calls the parcels back.
+  live shop = workshop(
+    layout,
+    on.build: on.build(value),
+    on.undo: on.undo(),
+    on.redo: on.redo(),
+    on.change: @run.reset(),
+  )
+  live batch = dispatch(layout, puzzle.parcels)
+  live score = bill.score(layout, @batch)
+  live run = playback(@batch, on.finish: if @score is not none { best.record(layout) })
   live hand = fingers(on.pinch: @shop.cancel_press())
   var listener = shortcuts.Listener()
   var overlay: Overlay? = none
@@ -35,9 +74,9 @@ pub view Screen(number: Int, level: Level) {
   fn perform(chosen: Action) {
     match chosen {
       :belt => @shop.pick(:belt)
-      :wrapper => @shop.pick(commands.next_tool(toolbox.wrappers(level.puzzle()), @shop.tool))
+      :wrapper => @shop.pick(commands.next_tool(toolbox.wrappers(puzzle), @shop.tool))
       :unwrapper => @shop.pick(:unwrapper)
-      :switch => @shop.pick(commands.next_tool(toolbox.switches(level.puzzle()), @shop.tool))
+      :switch => @shop.pick(commands.next_tool(toolbox.switches(puzzle), @shop.tool))
       :eraser => @shop.pick(:eraser)
       :run => @run.play_or_pause()
       :undo => @shop.undo()
@@ -48,44 +87,60 @@ pub view Screen(number: Int, level: Level) {
     }
   }
 
-  <div
-    class="screen"
+  <Frame
+    floor_title={placard.title}
+    hand={@hand}
     on.keydown={if @listener.press(event, commands.all) is some(id) { perform(id) }}
-    on.pointerdown={@hand.land_anywhere(event)}
-    on.pointerup={@hand.lift(event)}
-    on.pointercancel={@hand.lift(event)}
   >
-    <title>"{level.title} · Wrapped at Every Border"</title>
-    <Header
-      number={number}
-      level={level}
-      shop={@shop}
-      best_layout={@best.layout}
-      on.hint={perform(:hint)}
-      on.help={perform(:help)}
-    />
-    <main>
-      <div class="notice">
-        <p class="brief" class.covered={@run.is_finished}>{level.brief}</p>
-        <div role="status">
-          if @run.is_finished {
-            <Verdict number={number} level={level} batch={@batch} score={@score}/>
-          }
-        </div>
-      </div>
-      <Board puzzle={level.puzzle()} shop={@shop} run={@run} hand={@hand} guide={if number == 1 { level } else { none }}/>
-      <Toolbox puzzle={level.puzzle()} shop={@shop}/>
-      <Transport run={@run}/>
-    </main>
-    <aside>
-      <Inspector layout={@shop.layout} run={@run}/>
-      <Manifest floor={level.floor()} run={@run}/>
-      <Receipt charges={Bill.so_far(@shop.layout, @batch, @run.tick)}/>
-    </aside>
-    match @overlay {
-      some(:hint) => <Hint level={level} on.close={@overlay = none}/>
-      some(:help) => <Help on.close={@overlay = none}/>
-      none => {}
+    view top() {
+      <Header
+        origin={placard.origin}
+        title={placard.title}
+        puzzle={puzzle}
+        par={placard.par}
+        can_undo={can_undo}
+        can_redo={can_redo}
+        on.undo={perform(:undo)}
+        on.redo={perform(:redo)}
+      >
+        <PlayButtons
+          shop={@shop}
+          best_layout={best.layout}
+          has_hint={placard.hint is not none}
+          on.hint={perform(:hint)}
+          on.help={perform(:help)}
+        />
+      </Header>
+      children()
+      match @overlay {
+        some(:hint) => if placard.hint is some(level) {
+          <Hint level={level} setter={placard.origin.setter()} on.close={@overlay = none}/>
+        }
+        some(:help) => <Help on.close={@overlay = none}/>
+        none => {}
+      }
     }
-  </div>
+    view notice() {
+      <Brief text={placard.brief} is_covered={@run.is_finished}/>
+      <div role="status">
+        if @run.is_finished {
+          <Verdict placard={placard} batch={@batch} score={@score}/>
+        }
+      </div>
+    }
+    view side() {
+      <Inspector layout={layout} run={@run}/>
+      <Manifest floor={puzzle.floor} run={@run}/>
+      <Receipt charges={Bill.so_far(layout, @batch, @run.tick)}/>
+    }
+    <Board
+      puzzle={puzzle}
+      shop={@shop}
+      run={@run}
+      hand={@hand}
+      guide={if placard.origin == :numbered(1) { placard.hint } else { none }}
+    />
+    <Toolbox puzzle={puzzle} shop={@shop}/>
+    <Transport run={@run}/>
+  </Frame>
 }

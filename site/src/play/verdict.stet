@@ -4,17 +4,20 @@ import ../art/stars { Stars }
 import ../levels/levels
 import ../rules/batch { Batch }
 import ../rules/bill
-import ../rules/level { Level }
+import ./placard { Origin, Placard }
 import ./words { money }
 
-pub view Verdict(number: Int, level: Level, batch: Batch, score: Int?) {
+pub view Verdict(placard: Placard, batch: Batch, score: Int?) {
   live count = batch.shipments.size
 
   if score is some(total) {
     <div class="verdict won">
-      <Stars count={bill.stars(total, level.par)} class="stars"/>
-      <p><b>"All {@count} delivered, for {money(total)}."</b> " {advice(total, level.par)}"</p>
-      if number < levels.all.size {
+      if placard.par is some(par) { <Stars count={bill.stars(total, par)} class="stars"/> }
+      <p>
+        <b>"All {@count} delivered, for {money(total)}."</b>
+        if placard.par is some(par) { " {advice(total, par, placard.origin)}" }
+      </p>
+      if placard.origin is :numbered(number) and number < levels.all.size {
         <a class="button primary" href="?floor={number + 1}">
           "Next floor"
           <Icon name={icons.arrow_right}/>
@@ -34,15 +37,19 @@ pub view Verdict(number: Int, level: Level, batch: Batch, score: Int?) {
   }
 }
 
-fn advice(total: Int, par: Int) -> Text {
-  if total < par { return "You beat the postmaster by {money(par - total)}!" }
-  if total == par { return "That's as good as the postmaster." }
+fn advice(total: Int, par: Int, origin: Origin) -> Text {
+  if total < par {
+    return "You beat the {origin.setter()} by {money(par - total)}!"
+  }
+
+  if total == par and origin == :own { return "That's par, and the floor is ready to share." }
+  if total == par { return "That's as good as the {origin.setter()}." }
   target = if total <= bill.budget(par) { par } else { bill.budget(par) }
   "Save {money(total - target)} for another star."
 }
 
 test "the advice names the next star's price" {
-  expect [47, 50, 51, 60, 61].map(total => advice(total, 50)) == [
+  expect [47, 50, 51, 60, 61].map(total => advice(total, 50, :numbered(1))) == [
     "You beat the postmaster by $3!",
     "That's as good as the postmaster.",
     "Save $1 for another star.",

@@ -116,7 +116,8 @@ fn read_sketch(bytes: [u8]) -> Sketch {
     width,
     height,
     stock: Paper.all.filter(paper => (Int(header[3]) & stock_bit(paper)) != 0),
-    parcels: Parcels.of(batch.chunks(parcel_size).filter_map(read_parcel)) else fail Flaw.breaks_a_rule,
+    parcels: Parcels.of(batch.chunks(parcel_size).filter_map(read_parcel))
+      else fail Flaw.breaks_a_rule,
   }
 
   for i in 0..width * height {
@@ -163,7 +164,8 @@ fn read_piece(code: Int) -> Piece? {
     4..=7 => :belt(onward)
     8..=11 => :unwrapper(onward)
     12..=27 => :wrapper(try read_paper(code / 4 - 2), onward)
-    32..=111 if turn != onward => :switch(Switch { looks_for: read_paper(code / 16 - 2), turn, onward })
+    32..=111 if turn != onward =>
+      :switch(Switch { looks_for: read_paper(code / 16 - 2), turn, onward })
     else => none
   }
 }

@@ -1,5 +1,6 @@
 import json
 import test_tabs { BrowserTab, css }
+import ../rules/grid { Cell }
 import ./player { open_floor, pieces }
 
 with test_tabs

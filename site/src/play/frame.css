@@ -16,8 +16,8 @@ main {
 
 /* The verdict lies over the brief, so that the floor doesn't move when a run ends. */
 .notice { display: grid; min-height: 3.25rem; }
-.notice > * { grid-area: 1 / 1; display: grid; }
-.notice > :empty { pointer-events: none; }
+.notice > :global(*) { grid-area: 1 / 1; display: grid; }
+.notice > :global(:empty) { pointer-events: none; }
 .brief { margin: 0; font-size: 1.05rem; }
 .covered { visibility: hidden; }
 

@@ -1,0 +1,32 @@
+// The parts of a floor's screen, whether it's being played or designed.
+import ./fingers { fingers }
+
+pub view Frame(
+  floor_title: Str,
+  hand: fingers,
+  top: view(),
+  notice: view(),
+  children: view(),
+  side: view(),
+  ...div,
+) {
+  <div
+    class="screen"
+    on.pointerdown={hand.land_anywhere(event)}
+    on.pointerup={hand.lift(event)}
+    on.pointercancel={hand.lift(event)}
+    ...
+  >
+    <title>"{floor_title} · Wrapped at Every Border"</title>
+    top()
+    <main>
+      <div class="notice">notice()</div>
+      children()
+    </main>
+    <aside>side()</aside>
+  </div>
+}
+
+pub view Brief(text: Str, is_covered: Bool = false) {
+  <p class="brief" class.covered={is_covered}>{text}</p>
+}
