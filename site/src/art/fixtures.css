@@ -10,10 +10,12 @@ text { font-weight: 700; text-anchor: middle; }
 .numeral { fill: var(--cream); font-size: 24px; }
 .label { fill: var(--cream); }
 .bound-for { fill: var(--ink); font-size: 11.5px; }
+.crowded { font-size: 9.5px; }
 
 .deck { fill: #5d6984; }
 .post { stroke: #8f9bb0; stroke-width: 4; }
 .sign { stroke: var(--cream); stroke-width: 1.2; }
+.lowered { translate: 0 10px; }
 .sign-yard { fill: #7d6542; }
 .sign-red { fill: #b92f2b; }
 .sign-green { fill: #1c7444; }

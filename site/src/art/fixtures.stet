@@ -10,13 +10,18 @@ pub view Chute(number: Int, addresses: List<Address>) {
     <rect class="hopper" x="-32" y="-27" width="52" height="54" rx="8"/>
     <text class="numeral" x="-6" y="-1">"{number}"</text>
     <rect class="label" x="-28" y="6" width="44" height="16" rx="4"/>
-    <text class="bound-for" x="-6" y="18">{bound_for(addresses)}</text>
+    <text class="bound-for" class.crowded={addresses.size > 4} x="-6" y="18">{bound_for(addresses)}</text>
   </g>
 }
 
 fn bound_for(addresses: [Address]) -> Text {
-  letters = addresses.map(address => "{address.letter}").join(" ")
-  if addresses.size > 2 { letters } else { "to {letters}" }
+  letters = addresses.map(address => "{address.letter}")
+  match letters.size {
+    0 => "empty"
+    1 | 2 => "to {letters.join(" ")}"
+    3 => letters.join(" ")
+    else => letters.join("")
+  }
 }
 
 // This goes under the belt.
@@ -24,19 +29,21 @@ pub view Bridge(heading: Heading) {
   <rect class="deck" transform={geometry.rotate(heading)} x="-30" y="-23" width="60" height="46"/>
 }
 
-// A crossing that leads into a yard has no barrier.
-pub view Customs(heading: Heading, country: Paper?, is_open: Bool) {
+// A crossing that leads into a yard has no barrier. In the top row there's no room for a signpost.
+pub view Customs(heading: Heading, country: Paper?, is_open: Bool, is_in_top_row: Bool) {
   <g class="customs" class.open={is_open}>
-    <path class="post" d="M0 -34v11"/>
-    <rect
-      class="sign sign-{country?.name else "yard"}"
-      x="-31"
-      y="-52"
-      width="62"
-      height="19"
-      rx="4"
-    />
-    <text class="country" y="-38.5">{country?.country else "Free port"}</text>
+    if not is_in_top_row { <path class="post" d="M0 -34v11"/> }
+    <g class.lowered={is_in_top_row}>
+      <rect
+        class="sign sign-{country?.name else "yard"}"
+        x="-31"
+        y="-52"
+        width="62"
+        height="19"
+        rx="4"
+      />
+      <text class="country" y="-38.5">{country?.country else "Free port"}</text>
+    </g>
     <g transform={geometry.rotate(heading)}>
       <path class="chevron" d="M6 -7l7 7l-7 7"/>
       if country is some(paper) {

@@ -9,3 +9,6 @@ path { stroke-linejoin: round; }
 .rim { stroke: var(--rim); stroke-width: 16; }
 .top { fill: var(--ground); stroke: var(--ground); stroke-width: 4; }
 .squares { fill: url(#squares); }
+
+.verge { stroke: var(--rim); stroke-width: 6; }
+.fence { stroke: var(--ink); stroke-width: 2; stroke-dasharray: 6; }

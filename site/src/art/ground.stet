@@ -1,27 +1,35 @@
 // The yard and the countries, drawn as platforms over the gap.
 import ../rules/floor { Floor }
+import ../rules/grid { Cell, Heading }
 import ../rules/paper { Paper }
 import ./geometry
 
+const lands: List<Paper?> = [none, Paper.red, Paper.green, Paper.blue, Paper.gold]
+
+// It's drawn a coat at a time, so that a land's edge doesn't cover one that it touches.
 pub view Ground(floor: Floor) {
-  <Platform floor={floor} country={none}/>
-  for country in Paper.all { <Platform floor={floor} country={country}/> }
-}
+  live cells = floor.tiles.keys().filter(cell => is_platform(floor, cell))
+  live shapes = lands.map(land => geometry.outline(@cells.filter(cell => floor.country_at(cell) == land)))
 
-view Platform(floor: Floor, country: Paper?) {
-  live shape = outline(floor, country)
-
-  <g class="land-{country?.name else "yard"}">
-    <path class="side" d={@shape}/>
-    <path class="rim" d={@shape}/>
-    <path class="top" d={@shape}/>
-    <path class="squares" d={@shape}/>
-  </g>
+  for i, land in lands key i { <path class="side land-{land?.name else "yard"}" d={@shapes[i]}/> }
+  for i, land in lands key i { <path class="rim land-{land?.name else "yard"}" d={@shapes[i]}/> }
+  for i, land in lands key i { <path class="top land-{land?.name else "yard"}" d={@shapes[i]}/> }
+  <path class="squares" d={@shapes.join("")}/>
+  for cell in @cells key cell {
+    for heading in [Heading.right, Heading.down] {
+      (near, far) = (floor.country_at(cell), floor.country_at(cell.toward(heading)))
+      if near != far and is_platform(floor, cell.toward(heading)) {
+        <g class="border" transform="{geometry.translate(cell)} {geometry.rotate(heading)}">
+          <path class="verge land-{near?.name else "yard"}" d="M27 -31v62"/>
+          <path class="verge land-{far?.name else "yard"}" d="M33 -31v62"/>
+          <path class="fence" d="M30 -27v54"/>
+        </g>
+      }
+    }
+  }
 }
 
 // A crossing belongs to the land that it leads into, but it's drawn as a bridge.
-fn outline(floor: Floor, country: Paper?) -> Text {
-  geometry.outline(floor.tiles.keys().filter(cell => {
-    floor.country_at(cell) == country and floor.fixture_at(cell) is not some(:crossing(_))
-  }))
+fn is_platform(floor: Floor, cell: Cell) -> Bool {
+  floor.tiles.has(cell) and floor.fixture_at(cell) is not some(:crossing(_))
 }

@@ -48,6 +48,7 @@ pub view Plan(puzzle: Puzzle, layout: Layout, activity: Activity = Activity {}, 
           heading={heading}
           country={tile.country}
           is_open={activity.busy.has(cell)}
+          is_in_top_row={cell.y == 0}
         />
         :door(address) => <Door
           address={address}
