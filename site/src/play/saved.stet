@@ -12,7 +12,7 @@ pub data SavedLayout {
   is_damaged: Bool = false,  // Whether some of the text that it was read from had to be left out.
 }
 
-Placed is Json
+pub Placed is Json
 pub SavedLayout is Json { skip is_damaged }
 
 // Reads a piece at a time, so that one that's damaged doesn't take the others with it. The result

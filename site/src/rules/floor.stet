@@ -1,4 +1,5 @@
 // A sorting floor as it's handed to the player: its ground, and what's bolted down on it.
+import json { Json }
 import ./grid { Cell, Heading }
 import ./paper { Paper }
 
@@ -17,6 +18,9 @@ pub type Fixture =
 
 // A tile with no country is part of the yard, which belongs to the post office.
 pub data Tile { country: Paper? = none, fixture: Fixture? = none }
+
+pub Address is Json
+pub Tile is Json
 
 pub type Floor {
   pub readonly width: Int,

@@ -1,5 +1,6 @@
 // What happens to one parcel, from its chute to its fate. Parcels don't affect one another, so the
 // whole trip is worked out at once, and the page only plays it back.
+import json { Json }
 import ./floor { Address }
 import ./grid { Cell }
 import ./laws
@@ -11,6 +12,8 @@ import ./wrapping { Wrapping }
 pub const max_stops = 300
 
 pub data Parcel { origin: Cell, address: Address, wrapping: Wrapping }
+
+pub Parcel is Json
 
 // A square that a parcel is on, and how it's wrapped once any machine there has done its work.
 pub data Stop { cell: Cell, wrapping: Wrapping }

@@ -1,5 +1,6 @@
 // The paper around a gift. Other files can't write `layers`, so the only changes that can ever be
 // made to a wrapping are to add a layer on the outside, and to take the outside one off.
+import json { Json }
 import ./paper { Paper }
 
 pub const max_layers = 5
@@ -7,6 +8,8 @@ pub const max_layers = 5
 // The innermost layer is first.
 pub type Wrapping { pub readonly layers: List<Paper> }
   claim @layers.size <= max_layers
+
+pub Wrapping is Json
 
 pub fn Wrapping.bare() -> Wrapping { Wrapping { layers: [] } }
 

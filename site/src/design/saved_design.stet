@@ -1,0 +1,80 @@
+// A design as it's kept in the browser.
+import json { Json }
+import ../play/saved { Placed, SavedLayout }
+import ../rules/design { Design, Height, Sketch, Title, Width, least_side, most_parcels, untitled }
+import ../rules/floor { Tile }
+import ../rules/grid { Cell }
+import ../rules/paper { Paper }
+import ../rules/trip { Parcel }
+
+data Square is Json { cell: Cell, tile: Tile }
+
+pub type SavedDesign {
+  title: Title,
+  width: Width,
+  height: Height,
+  squares: List<Square>,
+  stock: List<Paper>,
+  parcels: List<Parcel>,
+  pieces: List<Placed>,
+  is_damaged: Bool = false,  // Whether some of the text that it was read from had to be left out.
+}
+
+pub SavedDesign is Json { skip is_damaged }
+
+pub fn SavedDesign.of(design: Design) -> SavedDesign {
+  Sketch { title, width, height, tiles, stock, parcels, .. } = design.sketch()
+  squares = tiles.map((cell, tile) => Square { cell, tile })
+  pieces = SavedLayout.of(design.layout).pieces
+  SavedDesign { title, width, height, squares, stock, parcels, pieces }
+}
+
+// Reads an entry at a time, so that one that's damaged doesn't take the others with it. The result
+// is never none, or a design that's there would seem to have been deleted.
+pub fn SavedDesign.salvage(text: Str) -> SavedDesign? {
+  claim result is not none
+
+  if json.try_decode<SavedDesign>(text) is some(whole) { return whole }
+  squares = entries<Square>(text, "squares")
+  columns = squares.filter_map(square => Width.of(try square.cell.x.checked_add(1)))
+  rows = squares.filter_map(square => Height.of(try square.cell.y.checked_add(1)))
+  SavedDesign {
+    title: Title.of(field<Text>(text, "title") else "") else untitled,
+    width: Width.of(field<Int>(text, "width") else 0) else columns.max() else least_side,
+    height: Height.of(field<Int>(text, "height") else 0) else rows.max() else least_side,
+    squares,
+    stock: entries<Paper>(text, "stock"),
+    parcels: entries<Parcel>(text, "parcels"),
+    pieces: entries<Placed>(text, "pieces"),
+    is_damaged: true,
+  }
+}
+
+const lenient = json.Options { allow_duplicates: true }
+
+fn field<T: Json + Owned>(text: Str, name: Str) -> T? {
+  document = json.parse_with(text, lenient) catch _ { return none }
+  found = try (try document.root().as_object()).list().first_where(entry => entry.name == name)
+  json.try_decode<T>(found.value.json())
+}
+
+fn entries<T: Json + Owned>(text: Str, name: Str) -> List<T> {
+  document = json.parse_with(text, lenient) catch _ { return [] }
+  items = document.at(name).as_list() else return []
+  items.filter_map(item => json.try_decode<T>(item.json()))
+}
+
+pub fn SavedDesign.restore(self) -> Design {
+  Design.of(Sketch {
+    title: @title,
+    width: @width,
+    height: @height,
+    tiles: Map.of(@squares, square => (square.cell, square.tile)),
+    stock: @stock,
+    parcels: @parcels[..min(@parcels.size, most_parcels)],
+    pieces: Map.of(@pieces, placed => (placed.cell, placed.piece)),
+  })
+}
+
+// Whether all that was saved comes back.
+pub fn SavedDesign.is_whole(self) -> Bool { SavedDesign.of(@restore()) == self }
