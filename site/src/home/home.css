@@ -6,26 +6,6 @@ h1 em { display: block; color: #ffc93c; font-style: normal; }
 header p { margin: 18px 0 24px; color: var(--muted-foreground); font-size: 1.15rem; }
 .start { height: 3rem; padding-inline: 22px; font-size: 1.1rem; font-weight: 700; }
 
-h2 { margin: 0 0 14px; font-size: 1.6rem; }
-h2 small { margin-left: 6px; color: var(--muted-foreground); font: 1rem var(--font-sans); }
-
-.floors { display: grid; grid-template-columns: repeat(auto-fill, minmax(13.5rem, 1fr)); gap: 14px; }
-
-.floor {
-  display: grid;
-  gap: 4px;
-  padding: 10px 12px 12px;
-  border-radius: 14px;
-  background: var(--popover);
-  color: inherit;
-  text-decoration: none;
-  transition: background 0.15s, translate 0.15s;
-}
-
-.floor:hover { background: #2c385a; translate: 0 -3px; }
-.map { width: 100%; aspect-ratio: 16 / 9; }
-.record { display: flex; justify-content: space-between; gap: 4px; color: var(--muted-foreground); }
-
 @media (max-width: 52rem) {
   main { gap: 28px; padding: 24px 14px 40px; }
   header { grid-template-columns: 1fr; gap: 24px; }

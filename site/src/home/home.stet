@@ -1,15 +1,11 @@
 // The front page: what the game is, and the floors to choose from.
 import icons { Icon }
-import ../art/geometry
-import ../art/plan { Plan }
-import ../art/stars { Stars }
 import ../levels/levels
 import ../play/progress
-import ../play/words { money }
-import ../rules/layout { Layout }
-import ../rules/level { Level }
+import ./cards { FloorCard, Gallery, Record }
 import ./primer { Primer }
 import ./showcase { Showcase }
+import ./yours { YourFloors }
 
 pub view Home() {
   live earned = levels.all.sum(level => progress.stars(level))
@@ -31,12 +27,14 @@ pub view Home() {
       <h2 class="sr-only">"The rules"</h2>
       <Primer/>
     </section>
-    <section>
-      <h2>"The floors" <small>" {@earned} of {3 * levels.all.size} stars"</small></h2>
-      <div class="floors">
-        for i, level in levels.all { <FloorCard number={i + 1} level={level}/> }
-      </div>
-    </section>
+    <Gallery title="The floors" note="{@earned} of {3 * levels.all.size} stars">
+      for i, level in levels.all {
+        <FloorCard to="?floor={i + 1}" title="{i + 1}. {level.title}" puzzle={level.puzzle()}>
+          <Record puzzle={level.puzzle()} par={level.par}/>
+        </FloorCard>
+      }
+    </Gallery>
+    <YourFloors/>
   </main>
 }
 
@@ -48,22 +46,5 @@ view StartLink() {
   <a class="button primary start" href="?floor={@number}">
     if @number == 1 and @fewest == 0 { "Start sorting" } else { "Go on to floor {@number}" }
     <Icon name={icons.arrow_right}/>
-  </a>
-}
-
-view FloorCard(number: Int, level: Level) {
-  <a class="floor" href="?floor={number}">
-    <svg class="map" viewBox={geometry.view_box(level.floor())} aria-hidden="true">
-      <Plan puzzle={level.puzzle()} layout={Layout(level.floor())}/>
-    </svg>
-    <b>"{number}. {level.title}"</b>
-    <span class="record">
-      <Stars count={progress.stars(level)}/>
-      if progress.best(level.puzzle()) is some(best) {
-        "Best {money(best)}, par {money(level.par)}"
-      } else {
-        "Par {money(level.par)}"
-      }
-    </span>
   </a>
 }

@@ -29,8 +29,9 @@ pub const all: List<Command<Action>> = [
   Command { id: Action.help, label: "How to play", keys: "?" },
 ]
 
-// The tool after the one in hand, or the first if that isn't among them.
+// The tool after the one in hand, or the first if that isn't among them. A floor with no stock has
+// no wrappers to pick.
 pub fn next_tool(tools: [Tool], in_hand: Tool) -> Tool {
-  index = tools.find(in_hand) else return tools[0]
+  index = tools.find(in_hand) else return (tools.first() else in_hand)
   tools[(index + 1) % tools.size]
 }

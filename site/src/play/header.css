@@ -1,5 +1,5 @@
 header { grid-area: header; display: flex; align-items: center; gap: 4px; }
-h1 { flex: 1; margin: 0; font-size: 1.45rem; }
+h1 { flex: 1; min-width: 0; margin: 0; overflow-wrap: anywhere; font-size: 1.45rem; }
 h1 small { margin-right: 6px; color: var(--primary-text); font: 600 0.85rem var(--font-sans); }
 
 .buttons { display: flex; gap: 2px; }

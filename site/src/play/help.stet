@@ -67,7 +67,7 @@ pub view Hint(level: Level, setter: Str, on.close) {
   </Card>
 }
 
-view Card(title: Str, children: view(), on.close) {
+pub view Card(title: Str, children: view(), on.close) {
   <dialog.Dialog aria-label={title} on.close={on.close()}>
     <div class="contents">
       <header>

@@ -19,6 +19,9 @@ pub helper kept(puzzle: Puzzle) {
   )
 
   pub live layout = offer(@slot.value, puzzle, progress.best(puzzle))
+
+  // This is the best, but only while there's a layout to show for it.
+  pub live total = if @layout is none { none } else { progress.best(puzzle) }
   live is_damaged = @slot.found is some(saved) and score(saved, puzzle) is none
 
   live notice =

@@ -10,6 +10,8 @@ pub helper playback(dispatched: Batch, on.finish) {
   pub var speed = 1
   var chosen: Int? = none
 
+  pub live can_run = not @batch.shipments.is_empty()
+
   // The last parcel takes a tick to leave the floor.
   pub live last_tick = @batch.end() + 1
   pub live tick = @time.floor().to_int_clamped(0, @last_tick)
@@ -28,6 +30,7 @@ pub helper playback(dispatched: Batch, on.finish) {
   }
 
   pub fn play_or_pause() {
+    if not @can_run { return }
     if @is_finished { @time = 0.0 }
     @is_playing = not @is_playing
   }

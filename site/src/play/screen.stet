@@ -129,8 +129,10 @@ pub view Screen(
       </div>
     }
     view side() {
-      <Inspector layout={layout} run={@run}/>
-      <Manifest floor={puzzle.floor} run={@run}/>
+      if @run.can_run {
+        <Inspector layout={layout} run={@run}/>
+        <Manifest floor={puzzle.floor} run={@run}/>
+      }
       <Receipt charges={Bill.so_far(layout, @batch, @run.tick)}/>
     }
     <Board

@@ -19,7 +19,9 @@ pub fn switches(puzzle: Puzzle) -> List<Tool> {
 pub view Toolbox(puzzle: Puzzle, shop: workshop) {
   <div class="toolbox">
     <Drawer title="Belt" price={bill.belt_price} tools={[Tool.belt]} shop={shop}/>
-    <Drawer title="Wrap" price={bill.wrapper_price} tools={wrappers(puzzle)} shop={shop}/>
+    if not puzzle.floor.stock.is_empty() {
+      <Drawer title="Wrap" price={bill.wrapper_price} tools={wrappers(puzzle)} shop={shop}/>
+    }
     <Drawer title="Unwrap" price={bill.unwrapper_price} tools={[Tool.unwrapper]} shop={shop}/>
     <Drawer title="Switch" price={bill.switch_price} tools={switches(puzzle)} shop={shop}/>
     <Drawer title="Erase" price={none} tools={[Tool.eraser]} shop={shop}/>

@@ -5,7 +5,7 @@ import ./playback { playback }
 
 pub view Transport(run: playback) {
   <div class="transport">
-    <button class="primary" on.click={run.play_or_pause()}>
+    <button class="primary" disabled={not run.can_run} on.click={run.play_or_pause()}>
       <Icon name={if run.is_playing { icons.pause } else { icons.play }}/>
       {play_label(run.is_playing, run.has_started, run.is_finished)}
     </button>
@@ -21,12 +21,13 @@ pub view Transport(run: playback) {
       min="0"
       max={run.last_tick}
       value={run.tick}
+      disabled={not run.can_run}
       on.input={run.go_to(value)}
     />
     <IconButton
       label="Skip to the end"
       icon={icons.skip_forward}
-      disabled={run.is_finished}
+      disabled={run.is_finished or not run.can_run}
       on.click={run.go_to(run.last_tick)}
     />
     <button class="ghost speed" aria-label="Speed {run.speed}×" on.click={run.change_speed()}>

@@ -1,0 +1,44 @@
+// The screen for one of the player's own floors.
+import ../home/dead_end { Gone }
+import ../play/kept { kept }
+import ../play/placard { Placard }
+import ../play/progress
+import ../play/screen { Screen }
+import ../rules/link
+import ../rules/puzzle { Puzzle }
+import ./design_words
+import ./desk { desk }
+
+pub view Studio(id: Str) {
+  live work = desk(id)
+  live puzzle = link.puzzle_of(@work.design)
+
+  if not @work.exists {
+    <Gone/>
+  } else {
+    <Trial key={@puzzle.id} puzzle={@puzzle} work={@work}/>
+  }
+}
+
+// Plays the design. It starts over for each puzzle, since a run and a kept layout belong to one.
+view Trial(puzzle: Puzzle, work: desk) {
+  live best = kept(puzzle)
+
+  <Screen
+    placard={Placard {
+      origin: :own,
+      title: work.design.title,
+      brief: design_words.standing(puzzle, progress.best(puzzle), @best.total),
+      par: @best.total,
+      hint: none,
+    }}
+    puzzle={puzzle}
+    layout={work.design.layout}
+    can_undo={work.can_undo}
+    can_redo={work.can_redo}
+    best={@best}
+    on.build={work.apply(:build(value.pieces))}
+    on.undo={work.undo()}
+    on.redo={work.redo()}
+  />
+}
