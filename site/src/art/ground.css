@@ -12,3 +12,5 @@ path { stroke-linejoin: round; }
 
 .verge { stroke: var(--rim); stroke-width: 6; }
 .fence { stroke: var(--ink); stroke-width: 2; stroke-dasharray: 6; }
+.swatch { fill: var(--ground); stroke: var(--rim); stroke-width: 10; }
+.gaps { opacity: 0.3; }

@@ -29,6 +29,16 @@ pub view Ground(floor: Floor) {
   }
 }
 
+// Marks every square faintly, so that a designer can see the gaps.
+pub view Gaps(floor: Floor) {
+  <rect class="squares gaps" x="-30" y="-30" width={floor.width * geometry.square} height={floor.height * geometry.square}/>
+}
+
+// One square of a land, drawn around the origin.
+pub view Swatch(country: Paper?) {
+  <rect class="swatch land-{country?.name else "yard"}" x="-20" y="-20" width="40" height="40" rx="5"/>
+}
+
 // A crossing belongs to the land that it leads into, but it's drawn as a bridge.
 fn is_platform(floor: Floor, cell: Cell) -> Bool {
   floor.tiles.has(cell) and floor.fixture_at(cell) is not some(:crossing(_))

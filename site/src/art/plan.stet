@@ -7,7 +7,7 @@ import ../rules/puzzle { Puzzle }
 import ./belts { Belts }
 import ./fixtures { Bridge, Chute, Customs, Door }
 import ./geometry
-import ./ground { Ground }
+import ./ground { Gaps, Ground }
 import ./machines { Machine }
 
 // What the fixtures react to: a barrier lifts for a parcel, and a door lights up for its gift.
@@ -28,9 +28,10 @@ pub fn Activity.at(batch: Batch, tick: Int) -> Activity {
 }
 
 // The children are drawn on the belts, under the machines.
-pub view Plan(puzzle: Puzzle, layout: Layout, activity: Activity = Activity {}, children: view()) {
+pub view Plan(puzzle: Puzzle, layout: Layout, activity: Activity = Activity {}, shows_gaps: Bool = false, children: view()) {
   live tiles = puzzle.floor.tiles
 
+  if shows_gaps { <Gaps floor={puzzle.floor}/> }
   for cell, tile in @tiles {
     if tile.fixture is some(:crossing(heading)) {
       <g transform={geometry.translate(cell)}><Bridge heading={heading}/></g>

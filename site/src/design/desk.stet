@@ -7,7 +7,8 @@ import extra/undo
 import widgets/toasts
 import ../play/damage
 import ../rules/design { Design }
-import ../rules/editing { Edit, edited }
+import ../rules/editing { Edit, Loss, edited }
+import ./design_words
 import ./saved_design { SavedDesign }
 
 pub const prefix = "wrapped.design."
@@ -37,6 +38,7 @@ pub helper desk(id: Str) {
   pub live design = @slot.value.restore()
   live notice = damage.notice(if @slot.value.is_whole() { none } else { "some of this design is missing" })
   var history = undo.History<Design>.new(max_steps: 200)
+  var news: Text? = none  // What the latest edit removed.
 
   pub live can_undo = @history.can_undo()
   pub live can_redo = @history.can_redo()
@@ -50,6 +52,19 @@ pub helper desk(id: Str) {
     if next == before { return }
     @history.record(before)
     save(next)
+
+    // Clearing a layout or removing a parcel takes nothing that wasn't asked for.
+    lost = Loss.between(before, next)
+    if @design == next and lost != Loss {} and change is not (:build(_) | :batch(_)) {
+      @news = design_words.loss(lost)
+    }
+  }
+
+  // The notice goes at the next change, so its button can't undo any other.
+  task tell_what_went {
+    restart on @news, @design
+
+    if await toasts.show_with_button(copy (@news else return), "Put back") { undo() }
   }
 
   pub fn undo() {
@@ -64,6 +79,7 @@ pub helper desk(id: Str) {
 
   // A tab can miss another's save, so this never replaces a design that the player wasn't shown.
   fn save(design: Design) {
+    @news = none
     (shown, next) = (copy @slot.value, SavedDesign.of(design))
     if Storage.get(:unsent, @key) is none { return @slot.set(next) }
     is_behind = @slot.change(newest => {
@@ -79,5 +95,8 @@ pub helper desk(id: Str) {
   }
 
   // Another tab has changed this design. The history goes, or Undo would erase that tab's work.
-  fn forget() { @history.clear() }
+  fn forget() {
+    @history.clear()
+    @news = none
+  }
 }

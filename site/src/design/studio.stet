@@ -1,4 +1,5 @@
 // The screen for one of the player's own floors.
+import router
 import ../home/dead_end { Gone }
 import ../play/kept { kept }
 import ../play/placard { Placard }
@@ -6,8 +7,10 @@ import ../play/progress
 import ../play/screen { Screen }
 import ../rules/link
 import ../rules/puzzle { Puzzle }
+import ./bar { Bar }
 import ./design_words
 import ./desk { desk }
+import ./drafting { Drafting }
 
 pub view Studio(id: Str) {
   live work = desk(id)
@@ -15,13 +18,15 @@ pub view Studio(id: Str) {
 
   if not @work.exists {
     <Gone/>
+  } else if router.query("play") is none {
+    <Drafting id={id} puzzle={@puzzle} work={@work}/>
   } else {
-    <Trial key={@puzzle.id} puzzle={@puzzle} work={@work}/>
+    <Trial key={@puzzle.id} id={id} puzzle={@puzzle} work={@work}/>
   }
 }
 
 // Plays the design. It starts over for each puzzle, since a run and a kept layout belong to one.
-view Trial(puzzle: Puzzle, work: desk) {
+view Trial(id: Str, puzzle: Puzzle, work: desk) {
   live best = kept(puzzle)
 
   <Screen
@@ -40,5 +45,7 @@ view Trial(puzzle: Puzzle, work: desk) {
     on.build={work.apply(:build(value.pieces))}
     on.undo={work.undo()}
     on.redo={work.redo()}
-  />
+  >
+    <Bar id={id} is_playing/>
+  </Screen>
 }

@@ -87,7 +87,7 @@ view Original(source: Str, title: Str, puzzle: Puzzle) {
   <button
     class="plain original"
     aria-label="{source}: {title}"
-    on.click={desk.start(Design.copied(title, puzzle.floor, puzzle.parcels))}
+    on.click={desk.start(Design.copied(title, puzzle.floor, copy puzzle.parcels))}
   >
     <svg viewBox={geometry.view_box(puzzle.floor)} aria-hidden="true">
       <Plan puzzle={puzzle} layout={Layout(puzzle.floor)}/>

@@ -1,6 +1,5 @@
-// The keyboard's shortcuts. The keys that move about the floor are in board.stet.
+// The keyboard's shortcuts. The keys that move about the floor are in stage.stet.
 import widgets/shortcuts { Command }
-import ../rules/building { Tool }
 
 pub type Action =
   | belt
@@ -31,7 +30,7 @@ pub const all: List<Command<Action>> = [
 
 // The tool after the one in hand, or the first if that isn't among them. A floor with no stock has
 // no wrappers to pick.
-pub fn next_tool(tools: [Tool], in_hand: Tool) -> Tool {
+pub fn next_tool<T: Equal + Copy>(tools: [T], in_hand: T) -> T {
   index = tools.find(in_hand) else return (tools.first() else in_hand)
   tools[(index + 1) % tools.size]
 }

@@ -7,6 +7,11 @@
   padding: 10px 16px 14px;
 }
 
+/* A design has a bar, which switches between designing and playing. */
+.screen:has(> :global(.bar)) {
+  grid-template: "header header" auto "main bar" auto "main side" minmax(0, 1fr) / minmax(0, 1fr) 23rem;
+}
+
 main {
   grid-area: main;
   display: grid;
@@ -32,6 +37,7 @@ aside { grid-area: side; display: flex; flex-direction: column; gap: 10px; }
     padding: 8px;
   }
 
+  .screen:has(> :global(.bar)) { grid-template: "header" "bar" "main" "side" / minmax(0, 1fr); }
   main { grid-template-rows: none; }
   .brief { font-size: 0.95rem; }
 }

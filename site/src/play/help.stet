@@ -30,15 +30,7 @@ pub view Help(on.close) {
           <li>"The right button erases."</li>
           <li>"The trophy, “Back to my best”, brings back the layout that earned your best."</li>
         </ul>
-        <h3>"Zooming and panning"</h3>
-        <ul>
-          <li>"The buttons under the floor zoom in, zoom out and show all of it."</li>
-          <li>"Two fingers pinch and pan. One finger builds, and a second calls off its drag."</li>
-          <li>
-            "To pan with a mouse, drag with the middle button, or turn the wheel, with Shift to go "
-            "sideways. With Ctrl, the wheel zooms."
-          </li>
-        </ul>
+        <Zooming/>
         <h3>"Without a pointer"</h3>
         <p>
           "Tab to the floor, and move with the arrows. Hold Shift as you move to lay belts. Enter "
@@ -49,6 +41,18 @@ pub view Help(on.close) {
       <div><h3>"Shortcuts"</h3><shortcuts.Sheet commands={commands.all}/></div>
     </div>
   </Card>
+}
+
+pub view Zooming() {
+  <h3>"Zooming and panning"</h3>
+  <ul>
+    <li>"The buttons under the floor zoom in, zoom out and show all of it."</li>
+    <li>"Two fingers pinch and pan. One finger builds, and a second calls off its drag."</li>
+    <li>
+      "To pan with a mouse, drag with the middle button, or turn the wheel, with Shift to go "
+      "sideways. With Ctrl, the wheel zooms."
+    </li>
+  </ul>
 }
 
 pub view Hint(level: Level, setter: Str, on.close) {

@@ -47,6 +47,14 @@ pub view Stage(
   live floor = layout.floor
   live is_busy = is_pressed or hand.is_pinching
 
+  // A floor that's been resized shows whole, with the cursor still on it.
+  task fit_floor {
+    restart on @floor.width, @floor.height
+
+    @viewport = Viewport(@floor)
+    @cursor = Cell { x: min(@cursor.x, @floor.width - 1), y: min(@cursor.y, @floor.height - 1) }
+  }
+
   fn press(event: PointerEvent) {
     // A hand that rests on the screen doesn't interrupt a pen or a mouse.
     if event.touch and (hand.is_touching or not is_pressed) { hand.land_on_floor(event) }

@@ -17,7 +17,7 @@ pub fn switches(puzzle: Puzzle) -> List<Tool> {
 }
 
 pub view Toolbox(puzzle: Puzzle, shop: workshop) {
-  <div class="toolbox">
+  <Rack>
     <Drawer title="Belt" price={bill.belt_price} tools={[Tool.belt]} shop={shop}/>
     if not puzzle.floor.stock.is_empty() {
       <Drawer title="Wrap" price={bill.wrapper_price} tools={wrappers(puzzle)} shop={shop}/>
@@ -25,24 +25,30 @@ pub view Toolbox(puzzle: Puzzle, shop: workshop) {
     <Drawer title="Unwrap" price={bill.unwrapper_price} tools={[Tool.unwrapper]} shop={shop}/>
     <Drawer title="Switch" price={bill.switch_price} tools={switches(puzzle)} shop={shop}/>
     <Drawer title="Erase" price={none} tools={[Tool.eraser]} shop={shop}/>
-  </div>
+  </Rack>
 }
 
 view Drawer(title: Str, price: Int?, tools: List<Tool>, shop: workshop) {
+  <Tray title={title} price={price}>
+    for i, tool in tools key i {
+      <ToolButton label={words.tool_name(tool)} is_in_hand={shop.tool == tool} on.pick={shop.pick(tool)}>
+        <ToolPicture tool={tool}/>
+      </ToolButton>
+    }
+  </Tray>
+}
+
+pub view Rack(children: view()) { <div class="toolbox">children()</div> }
+
+pub view ToolButton(label: Str, is_in_hand: Bool, children: view(), on.pick) {
+  <button class="plain tool" aria-label={label} aria-pressed={is_in_hand} data-tip={label} on.click={on.pick()}>
+    children()
+  </button>
+}
+
+pub view Tray(title: Str, price: Int? = none, children: view()) {
   <div class="drawer" role="group" aria-label={title}>
-    <div class="tools">
-      for i, tool in tools key i {
-        <button
-          class="plain tool"
-          aria-label={words.tool_name(tool)}
-          aria-pressed={shop.tool == tool}
-          data-tip={words.tool_name(tool)}
-          on.click={shop.pick(tool)}
-        >
-          <ToolPicture tool={tool}/>
-        </button>
-      }
-    </div>
+    <div class="tools">children()</div>
     <p>
       {title}
       if price is some(amount) { " " <span>{words.money(amount)}</span> }

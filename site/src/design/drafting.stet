@@ -1,0 +1,126 @@
+// The screen on which a floor is designed.
+import icons
+import widgets/shortcuts { Command }
+import ../art/plan { Plan }
+import ../play/commands { next_tool }
+import ../play/fingers
+import ../play/frame { Brief, Frame }
+import ../play/header { Header }
+import ../play/help { Card, Zooming }
+import ../play/icon_button { IconButton }
+import ../play/kept { kept }
+import ../play/progress
+import ../play/stage { Cursor, Stage }
+import ../rules/brush { Brush }
+import ../rules/editing
+import ../rules/grid { Cell }
+import ../rules/link
+import ../rules/puzzle { Puzzle }
+import ./bar { Bar }
+import ./design_words
+import ./desk { desk }
+import ./easel { easel }
+import ./palette { Palette }
+
+type Action = pick(List<Brush>) | undo | redo | cancel | help
+
+const keys: List<Command<Action>> = [
+  Command { id: Action.pick([:gap]), label: "Gap", keys: "g" },
+  Command { id: Action.pick([:land(none)]), label: "Yard", keys: "y" },
+  Command { id: Action.pick(palette.countries), label: "Country, and then the next", keys: "l" },
+  Command { id: Action.pick(palette.chutes), label: "Chute, and then the next", keys: "c" },
+  Command { id: Action.pick(palette.doors), label: "Door, and then the next", keys: "d" },
+  Command { id: Action.pick([:crossing]), label: "Crossing", keys: "x" },
+  Command { id: Action.pick([:eraser]), label: "Eraser", keys: "e" },
+  Command { id: Action.undo, label: "Undo", keys: "mod+z" },
+  Command { id: Action.redo, label: "Redo", keys: "mod+shift+z" },
+  Command { id: Action.cancel, label: "Call off a drag", keys: "escape" },
+  Command { id: Action.help, label: "How to design", keys: "?" },
+]
+
+pub view Drafting(id: Str, puzzle: Puzzle, work: desk) {
+  live paints = easel(work.design, on.change: work.apply(value))
+  live hand = fingers.fingers(on.pinch: @paints.call_off())
+  var listener = shortcuts.Listener()
+  var shows_help = false
+
+  fn perform(chosen: Action) {
+    if chosen is not :pick(_) { @paints.call_off() }
+    match chosen {
+      :pick(brushes) => @paints.pick(next_tool(brushes, @paints.brush))
+      :undo => work.undo()
+      :redo => work.redo()
+      :cancel => {}
+      :help => @shows_help = true
+    }
+  }
+
+  <Frame
+    floor_title={work.design.title}
+    hand={@hand}
+    on.keydown={if @listener.press(event, keys) is some(chosen) { perform(chosen) }}
+  >
+    view top() {
+      <Header
+        origin={:own}
+        title={work.design.title}
+        puzzle={puzzle}
+        par={none}
+        can_undo={work.can_undo}
+        can_redo={work.can_redo}
+        on.undo={perform(:undo)}
+        on.redo={perform(:redo)}
+      >
+        <IconButton
+          label="How to design"
+          icon={icons.circle_question_mark}
+          on.click={perform(:help)}
+        />
+      </Header>
+      <Bar id={id} is_playing={false}/>
+      if @shows_help { <Help on.close={@shows_help = false}/> }
+    }
+    view notice() { <Standing key={puzzle.id} puzzle={puzzle}/> }
+    <Stage
+      layout={work.design.layout}
+      start={Cell { x: 0, y: 0 }}
+      caption={design_words.brush_help(@paints.brush)}
+      is_pressed={@paints.is_pressed}
+      hand={@hand}
+      on.gesture={@paints.follow(value)}
+    >
+      view drawing(cursor) {
+        is_refused = @paints.brush.dragged(puzzle.floor, [cursor]) is :fix(_, fixture)
+          and editing.refusal(puzzle.floor, cursor, fixture) is not none
+        <Plan puzzle={link.puzzle_of(@paints.preview)} layout={@paints.preview.layout} shows_gaps/>
+        <Cursor cell={cursor} is_refused={is_refused}/>
+      }
+    </Stage>
+    <Palette paints={@paints}/>
+  </Frame>
+}
+
+view Standing(puzzle: Puzzle) {
+  live best = kept(puzzle)
+
+  <Brief text={design_words.standing(puzzle, progress.best(puzzle), @best.total)}/>
+}
+
+view Help(on.close) {
+  <Card title="How to design" on.close={on.close()}>
+    <div class="columns">
+      <div>
+        <p>
+          "Drag to paint the ground, and click to place chutes, doors and crossings. Lands may touch, "
+          "and that border is checked too. Then add parcels, and win the floor to share it."
+        </p>
+        <p>
+          "With the keys, tab to the floor and move with the arrows. Hold Shift to paint as you go. "
+          "Enter uses the brush, and Delete erases. + and - zoom, and 0 shows the whole floor."
+        </p>
+        <Zooming/>
+      </div>
+      <shortcuts.Sheet commands={keys}/>
+    </div>
+  </Card>
+}
