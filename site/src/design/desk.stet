@@ -38,6 +38,7 @@ pub helper desk(id: Str) {
   pub live design = @slot.value.restore()
   live notice = damage.notice(if @slot.value.is_whole() { none } else { "some of this design is missing" })
   var history = undo.History<Design>.new(max_steps: 200)
+  var is_renaming = false  // A spell of typing is one step.
   var news: Text? = none  // What the latest edit removed.
 
   pub live can_undo = @history.can_undo()
@@ -50,8 +51,9 @@ pub helper desk(id: Str) {
   pub fn apply(change: Edit) {
     (before, next) = (copy @design, edited(@design, change))
     if next == before { return }
-    @history.record(before)
+    if not (@is_renaming and change is :rename(_)) { @history.record(before) }
     save(next)
+    @is_renaming = change is :rename(_) and @design == next
 
     // Clearing a layout or removing a parcel takes nothing that wasn't asked for.
     lost = Loss.between(before, next)
@@ -59,6 +61,8 @@ pub helper desk(id: Str) {
       @news = design_words.loss(lost)
     }
   }
+
+  pub fn finish_renaming() { @is_renaming = false }
 
   // The notice goes at the next change, so its button can't undo any other.
   task tell_what_went {
@@ -79,7 +83,7 @@ pub helper desk(id: Str) {
 
   // A tab can miss another's save, so this never replaces a design that the player wasn't shown.
   fn save(design: Design) {
-    @news = none
+    (@news, @is_renaming) = (none, false)
     (shown, next) = (copy @slot.value, SavedDesign.of(design))
     if Storage.get(:unsent, @key) is none { return @slot.set(next) }
     is_behind = @slot.change(newest => {
@@ -97,6 +101,6 @@ pub helper desk(id: Str) {
   // Another tab has changed this design. The history goes, or Undo would erase that tab's work.
   fn forget() {
     @history.clear()
-    @news = none
+    (@news, @is_renaming) = (none, false)
   }
 }

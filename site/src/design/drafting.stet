@@ -21,6 +21,8 @@ import ./design_words
 import ./desk { desk }
 import ./easel { easel }
 import ./palette { Palette }
+import ./parcels { ParcelList }
+import ./settings { Settings }
 
 type Action = pick(List<Brush>) | undo | redo | cancel | help
 
@@ -81,6 +83,10 @@ pub view Drafting(id: Str, puzzle: Puzzle, work: desk) {
       if @shows_help { <Help on.close={@shows_help = false}/> }
     }
     view notice() { <Standing key={puzzle.id} puzzle={puzzle}/> }
+    view side() {
+      <Settings work={work}/>
+      <ParcelList work={work}/>
+    }
     <Stage
       layout={work.design.layout}
       start={Cell { x: 0, y: 0 }}

@@ -26,7 +26,7 @@ main {
 .brief { margin: 0; font-size: 1.05rem; }
 .covered { visibility: hidden; }
 
-aside { grid-area: side; display: flex; flex-direction: column; gap: 10px; }
+aside { grid-area: side; display: flex; flex-direction: column; gap: 10px; min-height: 0; }
 
 /* On a narrow screen the page scrolls, with the manifest and the bill under the floor. */
 @media (max-width: 58rem) {

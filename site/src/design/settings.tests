@@ -1,0 +1,56 @@
+import test_tabs { css }
+import ../play/player { pieces, shows }
+import ../rules/samples { drawn, for_15, largest, next_door }
+import ./author { on_file, open_design }
+
+with test_tabs
+
+test "what a smaller stock or floor removes comes back with one Undo, and so does the best" {
+  tab = open_design(next_door(for_15))
+  for button in ["Play", "Skip to the end", "Design", "Stock red"] { tab.click(button) }
+  expect pieces(tab) == [2, 0, 1, 0] and tab.is_visible("That removed 1 wrapper.")
+  tab.click("Undo")
+  tab.type("Columns", "5")
+  expect tab.is_visible("That removed door A and 2 parcels.") and not shows(tab, 5, 1)
+  expect tab.is_visible("This floor can't be run or shared until it has a door and a parcel.")
+  tab.click("Undo")
+  expect on_file(tab) == next_door(for_15) and shows(tab, 5, 1)
+  expect tab.is_visible("Ready to share. Your best of $15 is its par.")
+}
+
+test "a title is saved as it's typed, as one step, unless it's empty or too long" {
+  tab = open_design(next_door("."))
+  for text in ["a", "ab ", "🎁".repeat(40)] {
+    tab.type("Title", text)
+    expect on_file(tab).title == text
+  }
+
+  tab.click("Undo")
+  expect tab.value("Title") == "Next Door" and tab.is_disabled("Undo")
+  tab.type("Title", each("", "a".repeat(41)))
+  expect tab.is_visible("A title needs 1 to 40 characters.") and on_file(tab).title == "Next Door"
+}
+
+test "parcels are added, routed, wrapped, put in order and removed" {
+  ground = ".1 . .A / .3 . .C / ."
+  tab = open_design(drawn("T", ground, [], "", "."))
+  for _ in 0..3 { tab.click("Add a parcel") }
+  tab.type("Chute of parcel 2", "From 3")
+  tab.type("Door of parcel 3", "to C")
+  for paper in ["gold", "red", "blue"] { tab.click("Wrap parcel 1 in {paper}") }
+  tab.click("Unwrap parcel 1")
+  expect on_file(tab) == drawn("T", ground, [], "1A/yr 3A 1C", ".")
+  tab.focus(css(".rows > li:first-child > button"))
+  for key in ["space", "down", "down", "space"] { tab.press(key) }
+  tab.click("Remove parcel 2")
+  expect on_file(tab) == drawn("T", ground, [], "3A 1A/yr", ".")
+}
+
+test "there's no 17th column, 11th row, 13th parcel or sixth layer" {
+  tab = open_design(largest("雪".repeat(40)))
+  expect tab.value("Columns") == "16" and tab.value("Rows") == "10"
+  expect tab.is_disabled("Add a parcel") and tab.is_disabled("Wrap parcel 12 in red")
+  for most in ["16", "10"] {
+    expect tab.count(css(".settings select:has(option:last-child[value='{most}'])")) == 1
+  }
+}
