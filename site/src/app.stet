@@ -5,6 +5,7 @@ import widgets/toasts
 import widgets/tooltips
 import ./art/patterns { Patterns }
 import ./design/studio { Studio }
+import ./friends/friend { FriendsFloor, LinkedFloor }
 import ./home/home { Home }
 import ./home/shelf
 import ./levels/levels
@@ -24,6 +25,10 @@ view Page() {
     <LevelScreen key={number} origin={:numbered(number)} level={levels.all[number - 1]}/>
   } else if router.query("design") is some(id) {
     <Studio key={id} id={id}/>
+  } else if router.query("friend") is some(id) {
+    <FriendsFloor key={id} id={id}/>
+  } else if router.query("shared") is not none {
+    <LinkedFloor code={router.fragment()}/>
   } else {
     <Home/>
   }

@@ -10,7 +10,9 @@ pub view Chute(number: Int, addresses: List<Address>) {
     <rect class="hopper" x="-32" y="-27" width="52" height="54" rx="8"/>
     <text class="numeral" x="-6" y="-1">"{number}"</text>
     <rect class="label" x="-28" y="6" width="44" height="16" rx="4"/>
-    <text class="bound-for" class.crowded={addresses.size > 4} x="-6" y="18">{bound_for(addresses)}</text>
+    <text class="bound-for" class.crowded={addresses.size > 4} x="-6" y="18">
+      {bound_for(addresses)}
+    </text>
   </g>
 }
 

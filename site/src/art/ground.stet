@@ -9,11 +9,18 @@ const lands: List<Paper?> = [none, Paper.red, Paper.green, Paper.blue, Paper.gol
 // It's drawn a coat at a time, so that a land's edge doesn't cover one that it touches.
 pub view Ground(floor: Floor) {
   live cells = floor.tiles.keys().filter(cell => is_platform(floor, cell))
-  live shapes = lands.map(land => geometry.outline(@cells.filter(cell => floor.country_at(cell) == land)))
+  live shapes =
+    lands.map(land => geometry.outline(@cells.filter(cell => floor.country_at(cell) == land)))
 
-  for i, land in lands key i { <path class="side land-{land?.name else "yard"}" d={@shapes[i]}/> }
-  for i, land in lands key i { <path class="rim land-{land?.name else "yard"}" d={@shapes[i]}/> }
-  for i, land in lands key i { <path class="top land-{land?.name else "yard"}" d={@shapes[i]}/> }
+  for i, land in lands key i {
+    <path class="side land-{land?.name else "yard"}" d={@shapes[i]}/>
+  }
+  for i, land in lands key i {
+    <path class="rim land-{land?.name else "yard"}" d={@shapes[i]}/>
+  }
+  for i, land in lands key i {
+    <path class="top land-{land?.name else "yard"}" d={@shapes[i]}/>
+  }
   <path class="squares" d={@shapes.join("")}/>
   for cell in @cells key cell {
     for heading in [Heading.right, Heading.down] {
@@ -31,12 +38,25 @@ pub view Ground(floor: Floor) {
 
 // Marks every square faintly, so that a designer can see the gaps.
 pub view Gaps(floor: Floor) {
-  <rect class="squares gaps" x="-30" y="-30" width={floor.width * geometry.square} height={floor.height * geometry.square}/>
+  <rect
+    class="squares gaps"
+    x="-30"
+    y="-30"
+    width={floor.width * geometry.square}
+    height={floor.height * geometry.square}
+  />
 }
 
 // One square of a land, drawn around the origin.
 pub view Swatch(country: Paper?) {
-  <rect class="swatch land-{country?.name else "yard"}" x="-20" y="-20" width="40" height="40" rx="5"/>
+  <rect
+    class="swatch land-{country?.name else "yard"}"
+    x="-20"
+    y="-20"
+    width="40"
+    height="40"
+    rx="5"
+  />
 }
 
 // A crossing belongs to the land that it leads into, but it's drawn as a bridge.

@@ -28,7 +28,13 @@ pub fn Activity.at(batch: Batch, tick: Int) -> Activity {
 }
 
 // The children are drawn on the belts, under the machines.
-pub view Plan(puzzle: Puzzle, layout: Layout, activity: Activity = Activity {}, shows_gaps: Bool = false, children: view()) {
+pub view Plan(
+  puzzle: Puzzle,
+  layout: Layout,
+  activity: Activity = Activity {},
+  shows_gaps: Bool = false,
+  children: view(),
+) {
   live tiles = puzzle.floor.tiles
 
   if shows_gaps { <Gaps floor={puzzle.floor}/> }

@@ -11,11 +11,19 @@ pub view Bar(id: Str, is_playing: Bool, children: view()) {
 
   <div class="bar">
     <div class="segmented modes" role="group" aria-label="Mode">
-      <button id="to-design" aria-pressed={not is_playing} on.click={switch_to("?design={id}", "to-design")}>
+      <button
+        id="to-design"
+        aria-pressed={not is_playing}
+        on.click={switch_to("?design={id}", "to-design")}
+      >
         <Icon name={icons.pencil_ruler}/>
         "Design"
       </button>
-      <button id="to-play" aria-pressed={is_playing} on.click={switch_to("?design={id}&play", "to-play")}>
+      <button
+        id="to-play"
+        aria-pressed={is_playing}
+        on.click={switch_to("?design={id}&play", "to-play")}
+      >
         <Icon name={icons.play}/>
         "Play"
       </button>

@@ -6,7 +6,10 @@ import ../rules/puzzle { Puzzle }
 
 // What's missing before the floor can be shared, if anything is.
 pub fn standing(puzzle: Puzzle, best: Int?, par: Int?) -> Text {
-  if par is some(amount) { return "Ready to share. Your best of {money(amount)} is its par." }
+  if par is some(amount) {
+    return "Ready to share. Your best of {money(amount)} is its par."
+  }
+
   if best is some(amount) {
     return "The layout for your best of {money(amount)} is missing. To share this floor, win it again "
       + "for that much or less."
@@ -17,8 +20,14 @@ pub fn standing(puzzle: Puzzle, best: Int?, par: Int?) -> Text {
   }
 
   var needs = List<Text>()
-  if not puzzle.floor.tiles.any((_, tile) => tile.fixture is some(:chute(_))) { needs.push("a chute") }
-  if not puzzle.floor.tiles.any((_, tile) => tile.fixture is some(:door(_))) { needs.push("a door") }
+  if not puzzle.floor.tiles.any((_, tile) => tile.fixture is some(:chute(_))) {
+    needs.push("a chute")
+  }
+
+  if not puzzle.floor.tiles.any((_, tile) => tile.fixture is some(:door(_))) {
+    needs.push("a door")
+  }
+
   needs.push("a parcel")
   "This floor can't be run or shared until it has {listed(needs)}."
 }
@@ -68,7 +77,8 @@ pub fn brush_help(brush: Brush) -> Text {
     :gap => "Drag to take the ground away."
     :land(none) => "Drag to paint the yard, where chutes and wrappers stand."
     :land(some(paper)) => "Drag to paint {paper.country}, which admits only {paper.name}."
-    :chute(number) => "Click in a yard to place or move chute {number}. Parcels leave it to the right."
+    :chute(number) =>
+      "Click in a yard to place or move chute {number}. Parcels leave it to the right."
     :door(address) => "Click any ground to place or move door {address.letter}."
     :crossing => "Click any ground for a one-way crossing. Click it again to turn it."
     :eraser => "Click or drag to remove fixtures and pieces."

@@ -36,16 +36,21 @@ pub helper desk(id: Str) {
 
   pub live exists = @slot.found is not none
   pub live design = @slot.value.restore()
-  live notice = damage.notice(if @slot.value.is_whole() { none } else { "some of this design is missing" })
+
+  live notice =
+    damage.notice(if @slot.value.is_whole() { none } else { "some of this design is missing" })
+
   var history = undo.History<Design>.new(max_steps: 200)
   var is_renaming = false  // A spell of typing is one step.
-  var news: Text? = none  // What the latest edit removed.
+  var news: Text? = none   // What the latest edit removed.
 
   pub live can_undo = @history.can_undo()
   pub live can_redo = @history.can_redo()
 
   task save_new_design {
-    if @started.take() is some((new_id, design)) and new_id == id { @slot.set(SavedDesign.of(design)) }
+    if @started.take() is some((new_id, design)) and new_id == id {
+      @slot.set(SavedDesign.of(design))
+    }
   }
 
   pub fn apply(change: Edit) {

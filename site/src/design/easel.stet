@@ -17,7 +17,11 @@ pub helper easel(design: Design, on.change: Edit) {
   pub live is_pressed = @drag is not none
 
   // A drag shows at once, but it isn't part of the design until it's let go.
-  pub live preview = if @drag is some(drag) { edited(design, drag.brush.dragged(design.floor(), drag.cells)) } else { design }
+  pub live preview = if @drag is some(drag) {
+    edited(design, drag.brush.dragged(design.floor(), drag.cells))
+  } else {
+    design
+  }
 
   pub fn pick(chosen: Brush) { @brush = chosen }
 
@@ -49,7 +53,8 @@ pub helper easel(design: Design, on.change: Edit) {
 
   fn finish(done: Drag) {
     change = done.brush.dragged(design.floor(), done.cells)
-    if change is :fix(cell, fixture) and editing.refusal(design.floor(), cell, fixture) is some(why) {
+    if change is :fix(cell, fixture)
+        and editing.refusal(design.floor(), cell, fixture) is some(why) {
       toasts.show(design_words.refusal(why))
     }
 

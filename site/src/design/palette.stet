@@ -28,7 +28,11 @@ pub view Palette(paints: easel) {
 view Brushes(title: Str, brushes: List<Brush>, paints: easel) {
   <Tray title={title}>
     for i, brush in brushes key i {
-      <ToolButton label={design_words.brush_name(brush)} is_in_hand={paints.brush == brush} on.pick={paints.pick(brush)}>
+      <ToolButton
+        label={design_words.brush_name(brush)}
+        is_in_hand={paints.brush == brush}
+        on.pick={paints.pick(brush)}
+      >
         if brush == :eraser { <Icon name={icons.eraser}/> } else { <Picture brush={brush}/> }
       </ToolButton>
     }

@@ -34,17 +34,40 @@ pub view ParcelList(work: desk) {
   <section class="parcels light" aria-label="Batch" tabindex="-1">
     <header>
       <h2>"Parcels" <small>" {@batch.size} of {most_parcels}"</small></h2>
-      <button disabled={@next is none} on.click={if @next is some(parcel) { change(it => it.push(parcel)) }}>
+      <button
+        disabled={@next is none}
+        on.click={if @next is some(parcel) { change(it => it.push(parcel)) }}
+      >
         <Icon name={icons.plus}/>
         "Add a parcel"
       </button>
     </header>
     if @batch.is_empty() {
-      <p>if @next is none { "Place a chute and a door, and then add a parcel." } else { "There's nothing to deliver yet." }</p>
+      <p>
+        if @next is none {
+          "Place a chute and a door, and then add a parcel."
+        } else {
+          "There's nothing to deliver yet."
+        }
+      </p>
     } else {
-      <Sortable items={@rows} id={row => row.id} name={row => "Parcel {row.index + 1}"} label="Parcels" by_handle_only class="rows" on.move={move(value.from.index, value.to.index)}>
+      <Sortable
+        items={@rows}
+        id={row => row.id}
+        name={row => "Parcel {row.index + 1}"}
+        label="Parcels"
+        by_handle_only
+        class="rows"
+        on.move={move(value.from.index, value.to.index)}
+      >
         view row(line) {
-          <ParcelRow number={line.index + 1} parcel={line.parcel} floor={work.design.floor()} on.change={change(it => it[line.index] = value)} on.remove={change(it => _ = it.remove(line.index))}/>
+          <ParcelRow
+            number={line.index + 1}
+            parcel={line.parcel}
+            floor={work.design.floor()}
+            on.change={change(it => it[line.index] = value)}
+            on.remove={change(it => _ = it.remove(line.index))}
+          />
         }
       </Sortable>
     }
@@ -65,7 +88,9 @@ fn next_parcel(floor: Floor, batch: [Parcel]) -> Parcel? {
 }
 
 fn chutes(floor: Floor) -> List<Int> {
-  List.filled_by(most_chutes, i => Int(i + 1)).filter(number => floor.find(:chute(number)) is not none)
+  List
+    .filled_by(most_chutes, i => Int(i + 1))
+    .filter(number => floor.find(:chute(number)) is not none)
 }
 
 fn doors(floor: Floor) -> List<Address> {
@@ -73,31 +98,57 @@ fn doors(floor: Floor) -> List<Address> {
 }
 
 view ParcelRow(number: Int, parcel: Parcel, floor: Floor, on.change: Parcel, on.remove) {
-  fn rewrap(wrapping: Wrapping?) { on.change(Parcel { ..parcel, wrapping: wrapping else return }) }
+  fn rewrap(wrapping: Wrapping?) {
+    on.change(Parcel { ..parcel, wrapping: wrapping else return })
+  }
 
   some(:chute(chute)) = floor.fixture_at(parcel.origin) else return
+
   <div class="parcel">
     <span class="place">"{number}"</span>
     <CutawayPicture class="picture" address={parcel.address} wrapping={parcel.wrapping}/>
     <div class="controls">
-      <select aria-label="Chute of parcel {number}" value={chute} on.change={on.change(Parcel { ..parcel, origin: floor.find(:chute(value)) else return })}>
+      <select
+        aria-label="Chute of parcel {number}"
+        value={chute}
+        on.change={on.change(Parcel { ..parcel, origin: floor.find(:chute(value)) else return })}
+      >
         for choice in chutes(floor) { <option value="{choice}">"From {choice}"</option> }
       </select>
-      <select aria-label="Door of parcel {number}" value={parcel.address} on.change={on.change(Parcel { ..parcel, address: value })}>
+      <select
+        aria-label="Door of parcel {number}"
+        value={parcel.address}
+        on.change={on.change(Parcel { ..parcel, address: value })}
+      >
         for choice in doors(floor) { <option value={choice.name}>"to {choice.letter}"</option> }
       </select>
       <IconButton label="Remove parcel {number}" icon={icons.trash_2} on.click={on.remove()}/>
     </div>
-    <div class="controls" role="group" aria-label="Parcel {number} is {words.layers(parcel.wrapping)}">
+    <div
+      class="controls"
+      role="group"
+      aria-label="Parcel {number} is {words.layers(parcel.wrapping)}"
+    >
       for paper in Paper.all {
-        <button class="plain sheet" aria-label="Wrap parcel {number} in {paper.name}" data-tip="Wrap in {paper.name}" disabled={parcel.wrapping.wrapped(paper) is none} on.click={rewrap(parcel.wrapping.wrapped(paper))}>
+        <button
+          class="plain sheet"
+          aria-label="Wrap parcel {number} in {paper.name}"
+          data-tip="Wrap in {paper.name}"
+          disabled={parcel.wrapping.wrapped(paper) is none}
+          on.click={rewrap(parcel.wrapping.wrapped(paper))}
+        >
           <svg viewBox="0 0 24 24" aria-hidden="true">
             <rect class="paper-{paper.name}" width="24" height="24" rx="5"/>
             <path d="M7 12h10M12 7v10"/>
           </svg>
         </button>
       }
-      <IconButton label="Unwrap parcel {number}" icon={icons.scissors} disabled={parcel.wrapping.is_bare()} on.click={rewrap(parcel.wrapping.unwrapped())}/>
+      <IconButton
+        label="Unwrap parcel {number}"
+        icon={icons.scissors}
+        disabled={parcel.wrapping.is_bare()}
+        on.click={rewrap(parcel.wrapping.unwrapped())}
+      />
     </div>
   </div>
 }

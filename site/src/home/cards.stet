@@ -42,3 +42,7 @@ pub view Deletable(title: Str, children: view(), on.delete) {
     <IconButton label="Delete {title}" icon={icons.trash_2} on.click={on.delete()}/>
   </div>
 }
+
+pub view Unreadable(title: Str, advice: Str) {
+  <div class="floor"><b>{title}</b><span class="record">{advice}</span></div>
+}

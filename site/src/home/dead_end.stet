@@ -12,5 +12,8 @@ pub view DeadEnd(title: Str, reason: Str) {
 }
 
 pub view Gone() {
-  <DeadEnd title="No such floor" reason="This floor has been deleted, or was saved in another browser."/>
+  <DeadEnd
+    title="No such floor"
+    reason="This floor has been deleted, or was saved in another browser."
+  />
 }

@@ -1,14 +1,18 @@
 // The front page: what the game is, and the floors to choose from.
 import icons { Icon }
+import ../friends/friend
 import ../levels/levels
 import ../play/progress
 import ./cards { FloorCard, Gallery, Record }
+import ./from_friends { FromFriends }
 import ./primer { Primer }
+import ./shelf { shelf }
 import ./showcase { Showcase }
 import ./yours { YourFloors }
 
 pub view Home() {
   live earned = levels.all.sum(level => progress.stars(level))
+  live friends = shelf(friend.prefix)
 
   <main>
     <title>"Wrapped at Every Border"</title>
@@ -34,7 +38,8 @@ pub view Home() {
         </FloorCard>
       }
     </Gallery>
-    <YourFloors/>
+    <YourFloors friends={@friends}/>
+    <FromFriends saves={@friends}/>
   </main>
 }
 

@@ -11,7 +11,12 @@ pub helper shelf(prefix: Str) {
   pub action ask_to_delete(title: Text, detail: Text, keys: List<Text>) {
     skip if running
 
-    if await dialog.confirm("Delete “{title}”?", detail: detail, accept: "Delete", is_destructive: true) {
+    if await dialog.confirm(
+      "Delete “{title}”?",
+      detail: detail,
+      accept: "Delete",
+      is_destructive: true,
+    ) {
       delete(keys)
       @texts = saved_under(prefix)
     }
@@ -31,6 +36,8 @@ fn saved_under(prefix: Str) -> Map<Text, Text> {
 
 pub fn delete(keys: [Text]) {
   for stored in Storage.keys(:unsent) {
-    if keys.any(key => stored == key or stored.starts_with("{key}.")) { _ = Storage.set(:unsent, stored, none) }
+    if keys.any(key => stored == key or stored.starts_with("{key}.")) {
+      _ = Storage.set(:unsent, stored, none)
+    }
   }
 }

@@ -15,7 +15,7 @@ import ../rules/puzzle { Puzzle }
 import ./cards { Deletable, FloorCard, Gallery, Record }
 import ./shelf { shelf }
 
-pub view YourFloors() {
+pub view YourFloors(friends: shelf) {
   var is_copying = false
   live saves = shelf(desk.prefix)
   live salvaged = @saves.texts.map(
@@ -46,6 +46,10 @@ pub view YourFloors() {
         for (id, saved) in @salvaged key id {
           design = saved.restore()
           <Original source="Your floor" title={design.title} puzzle={link.puzzle_of(design)}/>
+        }
+        for id, code in friends.texts {
+          level = link.reopen(code, id) else continue
+          <Original source="From a friend" title={level.title} puzzle={level.puzzle()}/>
         }
       </div>
     </Card>

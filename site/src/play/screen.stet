@@ -7,7 +7,7 @@ import ../rules/level { Level }
 import ../rules/puzzle { Puzzle }
 import ./board { Board }
 import ./commands { Action }
-import ./fingers { fingers }
+import ./fingers
 import ./frame { Brief, Frame }
 import ./header { Header, PlayButtons }
 import ./help { Help, Hint }
@@ -67,7 +67,7 @@ pub view Screen(
   live batch = dispatch(layout, puzzle.parcels)
   live score = bill.score(layout, @batch)
   live run = playback(@batch, on.finish: if @score is not none { best.record(layout) })
-  live hand = fingers(on.pinch: @shop.cancel_press())
+  live hand = fingers.fingers(on.pinch: @shop.cancel_press())
   var listener = shortcuts.Listener()
   var overlay: Overlay? = none
 
@@ -76,7 +76,7 @@ pub view Screen(
       :belt => @shop.pick(:belt)
       :wrapper => @shop.pick(commands.next_tool(toolbox.wrappers(puzzle), @shop.tool))
       :unwrapper => @shop.pick(:unwrapper)
-      :switch => @shop.pick(commands.next_tool(toolbox.switches(puzzle), @shop.tool))
+      :switch => @shop.pick(commands.next_tool(toolbox.switches(puzzle, placard.hint), @shop.tool))
       :eraser => @shop.pick(:eraser)
       :run => @run.play_or_pause()
       :undo => @shop.undo()
@@ -142,7 +142,7 @@ pub view Screen(
       hand={@hand}
       guide={if placard.origin == :numbered(1) { placard.hint } else { none }}
     />
-    <Toolbox puzzle={puzzle} shop={@shop}/>
+    <Toolbox puzzle={puzzle} hint={placard.hint} shop={@shop}/>
     <Transport run={@run}/>
   </Frame>
 }

@@ -3,27 +3,37 @@ import icons { Icon }
 import ../art/machines { Machine }
 import ../rules/bill
 import ../rules/building { Tool }
-import ../rules/puzzle { Puzzle }
+import ../rules/level { Level }
 import ../rules/piece { Switch }
+import ../rules/puzzle { Puzzle }
 import ./words
 import ./workshop { workshop }
+import ../rules/paper
 
 pub fn wrappers(puzzle: Puzzle) -> List<Tool> {
   puzzle.floor.stock.map(paper => Tool.wrapper(paper))
 }
 
-pub fn switches(puzzle: Puzzle) -> List<Tool> {
-  puzzle.papers().map(paper => Tool.switch(paper)) + [Tool.switch(none)]
+// An author's layout may have a switch for a paper that no parcel wears. The player is offered that
+// too, or they might be unable to match its bill.
+pub fn switches(puzzle: Puzzle, hint: Level?) -> List<Tool> {
+  papers = paper.Paper.all.filter(paper => {
+    puzzle.papers().has(paper)
+      or (hint is some(level)
+        and level.model.pieces.any((_, piece) => building.tool_for(piece) == :switch(paper)))
+  })
+
+  papers.map(paper => Tool.switch(paper)) + [Tool.switch(none)]
 }
 
-pub view Toolbox(puzzle: Puzzle, shop: workshop) {
+pub view Toolbox(puzzle: Puzzle, hint: Level?, shop: workshop) {
   <Rack>
     <Drawer title="Belt" price={bill.belt_price} tools={[Tool.belt]} shop={shop}/>
     if not puzzle.floor.stock.is_empty() {
       <Drawer title="Wrap" price={bill.wrapper_price} tools={wrappers(puzzle)} shop={shop}/>
     }
     <Drawer title="Unwrap" price={bill.unwrapper_price} tools={[Tool.unwrapper]} shop={shop}/>
-    <Drawer title="Switch" price={bill.switch_price} tools={switches(puzzle)} shop={shop}/>
+    <Drawer title="Switch" price={bill.switch_price} tools={switches(puzzle, hint)} shop={shop}/>
     <Drawer title="Erase" price={none} tools={[Tool.eraser]} shop={shop}/>
   </Rack>
 }
@@ -31,7 +41,11 @@ pub view Toolbox(puzzle: Puzzle, shop: workshop) {
 view Drawer(title: Str, price: Int?, tools: List<Tool>, shop: workshop) {
   <Tray title={title} price={price}>
     for i, tool in tools key i {
-      <ToolButton label={words.tool_name(tool)} is_in_hand={shop.tool == tool} on.pick={shop.pick(tool)}>
+      <ToolButton
+        label={words.tool_name(tool)}
+        is_in_hand={shop.tool == tool}
+        on.pick={shop.pick(tool)}
+      >
         <ToolPicture tool={tool}/>
       </ToolButton>
     }
@@ -41,7 +55,13 @@ view Drawer(title: Str, price: Int?, tools: List<Tool>, shop: workshop) {
 pub view Rack(children: view()) { <div class="toolbox">children()</div> }
 
 pub view ToolButton(label: Str, is_in_hand: Bool, children: view(), on.pick) {
-  <button class="plain tool" aria-label={label} aria-pressed={is_in_hand} data-tip={label} on.click={on.pick()}>
+  <button
+    class="plain tool"
+    aria-label={label}
+    aria-pressed={is_in_hand}
+    data-tip={label}
+    on.click={on.pick()}
+  >
     children()
   </button>
 }

@@ -9,11 +9,13 @@ import ../rules/level { Level }
 import ./damage
 import ./saved { SavedLayout }
 
+pub const prefix = "wrapped.floor."
+
 pub helper worksheet(level: Level) {
   // Only `:unsent` outlasts a crash. What an earlier version left in `:local` stands in until
   // something is saved there. It's never copied as the floor opens, since after a crash that would
   // replace newer work that's still on its way back.
-  live key = "wrapped.floor.{level.id}"
+  live key = "{prefix}{level.id}"
 
   live earlier = storage.slot<SavedLayout>(
     @key,

@@ -16,7 +16,8 @@ pub fn Brush.dragged(self, floor: Floor, cells: List<Cell>) -> Edit {
     :land(country) => :paint(cells, country)
     :chute(number) => :fix(tip, :chute(number))
     :door(address) => :fix(tip, :door(address))
-    :crossing => :fix(tip, :crossing(cells.get(cells.size - 2)?.heading_to(tip) else turned(floor, tip)))
+    :crossing =>
+      :fix(tip, :crossing(cells.get(cells.size - 2)?.heading_to(tip) else turned(floor, tip)))
     :eraser => :erase(cells)
   }
 }

@@ -48,3 +48,20 @@ pub fn open(code: Str) -> Level {
       else fail Refusal.unsolved,
   }
 }
+
+// A friend's floor is saved as its link, under its puzzle's id, and is checked afresh each time.
+// It's none if that has been damaged.
+pub fn reopen(saved: Str, id: Str) -> Level? {
+  claim if result is some(level) {
+    level.id == id and open(saved) returns opened and identical(level, opened)
+  }
+
+  level = open(saved) catch _ { return none }
+  if level.id == id { level } else { none }
+}
+
+// Whether a link that opens as `offered` takes the place of the one that's saved for its puzzle.
+pub fn takes_over(offered: Level, saved: Str) -> Bool {
+  standing = reopen(saved, offered.id) else return true
+  offered.par < standing.par
+}

@@ -5,19 +5,7 @@ import ./floor { Fixture }
 import ./grid { Cell }
 import ./paper { Paper }
 import ./piece { Piece }
-import ./samples { for_15, for_19, largest, next_door }
-
-// Next Door, written by hand from the format in README.md. The rows are its layout's first two.
-pub fn by_hand(
-  top: [u8] = [0, 0, 0, 0, 0, 0],
-  middle: [u8] = [0, 5, 13, 9, 5, 0],
-  parcels: u8 = 2,
-) -> Text {
-  var bytes: List<u8> = [1, 6, 3, 1, parcels]
-  bytes.extend([16, 16, 16, 32, 32, 32, 17, 16, 16, 32, 32, 37, 16, 16, 16, 32, 32, 32])
-  for _ in 0..parcels { bytes.extend([0, 1, 0, 0, 0, 0, 0, 0]) }
-  codec.base64_url(concat([bytes, top, middle, [0, 0, 0, 0, 0, 0], [9], "Next Door"]))
-}
+import ./samples { by_hand, for_15, for_19, largest, next_door }
 
 test "a link is written as the README says, and opens with its layout's bill for par" {
   expect write(next_door(for_15)) == by_hand()

@@ -1,4 +1,5 @@
 // Designs for the tests to share.
+import codec
 import ./design { Design, Sketch, Title }
 import ./notation { read_floor, read_layout, read_parcels }
 import ./paper { Paper }
@@ -28,4 +29,16 @@ pub fn largest(title: Title) -> Design {
     "1A/rgbyr ".repeat(12),
     "1" + " ->".repeat(5) + " >".repeat(9) + ("/" + " ?y<v".repeat(16)).repeat(9),
   )
+}
+
+// Next Door, written by hand from the format in README.md. The rows are its layout's first two.
+pub fn by_hand(
+  top: [u8] = [0, 0, 0, 0, 0, 0],
+  middle: [u8] = [0, 5, 13, 9, 5, 0],
+  parcels: u8 = 2,
+) -> Text {
+  var bytes: List<u8> = [1, 6, 3, 1, parcels]
+  bytes.extend([16, 16, 16, 32, 32, 32, 17, 16, 16, 32, 32, 37, 16, 16, 16, 32, 32, 32])
+  for _ in 0..parcels { bytes.extend([0, 1, 0, 0, 0, 0, 0, 0]) }
+  codec.base64_url(concat([bytes, top, middle, [0, 0, 0, 0, 0, 0], [9], "Next Door"]))
 }
