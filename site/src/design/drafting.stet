@@ -23,6 +23,7 @@ import ./easel { easel }
 import ./palette { Palette }
 import ./parcels { ParcelList }
 import ./settings { Settings }
+import ./share { ShareButton }
 
 type Action = pick(List<Brush>) | undo | redo | cancel | help
 
@@ -79,7 +80,7 @@ pub view Drafting(id: Str, puzzle: Puzzle, work: desk) {
           on.click={perform(:help)}
         />
       </Header>
-      <Bar id={id} is_playing={false}/>
+      <Bar id={id} is_playing={false}><Share key={puzzle.id} puzzle={puzzle} work={work}/></Bar>
       if @shows_help { <Help on.close={@shows_help = false}/> }
     }
     view notice() { <Standing key={puzzle.id} puzzle={puzzle}/> }
@@ -104,6 +105,13 @@ pub view Drafting(id: Str, puzzle: Puzzle, work: desk) {
     </Stage>
     <Palette paints={@paints}/>
   </Frame>
+}
+
+// A kept layout's slot can't change its key, so this and the next view start over for each puzzle.
+view Share(puzzle: Puzzle, work: desk) {
+  live best = kept(puzzle, tells_of_damage: false)
+
+  <ShareButton design={work.design} best={@best}/>
 }
 
 view Standing(puzzle: Puzzle) {

@@ -11,6 +11,7 @@ import ./bar { Bar }
 import ./design_words
 import ./desk { desk }
 import ./drafting { Drafting }
+import ./share { ShareButton }
 
 pub view Studio(id: Str) {
   live work = desk(id)
@@ -46,6 +47,6 @@ view Trial(id: Str, puzzle: Puzzle, work: desk) {
     on.undo={work.undo()}
     on.redo={work.redo()}
   >
-    <Bar id={id} is_playing/>
+    <Bar id={id} is_playing><ShareButton design={work.design} best={@best}/></Bar>
   </Screen>
 }

@@ -6,13 +6,13 @@ import ../play/progress
 import ./cards { FloorCard, Gallery, Record }
 import ./from_friends { FromFriends }
 import ./primer { Primer }
-import ./shelf { shelf }
+import ./shelf
 import ./showcase { Showcase }
 import ./yours { YourFloors }
 
 pub view Home() {
   live earned = levels.all.sum(level => progress.stars(level))
-  live friends = shelf(friend.prefix)
+  live friends = shelf.shelf(friend.prefix)
 
   <main>
     <title>"Wrapped at Every Border"</title>

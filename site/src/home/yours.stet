@@ -76,7 +76,7 @@ view DesignCard(id: Str, design: Design, saves: shelf) {
 }
 
 view Standing(puzzle: Puzzle) {
-  live best = kept(puzzle)
+  live best = kept(puzzle, tells_of_damage: false)
 
   if @best.total is some(par) {
     <Record puzzle={puzzle} par={par}/>

@@ -10,7 +10,7 @@ import ./progress
 import ./saved { SavedLayout }
 
 // It's saved apart from the best, so that no damage to it can reach that.
-pub helper kept(puzzle: Puzzle) {
+pub helper kept(puzzle: Puzzle, tells_of_damage: Bool = true) {
   live slot = storage.slot<SavedLayout>(
     "wrapped.best-layout.{puzzle.id}",
     SavedLayout {},
@@ -24,8 +24,9 @@ pub helper kept(puzzle: Puzzle) {
   pub live total = if @layout is none { none } else { progress.best(puzzle) }
   live is_damaged = @slot.found is some(saved) and score(saved, puzzle) is none
 
-  live notice =
-    damage.notice(if @is_damaged { "the layout for your best is missing" } else { none })
+  live notice = damage.notice(
+    if tells_of_damage and @is_damaged { "the layout for your best is missing" } else { none }
+  )
 
   // If the best couldn't be saved, the layout that goes with the one that is saved has to stay.
   pub fn record(played: Layout) {

@@ -8,7 +8,7 @@ import ../rules/piece { Switch }
 import ../rules/puzzle { Puzzle }
 import ./words
 import ./workshop { workshop }
-import ../rules/paper
+import ../rules/paper { Paper }
 
 pub fn wrappers(puzzle: Puzzle) -> List<Tool> {
   puzzle.floor.stock.map(paper => Tool.wrapper(paper))
@@ -17,7 +17,7 @@ pub fn wrappers(puzzle: Puzzle) -> List<Tool> {
 // An author's layout may have a switch for a paper that no parcel wears. The player is offered that
 // too, or they might be unable to match its bill.
 pub fn switches(puzzle: Puzzle, hint: Level?) -> List<Tool> {
-  papers = paper.Paper.all.filter(paper => {
+  papers = Paper.all.filter(paper => {
     puzzle.papers().has(paper)
       or (hint is some(level)
         and level.model.pieces.any((_, piece) => building.tool_for(piece) == :switch(paper)))

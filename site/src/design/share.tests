@@ -1,0 +1,106 @@
+import test_tabs { BrowserTab, css, open_tab }
+import ../play/player { drag, pieces, place }
+import ../rules/samples { for_15, for_19, largest, next_door }
+import ./author { on_file, open_design }
+
+with test_tabs
+
+// What comes after the site's address.
+fn share(tab: BrowserTab) -> Text {
+  for button in ["Share", "Copy the link"] { tab.click(button) }
+  whole = tab.value("Link")
+  expect tab.copied() == whole
+  tab.click("Close")
+  "/?{whole.cut('?').1 else ""}"
+}
+
+fn par(tab: BrowserTab) -> Text { tab.texts(css(".targets li"))[2] }
+
+test "a floor that's designed from blank can be shared once it has been won" {
+  set_time_limit(3m)
+  tab = open_tab("/")
+  tab.click("Start a blank floor")
+  for (field, text) in [("Title", "Next Door"), ("Columns", "6"), ("Rows", "3")] {
+    tab.type(field, text)
+  }
+
+  drag(tab, [(3, 0), (5, 0), (5, 1), (3, 1), (3, 2), (5, 2)])
+  place(tab, "Chute 1", 0, 1)
+  place(tab, "Door A", 5, 1)
+  for button in ["Stock green", "Stock blue", "Stock gold", "Play"] { tab.click(button) }
+  expect tab.is_disabled("Run the batch")
+    and tab.is_visible("This floor can't be run or shared until it has a parcel.")
+  for button in ["Design", "Add a parcel", "Add a parcel", "Play"] { tab.click(button) }
+  expect on_file(tab) == next_door(".")
+
+  drag(tab, [(0, 1), (5, 1)])
+  tab.click("Skip to the end")
+  expect tab.texts(css(".manifest .fate")) == ["Refused by Rubria", "Refused by Rubria"]
+  expect tab.texts(css(".total dd")) == ["$54"] and tab.is_disabled("Share")
+  place(tab, "Wrapper with red", 2, 1)
+  place(tab, "Unwrapper", 3, 1)
+  expect tab.is_disabled("Share") and tab.count(css(".targets")) == 0
+  tab.click("Skip to the end")
+  expect tab.is_enabled("Share")
+  tab.reload()
+  expect tab.is_visible("Your best: $15") and par(tab) == "$15"
+  expect share(tab) == "/?shared#{samples.by_hand()}"
+}
+
+test "a best stays through a renaming, and comes back with its puzzle" {
+  tab = open_design(next_door(for_15), is_playing: true)
+  for button in ["Skip to the end", "Design"] { tab.click(button) }
+  tab.type("Title", "Renamed")
+  expect tab.is_enabled("Share")
+  tab.click("Add a parcel")
+  expect tab.is_disabled("Share")
+  for button in ["Play", "Clear the floor"] { tab.click(button) }
+  expect tab.is_disabled("Back to my best") and tab.count(css(".targets")) == 0
+  for button in ["Undo", "Skip to the end"] { tab.click(button) }
+  expect tab.is_visible("Your best: $17")
+  for button in ["Design", "Remove parcel 3", "Play"] { tab.click(button) }
+  expect tab.is_visible("Your best: $15") and tab.is_enabled("Share")
+}
+
+test "a link has the best layout and the title of its time, whatever happens to the design" {
+  tab = open_design(next_door(for_19), is_playing: true)
+  tab.click("Skip to the end")
+  for key in "up delete right delete right delete right delete".words() {
+    tab.press_in(css("#board"), key)
+  }
+
+  first = share(tab)
+  for button in ["Skip to the end", "Design"] { tab.click(button) }
+  title = "<b>Zoë & 雪 #1? 100%"
+  tab.type("Title", title)
+  second = share(tab)
+  for button in ["Add a parcel", "Back to the floors", "Delete {title}", "Delete"] {
+    tab.click(button)
+  }
+
+  friend = open_tab(first, browser: "friend")
+  expect par(friend) == "$19" and friend.texts(css("h1 bdi")) == ["Next Door"]
+  friend.visit(second)
+  expect par(friend) == "$15" and friend.texts(css("h1 bdi")) == [title]
+}
+
+test "the largest design runs for $1181, and its link keeps within the limit" {
+  set_time_limit(3m)
+  tab = open_design(largest("雪".repeat(40)), is_playing: true)
+  tab.click("Skip to the end")
+  expect pieces(tab) == [9, 0, 5, 144] and tab.is_visible("Your best: $1181")
+  address = share(tab)
+  expect address.size <= 2000 and par(open_tab(address, browser: "friend")) == "$1181"
+}
+
+test "a best whose kept layout is damaged is no par, until it's won again" {
+  tab = open_design(next_door(for_15), is_playing: true)
+  for button in ["Skip to the end", "Design"] { tab.click(button) }
+  tab.store(:unsent, "wrapped.best-layout.{link.puzzle_of(next_door(".")).id}", "nonsense")
+  expect tab.is_disabled("Share") and tab.has_text(css(".brief"), "best of $15 is missing")
+  expect tab.count(css(".toast")) == 1
+  tab.click("Play")
+  expect tab.count(css(".targets")) == 0
+  tab.click("Skip to the end")
+  expect tab.is_enabled("Share") and par(tab) == "$15"
+}
