@@ -57,6 +57,16 @@ pub spec fn has_both_ends(floor: Floor, parcel: Parcel) -> Bool {
     and (any _, tile in floor.tiles { tile.fixture == Fixture.door(parcel.address) })
 }
 
+// Titles, layouts and the order of edits don't count.
+pub spec fn is_same_puzzle(one: Design, other: Design) -> Bool {
+  (a, b) = (one.layout.floor, other.layout.floor)
+  a.width == b.width
+    and a.height == b.height
+    and a.stock == b.stock
+    and one.parcels == other.parcels
+    and (every cell: Cell { a.tiles.get(cell) == b.tiles.get(cell) })
+}
+
 // What an edit, a save or a link asks for. Some of it may not be able to stand.
 pub data Sketch {
   title: Title,

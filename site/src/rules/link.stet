@@ -2,7 +2,7 @@
 import codec
 import ./batch { dispatch }
 import ./bill
-import ./design { Design, is_sound }
+import ./design { Design, is_same_puzzle, is_sound }
 import ./level { Level }
 import ./packing { Flaw }
 import ./puzzle { Puzzle }
@@ -18,6 +18,15 @@ const id_prefix = "made-"
 pub fn puzzle_of(design: Design) -> Puzzle {
   id = id_prefix + codec.base64_url(packing.pack_puzzle(design))
   Puzzle { id, floor: design.floor(), parcels: design.parcels }
+}
+
+pub proof fn no_two_puzzles_share_an_id(one: Design, other: Design) {
+  require puzzle_of(one).id == puzzle_of(other).id
+  claim is_same_puzzle(one, other)
+
+  prove codec.base64_url(packing.pack_puzzle(one)) == codec.base64_url(packing.pack_puzzle(other))
+
+  packing.only_one_puzzle_packs_so(one, other)
 }
 
 pub fn write(design: Design) -> Text { codec.base64_url(packing.pack(design)) }
@@ -62,6 +71,8 @@ pub fn reopen(saved: Str, id: Str) -> Level? {
 
 // Whether a link that opens as `offered` takes the place of the one that's saved for its puzzle.
 pub fn takes_over(offered: Level, saved: Str) -> Bool {
+  claim result == (reopen(saved, offered.id) is not some(was) or offered.par < was.par)
+
   standing = reopen(saved, offered.id) else return true
   offered.par < standing.par
 }

@@ -1,5 +1,5 @@
 // A design as the bytes of a link. README.md gives the format.
-import ./design { Design, Height, Parcels, Sketch, Title, Width }
+import ./design { Design, Height, Parcels, Sketch, Title, Width, is_same_puzzle }
 import ./floor { Address, Fixture, Floor, Tile }
 import ./grid { Cell, Heading }
 import ./paper { Paper }
@@ -168,4 +168,71 @@ fn read_piece(code: Int) -> Piece? {
       :switch(Switch { looks_for: read_paper(code / 16 - 2), turn, onward })
     else => none
   }
+}
+
+// A best is filed under these bytes, so it can't show on another puzzle.
+pub proof fn only_one_puzzle_packs_so(one: Design, other: Design) {
+  require pack_puzzle(one) == pack_puzzle(other)
+  claim is_same_puzzle(one, other)
+
+  prove pack_header(one) == pack_header(other)
+
+  headers_agree(one, other)
+  prove pack_tiles(one).size == pack_tiles(other).size
+  prove pack_tiles(one) == pack_tiles(other)
+  prove pack_parcels(one) == pack_parcels(other)
+  prove every cell: Cell {
+    one.layout.floor.tiles.get(cell) == other.layout.floor.tiles.get(cell)
+  } by {
+    tiles_agree(one, other, cell)
+  }
+
+  prove every i in 0..one.parcels.size { one.parcels[i] == other.parcels[i] } by {
+    parcels_agree(one, other, i)
+  }
+}
+
+proof fn headers_agree(one: Design, other: Design) {
+  require pack_header(one) == pack_header(other)
+  claim one.layout.floor.width == other.layout.floor.width
+  claim one.layout.floor.height == other.layout.floor.height
+  claim one.layout.floor.stock == other.layout.floor.stock
+    and one.parcels.size == other.parcels.size
+}
+
+proof fn tiles_agree(one: Design, other: Design, cell: Cell) {
+  require one.layout.floor.width == other.layout.floor.width
+    and one.layout.floor.height == other.layout.floor.height
+  require pack_tiles(one) == pack_tiles(other)
+  claim one.layout.floor.tiles.get(cell) == other.layout.floor.tiles.get(cell)
+
+  if one.layout.floor.contains(cell) {
+    index = cell.y * one.layout.floor.width + cell.x
+    prove 0 <= index < area(one.layout.floor)
+    prove index % one.layout.floor.width == cell.x and index / one.layout.floor.width == cell.y
+    prove pack_tiles(one)[index] == pack_tiles(other)[index]
+    prove tile_code(one.layout.floor.tiles.get(cell))
+      == tile_code(other.layout.floor.tiles.get(cell))
+  }
+}
+
+proof fn parcels_agree(one: Design, other: Design, i: Int) {
+  require 0 <= i < one.parcels.size and one.parcels.size == other.parcels.size
+  require pack_parcels(one) == pack_parcels(other)
+  claim one.parcels[i] == other.parcels[i]
+
+  prove every at in 0..8 {
+    pack_parcels(one)[8 * i + at] == parcel_code(one.parcels[i], at)
+  }
+
+  prove every at in 0..8 {
+    pack_parcels(other)[8 * i + at] == parcel_code(other.parcels[i], at)
+  }
+
+  codes_agree(one.parcels[i], other.parcels[i])
+}
+
+proof fn codes_agree(one: Parcel, other: Parcel) {
+  require every at in 0..8 { parcel_code(one, at) == parcel_code(other, at) }
+  claim one == other
 }
