@@ -10,8 +10,8 @@ import { launchChromium, openTab, serve } from "./support/browser.mjs";
 
 const problems = [];
 const profile = await mkdtemp(join(tmpdir(), "wrapped-"));
-const server = await serve("/", problems);
-const home = `http://127.0.0.1:${server.address().port}/`;
+const server = await serve("/wrapped/", problems);
+const home = `http://127.0.0.1:${server.address().port}/wrapped/`;
 let browser = launchChromium(profile, problems);
 
 async function crashAndReopen() {
@@ -45,6 +45,38 @@ async function saveAsEarlierVersion() {
   browser = launchChromium(profile, problems);
 }
 
+// Wins a copy of the first floor, and opens its link. Then deletes both.
+async function designShareAndDelete(tab) {
+  const [yours, friends] = [`[aria-label="Your floors"]`, `[aria-label="From friends"]`];
+  await tab.click(`[aria-label="Back to the floors"]`);
+  await tab.click(".new button:last-child");
+  await tab.click(".original");
+  await tab.click("#to-play");
+  await tab.has(".transport", 1);
+  await winFirstFloor(tab);
+  await tab.click(".bar > button:enabled");
+  await tab.has("textarea", 1);
+  const friend = await openTab(browser, await tab.ask(`document.querySelector("textarea").value`));
+  await friend.shows("h1", "From a friend The First Border");
+
+  tab = await crashAndReopen();
+  for (const list of [yours, friends]) await tab.shows(`${list} .record`, "Best $22, par $22");
+
+  // Quitting puts them on disk, from where a crash could bring them back.
+  await browser.quit();
+  browser = launchChromium(profile, problems);
+  tab = await openTab(browser, home);
+  for (const list of [yours, friends]) {
+    await tab.click(`${list} .deletable > button`);
+    await tab.click("dialog.confirm .danger");
+    await tab.has(`${list} .record`, 0);
+  }
+
+  tab = await crashAndReopen();
+  await sleep(1000);
+  await tab.has("a.floor", 10);
+}
+
 try {
   await saveAsEarlierVersion();
   let tab = await openTab(browser, `${home}?floor=1`);
@@ -66,6 +98,7 @@ try {
   await tab.click(`[aria-label="Back to my best"]:enabled`);
   await tab.has("#board .belt", 7);
   await tab.has("#board .machine", 2);
+  await designShareAndDelete(tab);
 } finally {
   await browser.close();
   server.close().closeAllConnections();
