@@ -16,7 +16,7 @@ pub const doors: List<Brush> = Address.all.map(address => Brush.door(address))
 const grounds: List<Brush> = [Brush.gap, Brush.land(none)] + countries
 
 pub view Palette(paints: easel) {
-  <Rack>
+  <Rack is_crowded>
     <Brushes title="Ground" brushes={grounds} paints={paints}/>
     <Brushes title="Chutes" brushes={chutes} paints={paints}/>
     <Brushes title="Doors" brushes={doors} paints={paints}/>

@@ -29,6 +29,11 @@
 .rubber { fill: #323a4d; stroke: #aab4c6; stroke-width: 3; }
 .chevrons { fill: none; stroke: #c9d2e3; stroke-width: 3.5; stroke-linecap: round; stroke-linejoin: round; }
 
+/* The designer has more tools, so its row runs out of room sooner. */
+@media (max-width: 88rem) {
+  .crowded .tool { width: 40px; height: 40px; }
+}
+
 @media (max-width: 72rem) {
   .toolbox { column-gap: 10px; }
   .tool { width: 40px; height: 40px; }

@@ -52,7 +52,9 @@ view Drawer(title: Str, price: Int?, tools: List<Tool>, shop: workshop) {
   </Tray>
 }
 
-pub view Rack(children: view()) { <div class="toolbox">children()</div> }
+pub view Rack(is_crowded: Bool = false, children: view()) {
+  <div class="toolbox" class.crowded={is_crowded}>children()</div>
+}
 
 pub view ToolButton(label: Str, is_in_hand: Bool, children: view(), on.pick) {
   <button
