@@ -59,12 +59,14 @@ pub spec fn has_both_ends(floor: Floor, parcel: Parcel) -> Bool {
 
 // Titles, layouts and the order of edits don't count.
 pub spec fn is_same_puzzle(one: Design, other: Design) -> Bool {
-  (a, b) = (one.layout.floor, other.layout.floor)
-  a.width == b.width
-    and a.height == b.height
-    and a.stock == b.stock
-    and one.parcels == other.parcels
-    and (every cell: Cell { a.tiles.get(cell) == b.tiles.get(cell) })
+  is_same_floor(one.layout.floor, other.layout.floor) and one.parcels == other.parcels
+}
+
+pub spec fn is_same_floor(one: Floor, other: Floor) -> Bool {
+  one.width == other.width
+    and one.height == other.height
+    and one.stock == other.stock
+    and (every cell: Cell { one.tiles.get(cell) == other.tiles.get(cell) })
 }
 
 // What an edit, a save or a link asks for. Some of it may not be able to stand.

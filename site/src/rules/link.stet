@@ -2,7 +2,7 @@
 import codec
 import ./batch { dispatch }
 import ./bill
-import ./design { Design, is_same_puzzle, is_sound }
+import ./design { Design, is_same_floor, is_same_puzzle, is_sound }
 import ./level { Level }
 import ./packing { Flaw }
 import ./puzzle { Puzzle }
@@ -27,6 +27,11 @@ pub proof fn no_two_puzzles_share_an_id(one: Design, other: Design) {
   prove codec.base64_url(packing.pack_puzzle(one)) == codec.base64_url(packing.pack_puzzle(other))
 
   packing.only_one_puzzle_packs_so(one, other)
+}
+
+pub proof fn the_same_puzzle_has_the_same_id(one: Design, other: Design) {
+  require is_same_puzzle(one, other)
+  claim puzzle_of(one).id == puzzle_of(other).id
 }
 
 pub fn write(design: Design) -> Text { codec.base64_url(packing.pack(design)) }
@@ -55,6 +60,23 @@ pub fn open(code: Str) -> Level {
     model: design.layout,
     par: bill.score(design.layout, dispatch(design.layout, design.parcels))
       else fail Refusal.unsolved,
+  }
+}
+
+// A link never opens as anything but what was shared.
+pub proof fn a_link_gives_what_was_shared(sent: Design) {
+  claim if open(write(sent)) returns level {
+    is_same_floor(level.model.floor, sent.layout.floor)
+      and level.parcels == sent.parcels
+      and level.id == puzzle_of(sent).id
+      and level.title == sent.title
+  }
+
+  prove codec.from_base64_exact(write(sent), codec.base64_url_safe) is not some(bytes)
+    or bytes == packing.pack(sent)
+
+  if packing.unpack(packing.pack(sent)) returns read_back {
+    packing.the_bytes_fix_the_puzzle(read_back, sent)
   }
 }
 

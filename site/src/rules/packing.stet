@@ -192,6 +192,22 @@ pub proof fn only_one_puzzle_packs_so(one: Design, other: Design) {
   }
 }
 
+pub proof fn the_bytes_fix_the_puzzle(one: Design, other: Design) {
+  require pack(one) == pack(other)
+  claim is_same_puzzle(one, other)
+    and pack_puzzle(one) == pack_puzzle(other)
+    and one.title == other.title
+
+  prove pack_header(one) == pack(one)[..header_size]
+    and pack_header(other) == pack(other)[..header_size]
+
+  headers_agree(one, other)
+  prove pack_puzzle(one).size == pack_puzzle(other).size
+    and pack_pieces(one).size == pack_pieces(other).size
+  prove pack_puzzle(one) == pack_puzzle(other)
+  only_one_puzzle_packs_so(one, other)
+}
+
 proof fn headers_agree(one: Design, other: Design) {
   require pack_header(one) == pack_header(other)
   claim one.layout.floor.width == other.layout.floor.width
