@@ -2,7 +2,8 @@
 
 A conveyor puzzle for the browser, in ten floors. Each country admits only parcels in its own color,
 and no machine can see past a parcel's outermost layer. Lay out belts, wrappers, unwrappers and
-switches so that every gift arrives bare at the right door, and then try to do it for less.
+switches so that every gift arrives bare at the right door, and then try to do it for less. Then design a
+floor of your own, and send it to a friend by link.
 
     stet run --watch     # serves it at http://127.0.0.1:8080
     stet test --scripts  # needs Node 22.15 or later, and Chromium
@@ -10,6 +11,13 @@ switches so that every gift arrives bare at the right door, and then try to do i
     stet release         # writes site/dist, which works from any folder of a static host
 
 It's written in Stet, whose pages are experimental. This one has only been tried in Chromium.
+
+## Open questions
+
+- Is a title's "character" a code point? It's taken to be, since a letter with its marks can be any
+  length, and a link can't. So a combining mark, or each part of a joined emoji, counts as one.
+- Should deleting a floor forget its puzzle's best? It doesn't, since another design may have that puzzle
+  or be changed back to it. So a deleted friend's floor that's opened again is empty, but has its best.
 
 ## Playing
 
@@ -74,7 +82,7 @@ since par might otherwise be out of reach.
 ### A link's format
 
 A link is the site's address, `?shared#`, and then these bytes in URL-safe base64, without padding. It
-has no par, which is worked out by running its layout.
+has no par, which is worked out by running its layout. The longest has 784 characters after the address.
 
 | Bytes | What they hold |
 |-|-|
@@ -124,7 +132,8 @@ Designs, even unfinished, and friends' floors are saved by the same rules. A dam
 square, paper, parcel and piece that can be read and can still stand. If its title is lost it's "Untitled
 floor", and if its size is lost it's the least that holds its squares. A friend's floor can't be trusted
 in part, so a damaged one is listed as unreadable until its link is opened again, and the player's layout
-and best wait for that. A tab whose floor is deleted in another says that it's gone.
+and best wait for that. A tab whose floor is deleted in another says that it's gone. If it missed the
+deletion of a design, its next edit saves that again, as with any save that has gone.
 
 There are two limits:
 
@@ -215,10 +224,33 @@ Building:
   and forgetting it, are only tested.
 - A layout that's turned into its saved list of pieces, and back, has the same pieces.
 
+Designing:
+
+- Every design, whether it's edited or read from a save or a link, keeps the limits above on its size and
+  its parcels. Its chutes are 1 to 4 and in yards, no chute or door is there twice, and every parcel has
+  its chute and its door.
+- Apart from erasing and building, an edit removes just the pieces that can no longer stand. Apart from
+  placing a chute and changing the batch, it removes just the parcels whose chute or door has gone. What
+  it does to the ground and the fixtures, and that a chute takes its parcels along, are only tested.
+- Two designs file their bests under the same id if, and only if, they're the same puzzle. That none of
+  the ten floors has such an id is only tested.
+- The page's one function that deletes floors is called only after the player has confirmed.
+
+Links:
+
+- Any text that opens as a link gives a floor that keeps those same rules of designing, has a parcel, and
+  comes with a layout that delivers every parcel for exactly its par. That the player is offered the
+  tools for that layout is only tested.
+- If a design's link opens, it gives that design's puzzle and title. That a won design's link does open,
+  with the author's own layout and within the limit, and that one that's cut short doesn't, are only
+  tested.
+- A saved link is opened only as the puzzle that it's filed under. Another takes over from it if, and
+  only if, its par is lower or the saved one no longer opens.
+
 ### Where the proofs stop
 
-- They're about the rules, and not about the page. That the page passes them the right layout and
-  tick, and draws their answers, is only tested.
+- Apart from confirming a deletion, they're about the rules, and not about the page. That the page
+  passes them the right puzzle, layout and tick, and draws their answers, is only tested.
 - Nothing is proved about keeping layouts and bests in the browser. When the page records a best, and
   that nothing else in it changes one, are only tested. So is that the page offers a kept layout for
   the same best that it shows.
@@ -226,7 +258,8 @@ Building:
 
 ## What's checked as it runs
 
-- A layout that's recorded for a best has to be on that level's floor.
+- A layout that's recorded for a best has to be on that puzzle's floor.
+- A link's design is packed again as it's opened, and refused unless that gives the same bytes.
 - When the site is built, each hint's layout has to deliver its whole batch.
 
 ## What's only tested
@@ -234,6 +267,9 @@ Building:
 - Reading the floors from their drawings, that each parcel starts in a chute, and that each floor's
   par can be reached with drags and clicks.
 - What gestures build, undo, and saving as text, including from two tabs of which one is behind.
+- The designer's gestures, fields and Undo, what it says went, and when it offers "Share". Edits are
+  compared with a plain model, and links with bytes that were written by hand from the format above.
+- Saving designs and friends' floors, and that opening, editing or deleting one leaves the others alone.
 - Opening an earlier version's saves, and reading damaged ones.
 - That saves outlast a crash, by page tests that imitate one, and by
   [a script](site/test/killed-after-a-win.mjs) that kills Chromium.
@@ -253,10 +289,13 @@ Building:
 | levels/ | The floors, drawn as text, each with the layout that sets its par |
 | art/ | The SVG drawings, and the motion of parcels |
 | play/ | The screen for one floor, and its state |
+| design/ | The designer, a design's save and history, and sharing |
+| friends/ | Opening a link, and keeping its floor |
 | home/ | The front page |
 
-Of Stet's parts, it uses the look, data_table, undo, icons, dialog, toasts, tooltips, shortcuts,
+Of Stet's parts, it uses the look, data_table, sortable, undo, icons, dialog, toasts, tooltips, shortcuts,
 gestures, and zoomable's rules and buttons. It leaves out the Zoomable view, which pans by one finger
 and by the arrows, since here those build. It leaves out panes, since the floor already scales to the
 room that it has. The bill's four lines are a description list, with nothing to sort, and not a
-data_table.
+data_table. "Design" and "Play" are the look's segmented buttons, since each leads to a whole screen with
+its own address.
