@@ -24,8 +24,6 @@ pub proof fn no_two_puzzles_share_an_id(one: Design, other: Design) {
   require puzzle_of(one).id == puzzle_of(other).id
   claim is_same_puzzle(one, other)
 
-  prove codec.base64_url(packing.pack_puzzle(one)) == codec.base64_url(packing.pack_puzzle(other))
-
   packing.only_one_puzzle_packs_so(one, other)
 }
 

@@ -175,12 +175,7 @@ pub proof fn only_one_puzzle_packs_so(one: Design, other: Design) {
   require pack_puzzle(one) == pack_puzzle(other)
   claim is_same_puzzle(one, other)
 
-  prove pack_header(one) == pack_header(other)
-
   headers_agree(one, other)
-  prove pack_tiles(one).size == pack_tiles(other).size
-  prove pack_tiles(one) == pack_tiles(other)
-  prove pack_parcels(one) == pack_parcels(other)
   prove every cell: Cell {
     one.layout.floor.tiles.get(cell) == other.layout.floor.tiles.get(cell)
   } by {
@@ -201,10 +196,6 @@ pub proof fn the_bytes_fix_the_puzzle(one: Design, other: Design) {
   prove pack_header(one) == pack(one)[..header_size]
     and pack_header(other) == pack(other)[..header_size]
 
-  headers_agree(one, other)
-  prove pack_puzzle(one).size == pack_puzzle(other).size
-    and pack_pieces(one).size == pack_pieces(other).size
-  prove pack_puzzle(one) == pack_puzzle(other)
   only_one_puzzle_packs_so(one, other)
 }
 
@@ -224,11 +215,7 @@ proof fn tiles_agree(one: Design, other: Design, cell: Cell) {
 
   if one.layout.floor.contains(cell) {
     index = cell.y * one.layout.floor.width + cell.x
-    prove 0 <= index < area(one.layout.floor)
-    prove index % one.layout.floor.width == cell.x and index / one.layout.floor.width == cell.y
     prove pack_tiles(one)[index] == pack_tiles(other)[index]
-    prove tile_code(one.layout.floor.tiles.get(cell))
-      == tile_code(other.layout.floor.tiles.get(cell))
   }
 }
 
@@ -240,15 +227,4 @@ proof fn parcels_agree(one: Design, other: Design, i: Int) {
   prove every at in 0..8 {
     pack_parcels(one)[8 * i + at] == parcel_code(one.parcels[i], at)
   }
-
-  prove every at in 0..8 {
-    pack_parcels(other)[8 * i + at] == parcel_code(other.parcels[i], at)
-  }
-
-  codes_agree(one.parcels[i], other.parcels[i])
-}
-
-proof fn codes_agree(one: Parcel, other: Parcel) {
-  require every at in 0..8 { parcel_code(one, at) == parcel_code(other, at) }
-  claim one == other
 }
