@@ -14,6 +14,7 @@ test "a copy of a floor shares nothing with it, and is deleted only after asking
     "Back to the floors",
     "Copy a floor",
     "Floor 1: The First Border",
+    "Play",
   ] {
     tab.click(button)
   }
@@ -44,7 +45,13 @@ test "a blank floor is saved at once, and is listed in other tabs" {
 
 test "two designs of one puzzle share its best, which outlasts deleting either" {
   tab = open_design(next_door(for_15), is_playing: true)
-  for button in ["Skip to the end", "Back to the floors", "Copy a floor", "Your floor: Next Door"] {
+  for button in [
+    "Skip to the end",
+    "Back to the floors",
+    "Copy a floor",
+    "Your floor: Next Door",
+    "Play",
+  ] {
     tab.click(button)
   }
 
