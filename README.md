@@ -12,13 +12,6 @@ floor of your own, and send it to a friend by link.
 
 It's written in Stet, whose pages are experimental. This one has only been tried in Chromium.
 
-## Open questions
-
-- Is a title's "character" a code point? It's taken to be, since a letter with its marks can be any
-  length, and a link can't. So a combining mark, or each part of a joined emoji, counts as one.
-- Should deleting a floor forget its puzzle's best? It doesn't, since another design may have that puzzle
-  or be changed back to it. So a deleted friend's floor that's opened again is empty, but has its best.
-
 ## Playing
 
 Drag across the floor to lay belts. Pick a machine and click to place it, and click it again to turn
@@ -45,7 +38,8 @@ Under "Your floors", start a design, blank or as a copy of any floor: one of the
 own. A copy has the floor's title, and no layout. A blank one is 8 by 5, all yard, with every paper in
 stock. A design has:
 
-- A title of 1 to 40 characters, which can't all be spaces. A character is a Unicode code point.
+- A title of 1 to 40 characters, which can't all be spaces. A character is a Unicode code point, so a
+  combining mark, or each part of a joined emoji, counts as one.
 - A size from 3 by 3 to 16 by 10. Resizing keeps the top left, and new squares are gaps.
 - Squares that are painted by dragging, as gap, yard or a country. Lands may touch without a crossing,
   and that border is drawn and checked too.
@@ -64,7 +58,8 @@ best is its par and it can be shared. Until then the page says what's missing, a
 
 Two floors are the same puzzle when their size, ground, fixtures, stock and batch match. A best and its
 kept layout belong to the puzzle, so every design and friend's floor with that puzzle shows them, and
-they outlast any edit or deletion. The ten floors stand apart, even from an exact copy.
+they outlast any edit or deletion. So a deleted friend's floor that's opened again is empty, but has its
+best. The ten floors stand apart, even from an exact copy.
 
 ## Sharing
 
@@ -135,11 +130,12 @@ in part, so a damaged one is listed as unreadable until its link is opened again
 and best wait for that. A tab whose floor is deleted in another says that it's gone. If it missed the
 deletion of a design, its next edit saves that again, as with any save that has gone.
 
-There are two limits:
+There are three limits:
 
 - With storage full, the page warns, and the layout, design or friend's floor that wasn't saved is lost
   on leaving the floor.
 - Of two saves at the same instant, from two tabs, one may be lost.
+- Old puzzles' bests and kept layouts are never cleared, even when no floor has that puzzle any more.
 
 ## The rules
 
