@@ -21,9 +21,9 @@ Each floor has a hint, and `?` lists the keys, which are enough to play with.
 
 When a drag leaves a switch by a new side, the side that was last dragged out of it stays an exit. The
 other exit moves, and takes the same parcels as before. Clicking the switch, to swap its exits or to
-change its paper, doesn't change which side that is. If no drag has left it since it was placed, or
-since the last Undo, Redo or replacing or reopening of the layout, it gives up the exit that's of
-less use.
+change its paper, doesn't change which side that is. If no drag has left it since it was placed or
+moved, or since the last Undo, Redo or replacing or reopening of the layout, it gives up the exit
+that's of less use.
 
 Every floor opens whole, and can be zoomed until a square is at least 44 pixels on a screen that's 360
 wide. Use the buttons under it, two fingers, Ctrl with the wheel, or `+`, `-` and `0`. Two fingers,
@@ -31,6 +31,26 @@ the wheel or the middle button pan it, but never out of sight, and it follows th
 One finger builds. A second calls off the first one's drag, and nothing is built until both have
 lifted. None of this changes the layout, the run or what Undo does. A drag that leaves the frame
 stops at the last square that shows.
+
+### Moving a piece
+
+With "Move", whose key is `M`, drag any piece to another square. Only where the drag starts and ends
+matters, and the piece shows under the pointer on the way.
+
+- On an empty square, it keeps its facing, and leaves its old square empty.
+- On another piece, the two trade places, and each square keeps its direction. If either is a switch,
+  both keep their own exits instead.
+- On a gap, a chute, a door or a crossing, it goes back, and the page says why. So it does if it, or the
+  piece that it would trade with, is a wrapper that would end up outside a yard.
+- A click, or a drag from a square with no piece, changes nothing.
+
+A piece keeps its paper. A move never loses a piece or makes one, so it's free, and it changes no square
+but those two. It's saved, calls back a run and is one step of Undo, unless it leaves the layout as it
+was, as a trade of two belts does. Escape, a second finger or a change of tools calls it off.
+
+With the keys, Enter picks up the piece under the cursor, the arrows carry it, and Enter puts it down.
+Until then, Shift with an arrow lays no belt and Delete erases nothing. Pressing on the floor, or taking
+the focus from it, calls the move off too.
 
 ## Designing
 
