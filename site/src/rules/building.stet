@@ -55,7 +55,7 @@ fn turned(piece: Piece) -> Piece {
 }
 
 // A switch has two exits, so it's left as it is.
-fn facing(piece: Piece, heading: Heading) -> Piece {
+pub fn facing(piece: Piece, heading: Heading) -> Piece {
   match piece {
     :belt(_) => :belt(heading)
     :wrapper(paper, _) => :wrapper(paper, heading)
