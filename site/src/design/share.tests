@@ -104,3 +104,25 @@ test "a best whose kept layout is damaged is no par, until it's won again" {
   tab.click("Skip to the end")
   expect tab.is_enabled("Share") and par(tab) == "$15"
 }
+
+test "moving a piece leaves a design's best and its link alone, and a friend can move one too" {
+  set_time_limit(3m)
+  tab = open_design(next_door("."), is_playing: true)
+  drag(tab, [(0, 1), (5, 1)])
+  place(tab, "Wrapper with red", 2, 1)
+  place(tab, "Unwrapper", 3, 1)
+  for button in ["Skip to the end", "Move"] { tab.click(button) }
+  drag(tab, [(3, 1), (4, 1)])
+  expect on_file(tab) == next_door(". / 1 > +r> > ->")
+  expect tab.is_visible("Your best: $15") and share(tab) == "/?shared#{samples.by_hand()}"
+  tab.click("Skip to the end")
+  expect tab.texts(css(".verdict b")) == ["All 2 delivered, for $15."]
+  tab.click("Back to my best")
+  expect on_file(tab) == next_door(for_15)
+
+  friend = open_tab(share(tab), browser: "friend")
+  place(friend, "Unwrapper", 3, 1)
+  friend.click("Move")
+  drag(friend, [(3, 1), (4, 2)])
+  expect friend.attribute(css("#board .machine"), "transform") == "translate(240 120)"
+}

@@ -1,4 +1,5 @@
 // The floor as something to build on.
+import ../art/belts { LooseBelt }
 import ../art/geometry
 import ../art/machines { Machine }
 import ../art/plan { Activity, Plan }
@@ -6,13 +7,14 @@ import ../art/traffic { Traffic, Trail }
 import ../rules/building
 import ../rules/grid { Cell }
 import ../rules/level { Level }
+import ../rules/moving
 import ../rules/puzzle { Puzzle }
 import ../rules/trip { travel }
 import ./fingers { fingers }
 import ./playback { playback }
 import ./stage { Cursor, Stage }
 import ./words
-import ./workshop { workshop }
+import ./workshop { Carry, workshop }
 
 // While the floor is empty, it shows the route through `guide`'s own layout.
 pub view Board(puzzle: Puzzle, shop: workshop, run: playback, hand: fingers, guide: Level?) {
@@ -32,8 +34,9 @@ pub view Board(puzzle: Puzzle, shop: workshop, run: playback, hand: fingers, gui
         }
         if guide is some(level) and shop.layout.pieces.is_empty() { <Guide level={level}/> }
       </Plan>
-      <ToolCursor cell={cursor} shop={shop}/>
+      if shop.carry is none { <ToolCursor cell={cursor} shop={shop}/> }
       <Traffic layout={shop.layout} batch={run.batch} time={run.time}/>
+      if shop.carry is some(carry) { <Carried carry={carry} shop={shop}/> }
     }
   </Stage>
 }
@@ -43,6 +46,18 @@ view Guide(level: Level) {
   live cells = travel(level.model, level.parcels[0]).stops.map(stop => stop.cell)
 
   <path class="guide" d={geometry.route(@cells)}/>
+}
+
+// The piece in hand, facing as it would if it were put down. Unlike the cursor, it shows under a
+// finger too.
+view Carried(carry: Carry, shop: workshop) {
+  live is_refused = moving.refusal(shop.layout, carry.from, carry.to) is not none
+
+  piece = shop.preview.pieces.get(if @is_refused { carry.from } else { carry.to }) else return
+  <g class="carried" class.refused={@is_refused} transform={geometry.translate(carry.to)}>
+    <rect x="-33" y="-33" width="66" height="66" rx="10"/>
+    if piece is :belt(heading) { <LooseBelt heading={heading}/> } else { <Machine piece={piece}/> }
+  </g>
 }
 
 // Outlines a square, and shows faintly the machine that a click would put in place of a belt or

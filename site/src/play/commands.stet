@@ -7,6 +7,7 @@ pub type Action =
   | unwrapper
   | switch
   | eraser
+  | mover
   | run
   | undo
   | redo
@@ -20,10 +21,11 @@ pub const all: List<Command<Action>> = [
   Command { id: Action.unwrapper, label: "Unwrapper", keys: "u" },
   Command { id: Action.switch, label: "Switch, and then its next paper", keys: "s" },
   Command { id: Action.eraser, label: "Eraser", keys: "e" },
+  Command { id: Action.mover, label: "Move", keys: "m" },
   Command { id: Action.run, label: "Run or pause", keys: "r" },
   Command { id: Action.undo, label: "Undo", keys: "mod+z" },
   Command { id: Action.redo, label: "Redo", keys: "mod+shift+z" },
-  Command { id: Action.cancel, label: "Call off a drag", keys: "escape" },
+  Command { id: Action.cancel, label: "Call off a drag or a move", keys: "escape" },
   Command { id: Action.hint, label: "Hint", keys: "h" },
   Command { id: Action.help, label: "How to play", keys: "?" },
 ]

@@ -19,12 +19,17 @@ pub view Help(on.close) {
         <h3>"Building"</h3>
         <ul>
           <li>
-            "Drag to lay belts, with any tool but the eraser. Belts can merge, but can't cross."
+            "Drag to lay belts, with any tool but Erase or Move. Belts can merge, but can't cross."
           </li>
           <li>"Click to place the tool in hand. Click again to turn the piece."</li>
           <li>
             "A switch sends its own paper along the large arrow, and the rest along the small one. "
             "The last two belts that you drag out of it aim them. Click it again to swap them."
+          </li>
+          <li>
+            "With Move, drag a piece to an empty square, or onto another to trade places, for "
+            "free. In a trade, each square keeps its direction, unless either piece is a switch. "
+            "Where a piece can't stand, it goes back. Escape or a second finger calls it off."
           </li>
           <li>"Wrappers stand only in the yard. A parcel holds {max_layers} layers at most."</li>
           <li>"The right button erases."</li>

@@ -78,6 +78,7 @@ pub view Screen(
       :unwrapper => @shop.pick(:unwrapper)
       :switch => @shop.pick(commands.next_tool(toolbox.switches(puzzle, placard.hint), @shop.tool))
       :eraser => @shop.pick(:eraser)
+      :mover => @shop.pick(:mover)
       :run => @run.play_or_pause()
       :undo => @shop.undo()
       :redo => @shop.redo()

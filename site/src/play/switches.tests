@@ -87,3 +87,32 @@ test "once the last drag is forgotten, a switch gives up the exit that's of less
   drag(tab, [(9, 3), (9, 5)])
   expect exits(tab) == "down right"
 }
+
+test "a switch that has moved counts as newly placed, and one that went back doesn't" {
+  (moves, expected) = each(
+    ([(9, 3), (7, 5), (7, 5), (9, 3)].list(), "down right"),
+    ([(8, 3), (9, 3), (9, 3), (8, 3)].list(), "down right"),
+    ([(9, 3), (5, 3), (9, 3), (9, 3)].list(), "up down"),
+    ([(8, 3), (7, 5), (7, 5), (8, 3)].list(), "up down"),
+  )
+
+  tab = open_with_switch()
+  tab.click("Move")
+  for move in moves.chunks(2) { drag(tab, move) }
+  expect exits(tab) == "up right"
+  tab.click("Belt")
+  drag(tab, [(9, 3), (9, 5)])
+  expect exits(tab) == expected
+}
+
+test "so do two switches that trade places, even if they're alike" {
+  tab = open_with_switch()
+  place(tab, "Switch for green", 7, 5)
+  drag(tab, [(7, 5), (7, 4)])
+  tab.click("Move")
+  drag(tab, each([(7, 5), (9, 3)], [(9, 3), (7, 5)]))
+  expect exits(tab) == "up right"
+  tab.click("Belt")
+  drag(tab, [(9, 3), (9, 5)])
+  expect exits(tab) == "down right"
+}

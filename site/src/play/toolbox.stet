@@ -35,6 +35,7 @@ pub view Toolbox(puzzle: Puzzle, hint: Level?, shop: workshop) {
     <Drawer title="Unwrap" price={bill.unwrapper_price} tools={[Tool.unwrapper]} shop={shop}/>
     <Drawer title="Switch" price={bill.switch_price} tools={switches(puzzle, hint)} shop={shop}/>
     <Drawer title="Erase" price={none} tools={[Tool.eraser]} shop={shop}/>
+    <Drawer title="Move" price={none} tools={[Tool.mover]} shop={shop}/>
   </Rack>
 }
 
@@ -81,6 +82,8 @@ pub view Tray(title: Str, price: Int? = none, children: view()) {
 pub view ToolPicture(tool: Tool) {
   if tool == :eraser {
     <Icon name={icons.eraser}/>
+  } else if tool == :mover {
+    <Icon name={icons.move}/>
   } else {
     <svg class="picture" viewBox="-34 -34 68 68" aria-hidden="true">
       match tool {

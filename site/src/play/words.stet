@@ -18,6 +18,13 @@ pub table refusal(reason: Refusal) -> Str {
   :out_of_stock   => "The yard has none of that paper."
 }
 
+pub table move_refusal(reason: Refusal) -> Str {
+  :no_ground      => "There's no floor there, so the piece went back."
+  :bolted_down    => "That's bolted down, so the piece went back."
+  :wrapper_abroad => "Wrappers can stand only in the yard, so the piece went back."
+  :out_of_stock   => refusal(reason)
+}
+
 pub fn tool_name(tool: Tool) -> Text {
   match tool {
     :belt => "Belt"
@@ -25,6 +32,7 @@ pub fn tool_name(tool: Tool) -> Text {
     :unwrapper => "Unwrapper"
     :switch(looks_for) => "Switch for {outside(looks_for)}"
     :eraser => "Eraser"
+    :mover => "Move"
   }
 }
 
@@ -36,6 +44,7 @@ pub fn tool_help(tool: Tool) -> Text {
     :switch(looks_for) => "Click for a switch that picks out {outside(looks_for)} parcels. "
       + "Drag belts out of it, or click it again to swap its exits."
     :eraser => "Click or drag to clear squares."
+    :mover => "Drag a piece to an empty square, or onto another piece to trade places."
   }
 }
 

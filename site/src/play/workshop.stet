@@ -3,29 +3,39 @@ import widgets/toasts
 import ../rules/building { LastDrags, Stroke, Tool }
 import ../rules/grid { Cell }
 import ../rules/layout { Layout }
+import ../rules/moving
 import ./stage { Gesture }
 import ./words
 
 // A press that never leaves its square is a click.
 type Press { stroke: Stroke, has_moved: Bool = false }
 
+// A piece that the Move tool has picked up, and the square that it's over.
+pub data Carry { from: Cell, to: Cell }
+
 pub helper workshop(standing: Layout, on.build: Layout, on.undo, on.redo, on.change) {
   pub live layout = standing
   pub var tool = Tool.belt
   var press: Press? = none
+  pub var carry: Carry? = none
   var last_drags = LastDrags()
   var last_built = standing
 
-  pub live is_pressed = @press is not none
+  pub live is_pressed = @press is not none or @carry is not none
 
   // A drag shows at once, but it isn't part of the layout until it's let go.
   pub live preview = if @press is some(press) {
     drawn(@layout, copy @last_drags, press.stroke)
+  } else if @carry is some(carry) {
+    moving.moved(@layout, carry.from, carry.to)
   } else {
     @layout
   }
 
-  pub fn pick(chosen: Tool) { @tool = chosen }
+  pub fn pick(chosen: Tool) {
+    if chosen != @tool { @carry = none }
+    @tool = chosen
+  }
 
   pub fn follow(gesture: Gesture) {
     match gesture {
@@ -39,10 +49,12 @@ pub helper workshop(standing: Layout, on.build: Layout, on.undo, on.redo, on.cha
   }
 
   fn press_on(cell: Cell, is_erasing: Bool) {
+    if @tool == :mover and not is_erasing { return pick_up(cell) }
     @press = Press { stroke: Stroke(cell, is_erasing: is_erasing or @tool == :eraser) }
   }
 
   fn drag_to(cell: Cell) {
+    if edit @carry is some(carry) and carry.to != cell { carry.to = cell }
     if edit @press is some(press) and press.stroke.tip() != cell {
       press.stroke.reach(cell)
       press.has_moved = true
@@ -50,11 +62,27 @@ pub helper workshop(standing: Layout, on.build: Layout, on.undo, on.redo, on.cha
   }
 
   fn let_go() {
+    put_down()
     some(Press { stroke, has_moved }) = @press.take() else return
     if has_moved or stroke.is_erasing { draw(stroke) } else { click(stroke.tip()) }
   }
 
-  pub fn cancel_press() { @press = none }
+  pub fn cancel_press() { (@press, @carry) = (none, none) }
+
+  fn pick_up(cell: Cell) {
+    if @layout.pieces.has(cell) { @carry = Carry { from: cell, to: cell } }
+  }
+
+  fn put_down() {
+    some(Carry { from, to }) = @carry.take() else return
+    if moving.refusal(@layout, from, to) is some(refusal) {
+      toasts.show(words.move_refusal(refusal))
+    } else if from != to {
+      // A switch that has moved counts as newly placed, whichever of the two it was.
+      @last_drags.retain((cell, _) => cell != from and cell != to)
+      commit(moving.moved(@layout, from, to))
+    }
+  }
 
   fn click(cell: Cell) {
     var next = copy @layout

@@ -5,7 +5,7 @@ import ./layout { Layout, Refusal }
 import ./paper { Paper }
 import ./piece { Piece, Switch }
 
-pub type Tool = belt | wrapper(Paper) | unwrapper | switch(looks_for: Paper?) | eraser
+pub type Tool = belt | wrapper(Paper) | unwrapper | switch(looks_for: Paper?) | eraser | mover
 
 // A click with a tool. On a piece that the tool would have made, it turns that piece, or swaps a
 // switch's exits. Returns why nothing was built, if the square can't take it.
@@ -37,6 +37,7 @@ pub fn piece_for(layout: Layout, cell: Cell, tool: Tool) -> Piece? {
       :switch(new_switch(layout, cell, looks_for, heading))
     }
     :eraser => none
+    :mover => existing
   }
 }
 

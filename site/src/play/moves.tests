@@ -1,0 +1,191 @@
+// Moving pieces with the Move tool.
+import json
+import test_tabs { BrowserTab, css, open_tab }
+import ../levels/levels
+import ../rules/layout { Layout }
+import ../rules/notation { read_layout }
+import ./player { cheapest, drag, open_built_floor, pieces, point, start_drag }
+import ./saved { SavedLayout }
+
+with test_tabs
+
+// The third floor's $51 layout.
+const sorter = ". / 1 +gv / . v . . . . . . . . . ^ / . > > +r> > = > -> > > > ?gv^ "
+  + "/ . ^ . . . . . . . . . -v / 2 ^"
+
+// Opens the layout in a floor's hint, with Move in hand.
+fn open_hint(number: Int) -> BrowserTab {
+  tab = open_built_floor(number, if number == 1 { cheapest } else { sorter })
+  expect saved_layout(tab, number) == levels.all[number - 1].model
+  tab.click("Move")
+  tab
+}
+
+fn saved_layout(tab: BrowserTab, number: Int) -> Layout {
+  level = levels.all[number - 1]
+  text = tab.stored(:unsent, "wrapped.floor.{level.id}") else panic("nothing is saved")
+  json.decode<SavedLayout>(text).restore(level.floor())
+}
+
+fn has_saved(tab: BrowserTab, number: Int, rows: Str) -> Bool {
+  saved_layout(tab, number) == read_layout(levels.all[number - 1].floor(), rows.replace("/", "\n"))
+}
+
+fn is_untouched(tab: BrowserTab) -> Bool {
+  has_saved(tab, 1, cheapest)
+    and tab.is_disabled("Undo")
+    and tab.count(css(".carried")) == 0
+    and drawn_at(tab, ".machine:has(.unwrapper)") == (6, 2)
+}
+
+// The square of the one thing on the board that matches.
+fn drawn_at(tab: BrowserTab, selector: Str) -> (Int, Int) {
+  transform = tab.attribute(css("#board {selector}"), "transform") else panic("it has no place")
+  (x, y) = transform.replace("translate(", "").replace(")", "").cut(' ')
+  ((x.to_int() else panic("no x")) / 60, (y?.to_int() else panic("no y")) / 60)
+}
+
+// Each parcel's fate, and then the total.
+fn run(tab: BrowserTab) -> List<Text> {
+  tab.click("Skip to the end")
+  tab.texts(css(".manifest .fate")) + tab.texts(css(".total dd"))
+}
+
+fn thrice(fate: Text, total: Text) -> List<Text> { [fate, fate, fate, total] }
+
+test "a wrapper slides onto a bend, as one step that's saved" {
+  traded = ". / 1 > > +rv / . . . > = > -> > v / . . . . . . . . >"
+  tab = open_hint(1)
+  drag(tab, [(2, 1), (3, 1)])
+  expect has_saved(tab, 1, traded) and run(tab) == thrice("Delivered", "$22")
+  tab.click("Undo")
+  expect is_untouched(tab)
+  tab.click("Redo")
+  expect has_saved(tab, 1, traded)
+  tab.reload()
+  expect drawn_at(tab, ".machine:has(.wrapper)") == (3, 1) and pieces(tab) == [7, 1, 1, 0]
+}
+
+test "a belt trades with the unwrapper, and leaves the square between them alone" {
+  tab = open_hint(1)
+  drag(tab, [(8, 2), (7, 2), (6, 2)])
+  expect has_saved(tab, 1, ". / 1 > +r> v / . . . > = > > > -v / . . . . . . . . >")
+  expect run(tab) == thrice("Delivered", "$22")
+}
+
+test "a move to an empty square calls back the run, and leaves the best" {
+  tab = open_hint(1)
+  expect run(tab) == thrice("Delivered", "$22") and tab.count(css(".verdict")) == 1
+  drag(tab, [(2, 1), (2, 0)])
+  expect tab.is_visible("Run the batch") and tab.count(css(".verdict")) == 0
+  expect has_saved(tab, 1, ". . +r> / 1 > . v / . . . > = > -> > v / . . . . . . . . >")
+  expect run(tab) == thrice("Ran out of belt", "$91") and tab.texts(css(".receipt dd"))[0] == "$16"
+  expect tab.is_visible("Your best: $22")
+}
+
+test "a piece goes back from where it can't stand, and the page says why" {
+  (from, to, reason) = each(
+    ((6, 2), (4, 2), "That's bolted down"),
+    ((6, 2), (4, 0), "There's no floor there"),
+    ((6, 2), (0, 1), "That's bolted down"),
+    ((6, 2), (9, 3), "That's bolted down"),
+    ((2, 1), (7, 1), "Wrappers can stand only in the yard"),
+    ((6, 2), (2, 1), "Wrappers can stand only in the yard"),
+  )
+
+  tab = open_hint(1)
+  start_drag(tab, [from, to])
+  expect drawn_at(tab, ".carried.refused") == to
+  tab.pointer_up()
+  expect tab.is_visible("{reason}, so the piece went back.") and is_untouched(tab)
+}
+
+test "a click, a drag from no piece or back to the start, and a trade of belts change nothing" {
+  tab = open_hint(1)
+  expect run(tab) == thrice("Delivered", "$22")
+  drag(tab, [(6, 2)])
+  drag(tab, [(1, 3)])
+  drag(tab, [(1, 3), (1, 1)])
+  drag(tab, [(0, 1), (1, 2)])
+  drag(tab, [(6, 2), (4, 0), (6, 2)])
+  drag(tab, [(1, 1), (3, 1)])
+  expect is_untouched(tab) and tab.count(css(".toast")) == 0 and tab.count(css(".verdict")) == 1
+}
+
+test "a move is called off by Escape, Undo, a dialog or another tool" {
+  tab = open_hint(1)
+  start_drag(tab, [(6, 2), (7, 1)])
+  expect drawn_at(tab, ".carried") == (7, 1)
+  tab.press(each("escape", "ctrl+z", "h", "e"))
+  if tab.count(css("dialog")) == 0 { point(tab, 7, 2) }
+  tab.pointer_up()
+  expect is_untouched(tab)
+}
+
+test "a press that began with another tool builds nothing once Move is in hand" {
+  tab = open_hint(1)
+  tab.click("Belt")
+  start_drag(tab, [(6, 2)])
+  tab.press("m")
+  tab.pointer_up()
+  expect is_untouched(tab)
+}
+
+test "the piece shows under the pointer, as it would land, and isn't saved until then" {
+  tab = open_hint(1)
+  start_drag(tab, [(6, 2), (7, 0)])
+  expect drawn_at(tab, ".carried:has(.unwrapper)") == (7, 0)
+  point(tab, 8, 2)
+  expect drawn_at(tab, ".carried:not(.refused)") == (8, 2) and pieces(tab) == [7, 1, 1, 0]
+  expect tab.attribute(css(".carried .spout"), "transform") == "rotate(90)"
+  expect has_saved(tab, 1, cheapest)
+  tab.pointer_up()
+  start_drag(tab, [(3, 1), (4, 0)])
+  expect drawn_at(tab, ".carried:has(.chevron)") == (4, 0)
+}
+
+test "one finger moves a piece, and a second calls that off" {
+  (tab, board) = (open_hint(1), css("#board"))
+  tab.resize(360, 740)
+  tab.finger_down(board, 360.0, 120.0)
+  tab.finger_move(board, 420.0, 60.0)
+  expect tab.is_visible(css(".carried")) and drawn_at(tab, ".carried") == (7, 1)
+  tab.finger_down(board, 120.0, 180.0, finger: 2)
+  for finger in [1, 2] { tab.finger_up(finger: finger) }
+  expect is_untouched(tab)
+
+  tab.finger_down(board, 360.0, 120.0)
+  for x in [420.0, 480.0] { tab.finger_move(board, x, 60.0) }
+  tab.finger_up()
+  expect has_saved(tab, 1, ". / 1 > +r> v . . . . -> / . . . > = > . > v / . . . . . . . . >")
+}
+
+test "another tab's change calls off a move, and isn't saved over" {
+  tab = open_hint(1)
+  start_drag(tab, [(6, 2), (7, 1)])
+  other = open_tab("/?floor=1")
+  other.click("Move")
+  drag(other, [(6, 2), (7, 2)])
+  tab.pointer_up()
+  expect has_saved(tab, 1, ". / 1 > +r> v / . . . > = > > -> v / . . . . . . . . >")
+  expect drawn_at(tab, ".machine:has(.unwrapper)") == (7, 2)
+}
+
+test "the right button still erases" {
+  tab = open_hint(1)
+  tab.right_click(css("#board .machine:has(.unwrapper)"))
+  expect pieces(tab) == [7, 1, 0, 0]
+}
+
+test "a switch and the belt that it trades with keep their own exits" {
+  tab = open_hint(3)
+  drag(tab, [(11, 3), (11, 2)])
+  expect has_saved(
+    tab,
+    3,
+    ". / 1 +gv / . v . . . . . . . . . ?gv^ / . > > +r> > = > -> > > > ^ "
+      + "/ . ^ . . . . . . . . . -v / 2 ^",
+  )
+  circles = "Went round in circles"
+  expect run(tab) == ["Delivered", circles, "Delivered", circles, "Delivered", "$101"]
+}
