@@ -45,6 +45,18 @@ test "the front page and the fullest floors fit a phone" {
   expect not tab.overflows_horizontally(css("html"))
 }
 
+test "Move is beside the eraser, and adds no row on a small laptop, or a third on a phone" {
+  set_time_limit(3m)
+  tab = open_floor(each(1, 3, 10))
+  for (width, most_rows) in [(360, 2.0), (1024, 1.0)] {
+    tab.resize(width, 640)
+    (eraser, mover) = (tab.bounding_box("Eraser"), tab.bounding_box("Move"))
+    expect mover.y == eraser.y and 0.0 < mover.x - (eraser.x + eraser.width) < 10.0
+    expect mover.x + mover.width <= F64(width) and not tab.overflows_horizontally(css("html"))
+    expect tab.bounding_box(css(".toolbox")).height < 70.0 * most_rows
+  }
+}
+
 test "on a small laptop, the floor and all of its controls are in view at once" {
   tab = open_floor(10)
   tab.resize(1024, 640)

@@ -38,3 +38,8 @@
   .toolbox { column-gap: 10px; }
   .tool { width: 40px; height: 40px; }
 }
+
+/* This keeps the fullest floor's tools to one row on a small laptop. */
+@media (58rem < width <= 66rem) {
+  .toolbox:not(.crowded) .tool { width: 38px; height: 38px; }
+}

@@ -34,8 +34,11 @@ pub view Toolbox(puzzle: Puzzle, hint: Level?, shop: workshop) {
     }
     <Drawer title="Unwrap" price={bill.unwrapper_price} tools={[Tool.unwrapper]} shop={shop}/>
     <Drawer title="Switch" price={bill.switch_price} tools={switches(puzzle, hint)} shop={shop}/>
-    <Drawer title="Erase" price={none} tools={[Tool.eraser]} shop={shop}/>
-    <Drawer title="Move" price={none} tools={[Tool.mover]} shop={shop}/>
+    // These two stay side by side, wherever the row wraps.
+    <div class="tools">
+      <Drawer title="Erase" price={none} tools={[Tool.eraser]} shop={shop}/>
+      <Drawer title="Move" price={none} tools={[Tool.mover]} shop={shop}/>
+    </div>
   </Rack>
 }
 
