@@ -24,6 +24,7 @@ pub view Board(puzzle: Puzzle, shop: workshop, run: playback, hand: fingers, gui
     caption={words.tool_help(shop.tool)}
     is_pressed={shop.is_pressed}
     is_rolling={run.is_playing}
+    carried={if shop.carry is some(carry) { shop.layout.pieces.get(carry.from) } else { none }}
     hand={hand}
     on.gesture={shop.follow(value)}
   >
@@ -54,6 +55,7 @@ view Carried(carry: Carry, shop: workshop) {
   live is_refused = moving.refusal(shop.layout, carry.from, carry.to) is not none
 
   piece = shop.preview.pieces.get(if @is_refused { carry.from } else { carry.to }) else return
+
   <g class="carried" class.refused={@is_refused} transform={geometry.translate(carry.to)}>
     <rect x="-33" y="-33" width="66" height="66" rx="10"/>
     if piece is :belt(heading) { <LooseBelt heading={heading}/> } else { <Machine piece={piece}/> }

@@ -1,11 +1,7 @@
-import test_tabs { BrowserTab, css, role }
-import ./player { open_floor, pieces, start_drag }
+import test_tabs { css, role }
+import ./player { open_floor, pieces, press_all, start_drag }
 
 with test_tabs
-
-fn press_all(tab: BrowserTab, keys: Str) {
-  for key in keys.words() { tab.press(key) }
-}
 
 test "a floor can be solved with the keyboard alone" {
   tab = open_floor(1)

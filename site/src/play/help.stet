@@ -39,8 +39,9 @@ pub view Help(on.close) {
         <h3>"Without a pointer"</h3>
         <p>
           "Tab to the floor, and move with the arrows. Hold Shift as you move to lay belts. Enter "
-          "places the tool in hand, and Delete erases. + and - zoom, 0 shows the whole floor, and "
-          "the view follows the cursor."
+          "places the tool in hand, and Delete erases. With Move, Enter picks up a piece, the "
+          "arrows carry it, and Enter puts it down, unless you press Escape or change tools first. "
+          "+ and - zoom, 0 shows the whole floor, and the view follows the cursor."
         </p>
       </div>
       <div><h3>"Shortcuts"</h3><shortcuts.Sheet commands={commands.all}/></div>

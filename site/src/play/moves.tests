@@ -4,7 +4,7 @@ import test_tabs { BrowserTab, css, open_tab }
 import ../levels/levels
 import ../rules/layout { Layout }
 import ../rules/notation { read_layout }
-import ./player { cheapest, drag, open_built_floor, pieces, point, start_drag }
+import ./player { cheapest, drag, open_built_floor, pieces, point, press_all, start_drag }
 import ./saved { SavedLayout }
 
 with test_tabs
@@ -188,4 +188,54 @@ test "a switch and the belt that it trades with keep their own exits" {
   )
   circles = "Went round in circles"
   expect run(tab) == ["Delivered", circles, "Delivered", circles, "Delivered", "$101"]
+}
+
+// Picks up the first floor's unwrapper, with the keys alone.
+fn open_carrying() -> BrowserTab {
+  tab = open_built_floor(1, cheapest)
+  tab.focus(css("#board"))
+  press_all(tab, "m down" + " right".repeat(6) + " enter")
+  expect drawn_at(tab, ".carried") == (6, 2)
+  tab
+}
+
+test "the keys carry a piece over a crossing, and put it down as one step" {
+  tab = open_carrying()
+  press_all(tab, "left left left")
+  expect tab.texts(css("main [aria-live]"))
+    == ["Carrying an unwrapper going right. Column 4, row 3, in the yard: a belt going right."]
+  expect drawn_at(tab, ".carried") == (3, 2) and has_saved(tab, 1, cheapest)
+  tab.press("enter")
+  expect tab.texts(css("main [aria-live]"))
+    == ["Column 4, row 3, in the yard: an unwrapper going right."]
+  expect has_saved(tab, 1, ". / 1 > +r> v / . . . -> = > > > v / . . . . . . . . >")
+  expect run(tab) == thrice("Refused by Rubria", "$97")
+  tab.click("Undo")
+  expect is_untouched(tab)
+}
+
+test "a move by the keys ends with nothing changed if it's refused, goes nowhere or is called off" {
+  tab = open_carrying()
+  keys = each("left left enter", "enter", "up escape enter", "up e m enter", "up ctrl+z", "up tab")
+  press_all(tab, keys)
+  expect is_untouched(tab)
+  expect tab.is_visible("That's bolted down, so the piece went back.")
+    == (keys == "left left enter")
+}
+
+test "while the keys carry a piece, they can zoom, but they can't lay belts or erase" {
+  tab = open_carrying()
+  press_all(tab, "delete shift+right delete + m shift+up enter")
+  expect has_saved(tab, 1, ". / 1 > +r> v . . . -> / . . . > = > . > v / . . . . . . . . >")
+  expect tab.is_enabled("Zoom out")
+  press_all(tab, "delete shift+up")
+  expect pieces(tab) == [9, 1, 0, 0]
+}
+
+test "a piece that the keys carry follows the cursor, and a click calls that off" {
+  tab = open_carrying()
+  point(tab, 7, 1)
+  expect drawn_at(tab, ".carried") == (7, 1)
+  drag(tab, [each((7, 1), (7, 2))])
+  expect is_untouched(tab)
 }

@@ -1,4 +1,4 @@
-// What a player does with the pointer, and sees on the floor, for the page tests.
+// What a player does with the pointer and the keys, and sees on the floor, for the page tests.
 import json
 import test_tabs { BrowserTab, css, open_tab }
 import ../levels/levels
@@ -47,6 +47,10 @@ pub fn drag(tab: BrowserTab, corners: [(Int, Int)]) {
 pub fn place(tab: BrowserTab, tool: Str, x: Int, y: Int) {
   tab.click(tool)
   drag(tab, [(x, y)])
+}
+
+pub fn press_all(tab: BrowserTab, keys: Str) {
+  for key in keys.words() { tab.press(key) }
 }
 
 // The numbers of belts, wrappers, unwrappers and switches that are drawn on the board.

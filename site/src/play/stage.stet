@@ -7,13 +7,14 @@ import ../art/geometry
 import ../rules/building { Stroke }
 import ../rules/grid { Cell, Heading }
 import ../rules/layout { Layout }
+import ../rules/piece { Piece }
 import ./fingers { fingers }
 import ./viewport { Viewport }
 import ./words
 
 pub type Gesture =
   | press(Cell, is_erasing: Bool)
-  | drag(Cell)
+  | drag(Cell)  // The cursor has moved, whether or not anything is pressed.
   | let_go
   | call_off
   | click(Cell)  // This and the next are the keys', which have no press to wait out.
@@ -31,6 +32,7 @@ pub view Stage(
   is_pressed: Bool,
   hand: fingers,
   is_rolling: Bool = false,
+  carried: Piece? = none,
   drawing: view(Cell),
   on.gesture: Gesture,
 ) {
@@ -71,12 +73,16 @@ pub view Stage(
 
     if is_pressed and event.id != @pointer_id { return }
     point(event)
-    on.gesture(:drag(@cursor))
   }
 
   fn point(event: PointerEvent) {
-    @cursor = @viewport.cell_under(event)
+    move_cursor(@viewport.cell_under(event))
     (@is_hovered, @is_keyed, @follows_cursor) = (not event.touch, false, false)
+  }
+
+  fn move_cursor(cell: Cell) {
+    @cursor = cell
+    on.gesture(:drag(cell))
   }
 
   fn lift(event: PointerEvent) {
@@ -132,7 +138,7 @@ pub view Stage(
       on.gesture(:draw(stroke))
     }
 
-    @cursor = next
+    move_cursor(next)
   }
 
   fn press_key(event: KeyEvent) {
@@ -190,7 +196,10 @@ pub view Stage(
     />
   </div>
   <p class="sr-only" aria-live="polite">
-    if @is_keyed { {words.square(layout, @cursor)} }
+    if @is_keyed {
+      if carried is some(piece) { "Carrying {words.piece(piece)}. " }
+      {words.square(layout, @cursor)}
+    }
   </p>
 }
 

@@ -64,7 +64,7 @@ pub fn square(layout: Layout, cell: Cell) -> Text {
   "{position}, in {land(tile.country)}: {contents}."
 }
 
-fn piece(built: Piece) -> Text {
+pub fn piece(built: Piece) -> Text {
   match built {
     :belt(heading) => "a belt going {heading.name}"
     :wrapper(paper, heading) => "a {paper.name} wrapper going {heading.name}"

@@ -11,7 +11,7 @@ import ./words
 type Press { stroke: Stroke, has_moved: Bool = false }
 
 // A piece that the Move tool has picked up, and the square that it's over.
-pub data Carry { from: Cell, to: Cell }
+pub data Carry { from: Cell, to: Cell, is_by_keys: Bool }
 
 pub helper workshop(standing: Layout, on.build: Layout, on.undo, on.redo, on.change) {
   pub live layout = standing
@@ -21,7 +21,7 @@ pub helper workshop(standing: Layout, on.build: Layout, on.undo, on.redo, on.cha
   var last_drags = LastDrags()
   var last_built = standing
 
-  pub live is_pressed = @press is not none or @carry is not none
+  pub live is_pressed = @press is not none or (@carry is some(carry) and not carry.is_by_keys)
 
   // A drag shows at once, but it isn't part of the layout until it's let go.
   pub live preview = if @press is some(press) {
@@ -43,12 +43,15 @@ pub helper workshop(standing: Layout, on.build: Layout, on.undo, on.redo, on.cha
       :drag(cell) => drag_to(cell)
       :let_go => let_go()
       :call_off => cancel_press()
+      :click(_) if @carry is not none => put_down()
+      :click(cell) if @tool == :mover => pick_up(cell, is_by_keys: true)
       :click(cell) => click(cell)
-      :draw(stroke) => draw(stroke)
+      :draw(stroke) => if @carry is none { draw(stroke) }
     }
   }
 
   fn press_on(cell: Cell, is_erasing: Bool) {
+    @carry = none
     if @tool == :mover and not is_erasing { return pick_up(cell) }
     @press = Press { stroke: Stroke(cell, is_erasing: is_erasing or @tool == :eraser) }
   }
@@ -62,19 +65,19 @@ pub helper workshop(standing: Layout, on.build: Layout, on.undo, on.redo, on.cha
   }
 
   fn let_go() {
-    put_down()
+    if @carry is some(carry) and not carry.is_by_keys { return put_down() }
     some(Press { stroke, has_moved }) = @press.take() else return
     if has_moved or stroke.is_erasing { draw(stroke) } else { click(stroke.tip()) }
   }
 
   pub fn cancel_press() { (@press, @carry) = (none, none) }
 
-  fn pick_up(cell: Cell) {
-    if @layout.pieces.has(cell) { @carry = Carry { from: cell, to: cell } }
+  fn pick_up(cell: Cell, is_by_keys: Bool = false) {
+    if @layout.pieces.has(cell) { @carry = Carry { from: cell, to: cell, is_by_keys } }
   }
 
   fn put_down() {
-    some(Carry { from, to }) = @carry.take() else return
+    some(Carry { from, to, is_by_keys: _ }) = @carry.take() else return
     if moving.refusal(@layout, from, to) is some(refusal) {
       toasts.show(words.move_refusal(refusal))
     } else if from != to {
