@@ -240,6 +240,15 @@ Building:
   and forgetting it, are only tested.
 - A layout that's turned into its saved list of pieces, and back, has the same pieces.
 
+Moving a piece, given the squares where the move starts and ends:
+
+- A move never loses a piece, makes one or changes its paper, so the machines cost what they did.
+- It changes no square but those two.
+- It's refused if, and only if, the piece or the one that it would trade with can't stand on its new
+  square, and then nothing changes. Which reason is given is only tested.
+- Otherwise the piece goes to the empty square as it is, or the two trade places, facing as the rules
+  above say.
+
 Designing:
 
 - Every design, whether it's edited or read from a save or a link, keeps the limits above on its size and
@@ -282,6 +291,8 @@ Links:
 
 - Reading the floors from their drawings, that each parcel starts in a chute, and that each floor's
   par can be reached with drags and clicks.
+- Which two squares a drag or the keys give a move, what shows on the way, calling it off, and that a
+  moved switch counts as newly placed. Moves are also compared with a plain model.
 - What gestures build, undo, and saving as text, including from two tabs of which one is behind.
 - The designer's gestures, fields and Undo, what it says went, and when it offers "Share". Edits are
   compared with a plain model, and links with bytes that were written by hand from the format above.
@@ -309,9 +320,10 @@ Links:
 | friends/ | Opening a link, and keeping its floor |
 | home/ | The front page |
 
-Of Stet's parts, it uses the look, data_table, sortable, undo, icons, dialog, toasts, tooltips, shortcuts,
-gestures, and zoomable's rules and buttons. It leaves out the Zoomable view, which pans by one finger
-and by the arrows, since here those build. It leaves out panes, since the floor already scales to the
-room that it has. The bill's four lines are a description list, with nothing to sort, and not a
-data_table. "Design" and "Play" are the look's segmented buttons, since each leads to a whole screen with
-its own address.
+Of Stet's parts, it uses the look, data_table, sortable, undo, icons, dialog, toasts, tooltips,
+shortcuts, gestures, and zoomable's rules and buttons. It leaves out the Zoomable view, which pans by one
+finger and by the arrows, since here those build. It leaves sortable out of Move, since that shifts a
+list's other rows along, and a move leaves every other square alone. It leaves out panes, since the floor
+already scales to the room that it has. The bill's four lines are a description list, with nothing to
+sort, and not a data_table. "Design" and "Play" are the look's segmented buttons, since each leads to a
+whole screen with its own address.

@@ -27,9 +27,10 @@ pub view Help(on.close) {
             "The last two belts that you drag out of it aim them. Click it again to swap them."
           </li>
           <li>
-            "With Move, drag a piece to an empty square, or onto another to trade places, for "
-            "free. In a trade, each square keeps its direction, unless either piece is a switch. "
-            "Where a piece can't stand, it goes back. Escape or a second finger calls it off."
+            "With Move, drag a piece to an empty square, as it is, or onto another to trade places. "
+            "In a trade, each square keeps its direction, unless either piece is a switch. Where a "
+            "piece can't stand, it goes back. A move is free, and is one step of Undo. Escape or a "
+            "second finger calls it off."
           </li>
           <li>"Wrappers stand only in the yard. A parcel holds {max_layers} layers at most."</li>
           <li>"The right button erases."</li>

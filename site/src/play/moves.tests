@@ -1,9 +1,12 @@
 // Moving pieces with the Move tool.
 import json
 import test_tabs { BrowserTab, css, open_tab }
+import ../design/author { on_file, open_design }
 import ../levels/levels
+import ../rules/grid { Cell }
 import ../rules/layout { Layout }
 import ../rules/notation { read_layout }
+import ../rules/samples { largest }
 import ./player { cheapest, drag, open_built_floor, pieces, point, press_all, start_drag }
 import ./saved { SavedLayout }
 
@@ -188,6 +191,15 @@ test "a switch and the belt that it trades with keep their own exits" {
   )
   circles = "Went round in circles"
   expect run(tab) == ["Delivered", circles, "Delivered", circles, "Delivered", "$101"]
+}
+
+test "on the largest floor, a piece goes from one corner to the other, for the same bill" {
+  set_time_limit(3m)
+  tab = open_design(largest("Full"), is_playing: true)
+  tab.click("Move")
+  drag(tab, [(15, 9), (0, 9), (1, 0)])
+  expect on_file(tab).layout.pieces.get(Cell { x: 15, y: 9 }) is some(:unwrapper(:right))
+  expect pieces(tab) == [9, 0, 5, 144] and tab.texts(css(".total dd")) == ["$1181"]
 }
 
 // Picks up the first floor's unwrapper, with the keys alone.
