@@ -18,5 +18,5 @@ test "the bill charges for machines at once, and for paper and returns as they h
 
 test "the toolbox quotes the prices that the bill charges" {
   expect open_floor(1).texts(css(".drawer p"))
-    == ["Belt $1", "Wrap $5", "Unwrap $4", "Switch $8", "Erase"]
+    == ["Belt $1", "Wrap $5", "Unwrap $4", "Switch $8", "Erase", "Move"]
 }
