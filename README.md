@@ -185,8 +185,8 @@ Decided here:
 
 ## What's proved
 
-These hold for every floor, layout and batch. The rules are stated apart from the code, with their
-own numbers, in [laws.stet](site/src/rules/laws.stet),
+These hold for every floor, layout and batch. The rules for trips, the timetable and prices are stated
+apart from the code, with their own numbers, in [laws.stet](site/src/rules/laws.stet),
 [timetable.stet](site/src/rules/timetable.stet) and [tariff.stet](site/src/rules/tariff.stet).
 
 A trip:
@@ -225,19 +225,19 @@ The money:
   best that's there. The best is then that bill, and the other floors' are left alone. So recording
   never raises a best or drops one.
 - Merging two sets of bests gives each floor the lower of the two, and drops none. No best is negative.
-- A kept layout is offered if, and only if, it was read whole and delivers every parcel for exactly
-  the best. A run replaces it if, and only if, that run earns the best and the kept layout isn't
-  offered. Reading it from its text is only tested.
+- A kept layout is offered if, and only if, it's undamaged and delivers every parcel for exactly the
+  best. A run replaces it if, and only if, the run earns the best and no kept layout is on offer.
+  Reading it, and telling whether it's damaged, are only tested.
 
 Building:
 
 - No piece stands on a gap or a fixture, and no wrapper stands outside a yard or has paper that's out
   of stock. That includes a layout that's read from storage.
-- A click or a drag never changes the floor itself.
+- In play, a click or a drag never changes the ground, the fixtures or the stock.
 - A drag's path reaches the square that it's pulled to, without skipping any.
-- Given the side that was last dragged out of a switch, a drag by a new side leaves the parcels that
-  went that way as they were, and sends the others by the new side. Remembering which side that is,
-  and forgetting it, are only tested.
+- When a drag leaves a switch by a new side, the exit that was last dragged out keeps its parcels, and
+  the others take the new side. Only working out those exits is proved. Remembering the last drag, and
+  putting the changed switch on the floor, are only tested.
 - A layout that's turned into its saved list of pieces, and back, has the same pieces.
 
 Moving a piece, given the squares where the move starts and ends:
@@ -254,12 +254,13 @@ Designing:
 - Every design, whether it's edited or read from a save or a link, keeps the limits above on its size and
   its parcels. Its chutes are 1 to 4 and in yards, no chute or door is there twice, and every parcel has
   its chute and its door.
-- Apart from erasing and building, an edit removes just the pieces that can no longer stand. Apart from
-  placing a chute and changing the batch, it removes just the parcels whose chute or door has gone. What
-  it does to the ground and the fixtures, and that a chute takes its parcels along, are only tested.
+- An edit removes just the pieces that can no longer stand, unless it's erasing or building.
+- An edit removes just the parcels whose chute or door has gone, unless it's placing a chute or changing
+  the batch. That a chute takes its parcels along is only tested.
 - Two designs file their bests under the same id if, and only if, they're the same puzzle. That none of
   the ten floors has such an id is only tested.
-- The page's one function that deletes floors is called only after the player has confirmed.
+- The page deletes a floor only after the player has confirmed a deletion. That it deletes the floor that
+  it asked about, and that nothing else erases a save, are only tested.
 
 Links:
 
@@ -276,6 +277,9 @@ Links:
 
 - Apart from confirming a deletion, they're about the rules, and not about the page. That the page
   passes them the right puzzle, layout and tick, and draws their answers, is only tested.
+- They limit what a click, a drag or an edit can do, but apart from Move, they don't say that it does what
+  was asked. Which pieces get built, and what an edit does to the title, size, ground, fixtures, stock
+  and batch, are only tested.
 - Nothing is proved about keeping layouts and bests in the browser. When the page records a best, and
   that nothing else in it changes one, are only tested. So is that the page offers a kept layout for
   the same best that it shows.
