@@ -43,3 +43,45 @@ a second to bring them back. After a reload they're lost for good.
 Two small things in the drawing: with 12 parcels at 1366 by 800, the manifest cuts off the end of "Went
 round in circles" until it's scrolled sideways, and at 360 wide, a title of 40 letters with no space runs
 out of the dialog that asks about deleting it.
+
+## 2027-01-09, a second review, of b0fa4dd
+
+The program hasn't changed since the review above, so its findings stand. Tried on the released site in
+Chromium, and nothing was wrong but what's listed below:
+
+- 1,200 random steps in the designer, with its brushes, sizes, stock, parcels, Undo and Redo, and parcels
+  reordered by the mouse and the keys. Every save, and every choice that a list showed, matched a
+  separate model.
+- 1,500 links with a byte or two changed. The same 174 opened as in a separate model, with the same pars.
+- 6,700 random clicks, drags and keys in two tabs, with no error. Undoing a design's edit during its run.
+- A crash after a deletion, two crashes in a row, four tabs reopened at once, the browser's Back button,
+  and storage that's blocked, or full and then freed.
+- Sharing from a folder, titles with control characters or from an input method, a second finger on ten
+  places off the floor, short windows, and 100 designs, with which the front page took 0.6 s.
+
+### Bug: double-clicking a floor's card changes the floor that it opens
+
+**Input.** At 1366 by 800, start a blank floor, with chute 1 at (0, 1), door A at (5, 1) and one parcel.
+Win it for $4 with a drag from the chute to the door. Go back to the front page, scroll to the bottom,
+and double-click the middle of its card, with 150 ms between the presses.
+
+**Right answer.** The design opens as it was left, with its best of $4, and can be shared. The player
+asked only to open it, and hadn't yet seen the floor.
+
+**What it did.** Square (3, 4) is painted as Rubria, and that's saved, with no notice. It's now another
+puzzle, so "Share" is disabled and its card says "Win it to share it". Undo takes it back only until the
+floor is left. After that, the best comes back only if the player finds the square and repaints it.
+
+The ten floors do it too, by a double click or a double tap, wherever the card lay over a square. On floor
+1 with the $22 layout, one double click added a belt, for $23. Another, over (2, 1), put a belt in place
+of the wrapper, and after a reload all three parcels came back, for $87. That floor's best isn't harmed.
+
+### For the owner to decide
+
+- **A design can't be shared while storage is full or blocked,** though a link needs no storage and would
+  be a way to rescue it. After a win the page says "The layout for your best of $4 is missing. To share
+  this floor, win it again for that much or less". Winning again changes nothing until there's room.
+- **On a phone, the floor jumps at a design's first win.** At 360 wide it drops 57 pixels, which is more
+  than a square. A finger that was down on (2, 1), and then slid to the right, laid belts up to (2, 0).
+- **Two wins at the same instant,** on different floors in two tabs, lost one of the bests in 10 tries of
+  10, with no warning. README.md gives this as a limit, and it took a script to time them so.
