@@ -32,6 +32,10 @@ One finger builds. A second calls off the first one's drag, and nothing is built
 lifted. None of this changes the layout, the run or what Undo does. A drag that leaves the frame
 stops at the last square that shows.
 
+Opening a floor never changes it. For half a second after a click or a tap opens a floor, or any other
+screen, a press within 50 pixels of that click is taken for the rest of a double click, and does
+nothing. "Design" and "Play" each open a screen. Any other press counts, however quick.
+
 ### Moving a piece
 
 With "Move", whose key is `M`, drag any piece to another square. Only where the drag starts and ends
@@ -298,6 +302,7 @@ Links:
 - Which two squares a drag or the keys give a move, what shows on the way, calling it off, and that a
   moved switch counts as newly placed. Moves are also compared with a plain model.
 - What gestures build, undo, and saving as text, including from two tabs of which one is behind.
+- That the second press of a double click or tap does nothing on the floor that the first opened.
 - The designer's gestures, fields and Undo, what it says went, and when it offers "Share". Edits are
   compared with a plain model, and links with bytes that were written by hand from the format above.
 - Saving designs and friends' floors, and that opening, editing or deleting one leaves the others alone.

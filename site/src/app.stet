@@ -9,6 +9,7 @@ import ./friends/friend { FriendsFloor, LinkedFloor }
 import ./home/home { Home }
 import ./home/shelf
 import ./levels/levels
+import ./play/opening
 import ./play/screen { LevelScreen }
 
 // The floor is named in the query, so the page works from any folder of any static host.
@@ -19,6 +20,7 @@ claim before shelf.delete(_) { dialog.confirm returned true }
 
 view Page() {
   live floor = router.query("floor")?.to_int()
+  live guard = opening.drop_second_presses()
 
   <Patterns/>
   if @floor is some(number) and 1 <= number <= levels.all.size {
