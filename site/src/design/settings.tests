@@ -1,5 +1,7 @@
-import test_tabs { css }
+import test_tabs { BrowserTab, css, wait }
+import ../levels/levels
 import ../play/player { pieces, shows }
+import ../rules/design { Design }
 import ../rules/samples { drawn, for_15, largest, next_door }
 import ./author { on_file, open_design }
 
@@ -53,4 +55,45 @@ test "there's no 17th column, 11th row, 13th parcel or sixth layer" {
   for most in ["16", "10"] {
     expect tab.count(css(".settings select:has(option:last-child[value='{most}'])")) == 1
   }
+}
+
+fn tenth_floor() -> Design {
+  level = levels.all[9]
+  Design.copied(level.title, level.floor(), level.parcels)
+}
+
+// Comes to the field with the keys, and types in it without opening its list.
+fn type_size(tab: BrowserTab, field: Str, digits: Str, pause: Duration = 100ms) {
+  tab.focus(field)
+  for digit in digits.chars {
+    tab.press("{digit}")
+    wait(pause)
+  }
+}
+
+fn widened_copy() -> BrowserTab {
+  tab = open_design(tenth_floor())
+  tab.type("Columns", "16")
+  tab.press("tab")
+  tab
+}
+
+test "typing 15 in place of 16 takes only the empty 16th column" {
+  tab = widened_copy()
+  type_size(tab, "Columns", "15")
+  tab.press("tab")
+  expect on_file(tab) == tenth_floor() and tab.count(css(".toast")) == 0
+}
+
+test "typing 13 says what went with the last columns, and is one step of Undo" {
+  tab = widened_copy()
+  wide = on_file(tab)
+  type_size(tab, "Columns", "13")
+  tab.press("tab")
+  expect tab.value("Columns") == "13"
+  expect tab.is_visible("That removed door A, door B, door D and 7 parcels.")
+  expect tab.texts(css("#board .door .address")).sorted() == ["C", "E"]
+  expect tab.count(css("#board .customs")) == 4
+  tab.click("Undo")
+  expect on_file(tab) == wide and tab.value("Columns") == "16"
 }
