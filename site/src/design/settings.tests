@@ -2,6 +2,8 @@ import test_tabs { BrowserTab, css, wait }
 import ../levels/levels
 import ../play/player { pieces, shows }
 import ../rules/design { Design }
+import ../rules/editing { edited }
+import ../rules/floor { Floor }
 import ../rules/samples { drawn, for_15, largest, next_door }
 import ./author { on_file, open_design }
 
@@ -96,4 +98,35 @@ test "typing 13 says what went with the last columns, and is one step of Undo" {
   expect tab.count(css("#board .customs")) == 4
   tab.click("Undo")
   expect on_file(tab) == wide and tab.value("Columns") == "16"
+}
+
+fn resized(design: Design, field: Str, size: Int) -> Design {
+  Floor { width, height, .. } = design.floor()
+  edited(design, if field == "Rows" { :resize(width, size) } else { :resize(size, height) })
+}
+
+// Some of these can't be a size, and a list's own search would take 11 as "the next 1, twice".
+const typed_sizes = [1, 3, 9, 10, 11, 16, 17, 33, 110]
+
+test "from any size, a typed one makes just that edit, or none if it's out of range" {
+  set_time_limit(5m)
+  (field, most, start) = each(
+    ("Columns", 16, 9),
+    ("Columns", 16, 12),
+    ("Columns", 16, 15),
+    ("Rows", 10, 4),
+    ("Rows", 10, 10),
+  )
+
+  (pause, ending) = each((50ms, "enter"), (2s, "tab"))
+  before = resized(tenth_floor(), field, start)
+  tab = open_design(before)
+  for size in typed_sizes {
+    type_size(tab, field, "{size}", pause: pause)
+    tab.press(ending)
+    expected = resized(before, field, if 3 <= size <= most { size } else { start })
+    expect on_file(tab) == expected and tab.is_enabled("Undo") == (expected != before)
+    if expected != before { tab.click("Undo") }
+    expect on_file(tab) == before and tab.is_disabled("Undo") and tab.value(field) == "{start}"
+  }
 }

@@ -87,6 +87,7 @@ pub fn Design.of(sketch: Sketch) -> Design {
   claim every paper: Paper { made.stock.has(paper) == sketch.stock.has(paper) }
   claim result.parcels == sketch.parcels.filter(parcel => has_both_ends(made, parcel))
   claim keeps_what_stands(sketch.pieces, result.layout)
+  claim if has_sound_fixtures(sketch.tiles) { keeps_the_inside(sketch, made.tiles) }
 
   stock = Paper.all.filter(paper => sketch.stock.has(paper))
   floor = Floor(sketch.width, sketch.height, standing_tiles(sketch), stock)
@@ -102,6 +103,14 @@ pub spec fn keeps_what_stands(pieces: Map<Cell, Piece>, layout: Layout) -> Bool 
     })
 }
 
+// Within the sketch's size, these tiles are just the sketch's.
+pub spec fn keeps_the_inside(sketch: Sketch, tiles: Map<Cell, Tile>) -> Bool {
+  (every cell, tile in tiles { sketch.tiles.get(cell) == tile })
+    and (every cell, tile in sketch.tiles {
+      if 0 <= cell.x < sketch.width and 0 <= cell.y < sketch.height { tiles.get(cell) == tile }
+    })
+}
+
 fn standing_pieces(floor: Floor, pieces: Map<Cell, Piece>) -> Layout {
   claim identical(result.floor, floor) and keeps_what_stands(pieces, result)
 
@@ -113,6 +122,7 @@ fn standing_pieces(floor: Floor, pieces: Map<Cell, Piece>) -> Layout {
 fn standing_tiles(sketch: Sketch) -> Map<Cell, Tile> {
   claim has_sound_fixtures(result)
   claim every cell, _ in result { 0 <= cell.x < sketch.width and 0 <= cell.y < sketch.height }
+  claim if has_sound_fixtures(sketch.tiles) { keeps_the_inside(sketch, result) }
 
   var tiles = Map<Cell, Tile>()
   for cell, tile in sketch.tiles {

@@ -36,6 +36,19 @@ pub fn edited(design: Design, change: Edit) -> Design {
     result.parcels == design.parcels.filter(parcel => has_both_ends(result.layout.floor, parcel))
   }
 
+  // Resizing gives the size that was asked for, and takes nothing from inside it.
+  claim if change is :resize(width, height) {
+    (before, after) = (design.layout, result.layout)
+    after.floor.width == width
+      and after.floor.height == height
+      and (every cell: Cell {
+        if 0 <= cell.x < width and 0 <= cell.y < height {
+          after.floor.tiles.get(cell) == before.floor.tiles.get(cell)
+            and after.pieces.get(cell) == before.pieces.get(cell)
+        }
+      })
+  }
+
   var sketch = design.sketch()
   match change {
     :rename(title) => sketch.title = title
