@@ -64,7 +64,9 @@ stock. A design has:
 
 - A title of 1 to 40 characters, which can't all be spaces. A character is a Unicode code point, so a
   combining mark, or each part of a joined emoji, counts as one.
-- A size from 3 by 3 to 16 by 10. Resizing keeps the top left, and new squares are gaps.
+- A size from 3 by 3 to 16 by 10. Resizing keeps the top left, and never removes anything that's inside
+  the new size. New squares are gaps. A typed size waits for Enter or for leaving its field, and is one
+  step of Undo. Escape drops it, and one that's out of range is refused. The field's arrows resize at once.
 - Squares that are painted by dragging, as gap, yard or a country. Lands may touch without a crossing,
   and that border is drawn and checked too.
 - Chutes 1 to 4, in yards only, and doors A to E and crossings on any ground. Each goes where a click or
@@ -261,6 +263,8 @@ Designing:
 - An edit removes just the pieces that can no longer stand, unless it's erasing or building.
 - An edit removes just the parcels whose chute or door has gone, unless it's placing a chute or changing
   the batch. That a chute takes its parcels along is only tested.
+- Resizing gives the size that it's asked for, and leaves every square and piece inside that as it was.
+  That the fields ask for the size that was typed is only tested.
 - Two designs file their bests under the same id if, and only if, they're the same puzzle. That none of
   the ten floors has such an id is only tested.
 - The page deletes a floor only after the player has confirmed a deletion. That it deletes the floor that
@@ -281,9 +285,9 @@ Links:
 
 - Apart from confirming a deletion, they're about the rules, and not about the page. That the page
   passes them the right puzzle, layout and tick, and draws their answers, is only tested.
-- They limit what a click, a drag or an edit can do, but apart from Move, they don't say that it does what
-  was asked. Which pieces get built, and what an edit does to the title, size, ground, fixtures, stock
-  and batch, are only tested.
+- They limit what a click, a drag or an edit can do, but apart from Move and resizing, they don't say
+  that it does what was asked. Which pieces get built, and what any other edit does to the title, size,
+  ground, fixtures, stock and batch, are only tested.
 - Nothing is proved about keeping layouts and bests in the browser. When the page records a best, and
   that nothing else in it changes one, are only tested. So is that the page offers a kept layout for
   the same best that it shows.
@@ -335,4 +339,5 @@ finger and by the arrows, since here those build. It leaves sortable out of Move
 list's other rows along, and a move leaves every other square alone. It leaves out panes, since the floor
 already scales to the room that it has. The bill's four lines are a description list, with nothing to
 sort, and not a data_table. "Design" and "Play" are the look's segmented buttons, since each leads to a
-whole screen with its own address.
+whole screen with its own address. "Columns" and "Rows" are number fields, and not a combobox, since
+there's nothing to search.

@@ -9,7 +9,7 @@
 
 label, .stock { min-width: 0; margin: 0; gap: 3px; font-size: 0.85rem; font-weight: 600; }
 .title, p { grid-column: 1 / -1; margin: 0; }
-input, select { width: 100%; min-width: 0; background-color: var(--background); }
+input { width: 100%; min-width: 0; background-color: var(--background); }
 
 .stock { display: grid; grid-template-columns: repeat(4, 36px); }
 .stock span { grid-column: 1 / -1; }

@@ -1,4 +1,6 @@
 // A design's title, size and stock.
+import widgets/shortcuts
+import widgets/toasts
 import ../rules/design { Height, Title, Width, least_side, longest_title, most_columns, most_rows }
 import ../rules/paper { Paper }
 import ./desk { desk }
@@ -20,12 +22,14 @@ pub view Settings(work: desk) {
       label="Columns"
       size={@floor.width}
       most={most_columns}
+      work={work}
       on.choose={resize(value, @floor.height)}
     />
     <Side
       label="Rows"
       size={@floor.height}
       most={most_rows}
+      work={work}
       on.choose={resize(@floor.width, value)}
     />
     <div class="stock" role="group" aria-label="Paper in stock">
@@ -48,12 +52,44 @@ pub view Settings(work: desk) {
   </section>
 }
 
-view Side(label: Str, size: Int, most: Int, on.choose: Int) {
+// What's typed waits for Enter or for leaving the field. A <select> won't do here, since it would
+// choose 10 on the way to 15, and can take 11 for another size.
+view Side(label: Str, size: Int, most: Int, work: desk, on.choose: Int) {
+  var typed: Text? = none
+  live text: Text = @typed else "{size}"
+
+  fn finish() {
+    entry = @typed.take() else return
+    if entry.to_int() is some(count) and least_side <= count <= most { return on.choose(count) }
+    toasts.show("A floor has {least_side} to {most} {label.lower_ascii()}.")
+  }
+
+  // The browser's own Undo would bring back the number, and not what the resize took.
+  fn press_key(event: KeyEvent) {
+    match shortcuts.keys_of(event) {
+      some("escape") => {}
+      some("mod+z") => if @typed is none { work.undo() }
+      some("mod+shift+z") => if @typed is none { work.redo() }
+      else => return
+    }
+
+    @typed = none
+    event.prevent_default()
+  }
+
   <label>
     {label}
-    <select value={size} on.change={on.choose(value)}>
-      for count in least_side..=most { <option value="{count}">"{count}"</option> }
-    </select>
+    <input
+      type="number"
+      inputmode="numeric"
+      min={least_side}
+      max={most}
+      value={@text}
+      on.input={@typed = value}
+      on.change={finish()}
+      on.blur={finish()}
+      on.keydown={press_key(event)}
+    />
   </label>
 }
 

@@ -1,6 +1,6 @@
 import test_tabs { BrowserTab, css, wait }
 import ../levels/levels
-import ../play/player { pieces, shows }
+import ../play/player { pieces, press_all, shows }
 import ../rules/design { Design }
 import ../rules/editing { edited }
 import ../rules/floor { Floor }
@@ -15,6 +15,7 @@ test "what a smaller stock or floor removes comes back with one Undo, and so doe
   expect pieces(tab) == [2, 0, 1, 0] and tab.is_visible("That removed 1 wrapper.")
   tab.click("Undo")
   tab.type("Columns", "5")
+  tab.press("enter")
   expect tab.is_visible("That removed door A and 2 parcels.") and not shows(tab, 5, 1)
   expect tab.is_visible("This floor can't be run or shared until it has a door and a parcel.")
   tab.click("Undo")
@@ -54,9 +55,11 @@ test "there's no 17th column, 11th row, 13th parcel or sixth layer" {
   tab = open_design(largest("雪".repeat(40)))
   expect tab.value("Columns") == "16" and tab.value("Rows") == "10"
   expect tab.is_disabled("Add a parcel") and tab.is_disabled("Wrap parcel 12 in red")
-  for most in ["16", "10"] {
-    expect tab.count(css(".settings select:has(option:last-child[value='{most}'])")) == 1
-  }
+  for field in ["Columns", "Rows"] { tab.press_in(field, "up") }
+  expect tab.value("Columns") == "16" and tab.value("Rows") == "10" and tab.is_disabled("Undo")
+  tab.type("Rows", "11")
+  tab.press("enter")
+  expect tab.is_visible("A floor has 3 to 10 rows.") and tab.value("Rows") == "10"
 }
 
 fn tenth_floor() -> Design {
@@ -64,9 +67,9 @@ fn tenth_floor() -> Design {
   Design.copied(level.title, level.floor(), level.parcels)
 }
 
-// Comes to the field with the keys, and types in it without opening its list.
+// Comes to the field with the keys, and types a key at a time.
 fn type_size(tab: BrowserTab, field: Str, digits: Str, pause: Duration = 100ms) {
-  tab.focus(field)
+  tab.press_in(if field == "Rows" { "Columns" } else { "Title" }, "tab")
   for digit in digits.chars {
     tab.press("{digit}")
     wait(pause)
@@ -129,4 +132,25 @@ test "from any size, a typed one makes just that edit, or none if it's out of ra
     if expected != before { tab.click("Undo") }
     expect on_file(tab) == before and tab.is_disabled("Undo") and tab.value(field) == "{start}"
   }
+}
+
+test "a typed size can be mended or called off, and the keys step it and undo it" {
+  set_time_limit(3m)
+  (keys, width) = each(
+    ("backspace 4 enter", 14),
+    ("shift+tab", 13),
+    ("escape tab", 15),
+    ("escape up", 16),
+    ("ctrl+z tab", 15),
+    ("enter ctrl+z", 15),
+    ("tab ctrl+z", 15),
+    ("tab ctrl+z ctrl+shift+z", 13),
+  )
+
+  tab = open_design(tenth_floor())
+  type_size(tab, "Columns", "13")
+  expect tab.value("Columns") == "13" and tab.is_disabled("Undo")
+  press_all(tab, keys)
+  expect on_file(tab) == resized(tenth_floor(), "Columns", width)
+  expect tab.value("Columns") == "{width}"
 }

@@ -22,6 +22,7 @@ test "a floor that's designed from blank can be shared once it has been won" {
   tab.click("Start a blank floor")
   for (field, text) in [("Title", "Next Door"), ("Columns", "6"), ("Rows", "3")] {
     tab.type(field, text)
+    tab.press("enter")
   }
 
   drag(tab, [(3, 0), (5, 0), (5, 1), (3, 1), (3, 2), (5, 2)])
