@@ -1,5 +1,7 @@
-import test_tabs { css }
+import test_tabs { BrowserTab, css }
+import ../design/author { open_design }
 import ../play/player { drag, nearly_solve_third_floor, open_floor, pieces, place }
+import ../rules/samples { drawn }
 
 with test_tabs
 
@@ -27,4 +29,40 @@ test "each door counts only its own gifts" {
   place(tab, "Unwrapper", 11, 4)
   tab.click("Skip to the end")
   expect tab.texts(css("#board .tally")) == ["3", "2"]
+}
+
+fn with_crossing(crossing: Str, layout: Str) -> BrowserTab {
+  ground = ". . . r r r / .1 . {crossing} r r rA / . . . r r r"
+  open_design(drawn("Next Door", ground, [:red], "1A 1A", layout), is_playing: true)
+}
+
+// The ticks of the run at which a barrier is up.
+fn lifts(tab: BrowserTab) -> List<Int> {
+  last = (tab.attribute("Time", "max") else "").to_int() else panic("the run has no length")
+  var ticks = List<Int>()
+  for tick in 0..=last {
+    tab.type("Time", "{tick}")
+    if tab.count(css("#board .customs.open .barrier")) > 0 { ticks.push(tick) }
+  }
+
+  ticks
+}
+
+test "a crossing in the yard that faces Rubria has its sign, and a barrier that lifts only for red" {
+  (layout, fate, total, ticks) = each(
+    (". / 1 > = > >", "Refused by Rubria", "$53", List<Int>()),
+    (". / 1 +r> = -> >", "Delivered", "$14", [1, 2, 3, 4]),
+  )
+
+  tab = with_crossing(".>", layout)
+  expect tab.texts(css("#board .country")) == ["Rubria"]
+  expect tab.count(css("#board .barrier.paper-red")) == 1 and lifts(tab) == ticks
+  expect tab.texts(css(".manifest .fate")) == [fate, fate]
+    and tab.texts(css(".total dd")) == [total]
+}
+
+test "turned to face the yard, that crossing is a free port" {
+  tab = with_crossing(".^", ".")
+  expect tab.texts(css("#board .country")) == ["Free port"]
+  expect tab.count(css("#board .barrier")) == 0
 }
