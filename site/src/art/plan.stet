@@ -1,9 +1,13 @@
 // A whole floor with a layout on it, to go in an <svg> that has geometry's view box.
 import ../rules/batch { Batch }
-import ../rules/floor { Address }
-import ../rules/grid { Cell }
+import ../rules/floor { Address, Floor }
+import ../rules/grid { Cell, Heading }
+import ../rules/laws
 import ../rules/layout { Layout }
+import ../rules/paper { Paper }
 import ../rules/puzzle { Puzzle }
+import ../rules/timetable
+import ../rules/trip { Parcel, Trip }
 import ./belts { Belts }
 import ./fixtures { Bridge, Chute, Customs, Door }
 import ./geometry
@@ -14,6 +18,14 @@ import ./machines { Machine }
 pub data Activity { busy: Set<Cell> = Set(), gifts: List<Address> = [] }
 
 pub fn Activity.at(batch: Batch, tick: Int) -> Activity {
+  // No barrier is up where a parcel is refused, as it comes, while it's there or as it's sent back.
+  claim every shipment in batch.shipments {
+    if shipment.trip.fate is :refused(_)
+        and tick - 1 <= timetable.tick_of_last_stop(shipment) <= tick + 1 {
+      not result.busy.has(shipment.trip.last_stop().cell)
+    }
+  }
+
   var activity = Activity {}
   for shipment in batch.shipments {
     if shipment.fate_at(tick) is none {
@@ -25,6 +37,22 @@ pub fn Activity.at(batch: Batch, tick: Int) -> Activity {
   }
 
   activity
+}
+
+// The country whose sign and barrier a crossing has, if it has any.
+fn signed_for(floor: Floor, crossing: Cell, heading: Heading) -> Paper? {
+  floor.country_at(crossing)
+}
+
+// A parcel that's refused as it leaves a crossing is refused by the country on the sign.
+pub proof fn no_sign_misleads(layout: Layout, parcel: Parcel, trip: Trip) {
+  require laws.is_lawful(layout, parcel, trip)
+
+  spec cell = trip.last_stop().cell
+  claim if trip.fate is :refused(country)
+      and layout.floor.fixture_at(cell) is some(:crossing(heading)) {
+    signed_for(layout.floor, cell, heading) == country
+  }
 }
 
 // The children are drawn on the belts, under the machines.
@@ -53,7 +81,7 @@ pub view Plan(
         :chute(number) => <Chute number={number} addresses={puzzle.addresses_from(cell)}/>
         :crossing(heading) => <Customs
           heading={heading}
-          country={tile.country}
+          country={signed_for(puzzle.floor, cell, heading)}
           is_open={activity.busy.has(cell)}
           is_in_top_row={cell.y == 0}
         />

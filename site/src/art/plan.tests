@@ -1,5 +1,6 @@
 import test_tabs { BrowserTab, css }
-import ../design/author { open_design }
+import ../design/author { design_key, design_text, open_design }
+import ../levels/levels
 import ../play/player { drag, nearly_solve_third_floor, open_floor, pieces, place }
 import ../rules/samples { drawn }
 
@@ -65,4 +66,41 @@ test "turned to face the yard, that crossing is a free port" {
   tab = with_crossing(".^", ".")
   expect tab.texts(css("#board .country")) == ["Free port"]
   expect tab.count(css("#board .barrier")) == 0
+}
+
+test "a crossing is signed for the country that it faces, or else for its own ground" {
+  set_time_limit(3m)
+  tab = open_design(drawn("T", ". . . / . / .", [], "", "."))
+  for (ground, sign, barrier) in [
+    (". . . / r .< g / . . .", "Rubria", "red"),
+    (". b . / r .^ g / . y .", "Azuria", "blue"),
+    (". b . / r rv g / . y .", "Aurelia", "gold"),
+    (". . . / . r> gA / . . .", "Verdania", "green"),
+    (". . . / . r> r / . . .", "Rubria", "red"),
+    (". . . / g b> . / . . .", "Azuria", "blue"),
+    (". . . / g b> ~ / . . .", "Azuria", "blue"),
+    (". . y> / . . . / . . .", "Aurelia", "gold"),
+    (". r . / r .> . / . r .", "Free port", ""),
+    (". r . / r .> ~ / . r .", "Free port", ""),
+  ] {
+    tab.store(:unsent, design_key, design_text(drawn("T", ground, [], "", ".")))
+    expect tab.texts(css("#board .country")) == [sign]
+    expect tab.count(css("#board .barrier")) == tab.count(css("#board .barrier.paper-{barrier}"))
+    expect tab.count(css("#board .barrier")) == if barrier == "" { 0 } else { 1 }
+  }
+}
+
+test "in a mixed batch, the barrier is down until a refused parcel has gone" {
+  ground = ". . . r r r / .1 . .> r r rA / . . . r r r"
+  design = drawn("T", ground, [], "1A/r 1A 1A/r 1A/g", ". / 1 > = -> >")
+  expect lifts(open_design(design, is_playing: true)) == [1, 2, 6]
+}
+
+test "every crossing on the ten floors is signed for its own ground" {
+  for level in levels.all {
+    for cell, tile in level.floor().tiles {
+      some(:crossing(heading)) = tile.fixture else continue
+      expect signed_for(level.floor(), cell, heading) == tile.country
+    }
+  }
 }
