@@ -177,6 +177,9 @@ Decided here:
 
 - Wrappers stand only in the post office's yards. A yard isn't a country, and admits anything.
 - A color is checked on the way into a country. Once inside, a parcel may be in any paper, or none.
+- A crossing that faces a square of a country has that country's sign and barrier. Any other has those
+  of the country that it stands in, or in a yard is a "Free port", with no barrier. A barrier stays down
+  for a parcel that's refused there.
 - A switch can pick out bare gifts, but it can't read their addresses.
 - A parcel holds five layers at most. It's returned if it meets a wrapper when it's full, or an
   unwrapper when it's bare.
@@ -209,6 +212,12 @@ A trip:
   they say so and only then, and the cause that it's given is true.
 - Working out a trip always ends, without a panic. A batch has one trip, with its fate, for each
   parcel.
+
+A crossing:
+
+- A parcel that's refused as it leaves a crossing is refused by the country on its sign, and the barrier
+  is down from the tick before it arrives until the tick after. How other crossings are signed, and that a
+  barrier does lift for other parcels, are only tested.
 
 The timetable:
 

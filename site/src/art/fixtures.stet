@@ -31,8 +31,11 @@ pub view Bridge(heading: Heading) {
   <rect class="deck" transform={geometry.rotate(heading)} x="-30" y="-23" width="60" height="46"/>
 }
 
-// A crossing that leads into a yard has no barrier. In the top row there's no room for a signpost.
-pub view Customs(heading: Heading, country: Paper?, is_open: Bool, is_in_top_row: Bool) {
+// A free port has no barrier. In the top row there's no room for a signpost.
+pub view Customs(heading: Heading, country: Paper?, checks_on_leaving: Bool, is_open: Bool, is_in_top_row: Bool) {
+  // The barrier is on the side where parcels are stopped.
+  live shift = if checks_on_leaving { 33 } else { 0 }
+
   <g class="customs" class.open={is_open}>
     if not is_in_top_row { <path class="post" d="M0 -34v11"/> }
     <g class.lowered={is_in_top_row}>
@@ -49,8 +52,8 @@ pub view Customs(heading: Heading, country: Paper?, is_open: Bool, is_in_top_row
     <g transform={geometry.rotate(heading)}>
       <path class="chevron" d="M6 -7l7 7l-7 7"/>
       if country is some(paper) {
-        <rect class="barrier paper-{paper.name}" x="-16" y="-22" width="9" height="44" rx="3"/>
-        <circle class="hinge" cx="-11.5" cy="-21" r="5"/>
+        <rect class="barrier paper-{paper.name}" x={@shift - 16} y="-22" width="9" height="44" rx="3"/>
+        <circle class="hinge" cx={F64(@shift) - 11.5} cy="-21" r="5"/>
       }
     </g>
   </g>

@@ -59,7 +59,7 @@ pub view Swatch(country: Paper?) {
   />
 }
 
-// A crossing belongs to the land that it leads into, but it's drawn as a bridge.
+// A crossing belongs to a land, but it's drawn as a bridge.
 fn is_platform(floor: Floor, cell: Cell) -> Bool {
   floor.tiles.has(cell) and floor.fixture_at(cell) is not some(:crossing(_))
 }

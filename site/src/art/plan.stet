@@ -36,12 +36,19 @@ pub fn Activity.at(batch: Batch, tick: Int) -> Activity {
     }
   }
 
+  // A barrier stays down until a parcel that it stops has gone, even if the next is close behind.
+  for shipment in batch.shipments {
+    if shipment.trip.fate is :refused(_) and tick <= shipment.end() <= tick + 2 {
+      _ = activity.busy.swap_remove(shipment.trip.last_stop().cell)
+    }
+  }
+
   activity
 }
 
 // The country whose sign and barrier a crossing has, if it has any.
 fn signed_for(floor: Floor, crossing: Cell, heading: Heading) -> Paper? {
-  floor.country_at(crossing)
+  floor.country_at(crossing.toward(heading)) else floor.country_at(crossing)
 }
 
 // A parcel that's refused as it leaves a crossing is refused by the country on the sign.
@@ -82,6 +89,7 @@ pub view Plan(
         :crossing(heading) => <Customs
           heading={heading}
           country={signed_for(puzzle.floor, cell, heading)}
+          checks_on_leaving={signed_for(puzzle.floor, cell, heading) != tile.country}
           is_open={activity.busy.has(cell)}
           is_in_top_row={cell.y == 0}
         />
