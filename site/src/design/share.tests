@@ -66,10 +66,7 @@ test "a best stays through a renaming, and comes back with its puzzle" {
 test "a link has the best layout and the title of its time, whatever happens to the design" {
   tab = open_design(next_door(for_19), is_playing: true)
   tab.click("Skip to the end")
-  for key in "up delete right delete right delete right delete".words() {
-    tab.press_in(css("#board"), key)
-  }
-
+  erase_spare_belts(tab)
   first = share(tab)
   for button in ["Skip to the end", "Design"] { tab.click(button) }
   title = "<b>Zoë & 雪 #1? 100%"
@@ -126,4 +123,42 @@ test "moving a piece leaves a design's best and its link alone, and a friend can
   friend.click("Move")
   drag(friend, [(3, 1), (4, 2)])
   expect friend.attribute(css("#board .machine"), "transform") == "translate(240 120)"
+}
+
+const unsaved = "Your changes couldn't be saved on this device."
+
+// The par of the tab's link, and how many belts its hint has.
+fn as_received(tab: BrowserTab) -> (Text, Int) {
+  level = link.open(share(tab).cut('#').1 else "")
+  ("${level.par}", Int(level.model.pieces.count((_, piece) => piece is :belt(_))))
+}
+
+fn erase_spare_belts(tab: BrowserTab) {
+  for key in "up delete right delete right delete right delete".words() {
+    tab.press_in(css("#board"), key)
+  }
+}
+
+test "with storage full, a first win can be shared, in Play and in Design" {
+  tab = open_design(next_door(for_15), is_playing: true)
+  tab.set_storage_full(true)
+  tab.click("Skip to the end")
+  for mode in ["Play", "Design"] {
+    tab.click(mode)
+    expect tab.is_visible(unsaved) and tab.is_enabled("Share")
+    expect not tab.screen().contains("win it again")
+  }
+
+  expect par(open_tab(share(tab), browser: "friend")) == "$15"
+}
+
+test "with storage full, a win that beats a saved best can be shared, and leaves that unharmed" {
+  tab = open_design(next_door(for_19), is_playing: true)
+  tab.click("Skip to the end")
+  tab.set_storage_full(true)
+  erase_spare_belts(tab)
+  tab.click("Skip to the end")
+  expect tab.is_enabled("Share") and as_received(tab) == ("$15", 2)
+  tab.reload()
+  expect tab.is_visible("Your best: $19") and as_received(tab) == ("$19", 6)
 }
