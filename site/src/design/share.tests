@@ -1,5 +1,5 @@
 import test_tabs { BrowserTab, css, open_tab }
-import ../play/player { drag, pieces, place }
+import ../play/player { cheapest, drag, layout_key, pieces, place, saved_text }
 import ../rules/samples { for_15, for_19, largest, next_door }
 import ./author { on_file, open_design }
 
@@ -161,4 +161,48 @@ test "with storage full, a win that beats a saved best can be shared, and leaves
   expect tab.is_enabled("Share") and as_received(tab) == ("$15", 2)
   tab.reload()
   expect tab.is_visible("Your best: $19") and as_received(tab) == ("$19", 6)
+}
+
+type Sequel = switch_modes | edit_and_undo | leave_and_return | run_dearer | win_another_floor
+
+test "whatever follows an unsaved win, it can be shared, and so can the best that's saved" {
+  set_time_limit(5m)
+  (has_saved_best, has_room_after, sequel) =
+    (each(false, true), each(false, true), each(Sequel.all))
+  tab = open_design(next_door(for_19), is_playing: true)
+  tab.store(:unsent, layout_key, saved_text(1, cheapest))
+  if has_saved_best { tab.click("Skip to the end") }
+  tab.set_storage_full(true)
+  erase_spare_belts(tab)
+  tab.click("Skip to the end")
+  tab.set_storage_full(not has_room_after)
+  card = css(`[aria-label="Your floors"] a.floor`)
+  for button in buttons_for(sequel, card) { tab.click(button) }
+  expect as_received(tab) == ("$15", 2)
+
+  // The win is saved by the next one on its own floor, if there's room.
+  tab.reload()
+  if has_room_after and sequel == :run_dearer {
+    expect as_received(tab) == ("$15", 2)
+  } else if has_saved_best {
+    expect as_received(tab) == ("$19", 6)
+  } else {
+    expect tab.is_disabled("Share")
+  }
+}
+
+fn buttons_for(sequel: Sequel, card: Text) -> List<Text> {
+  match sequel {
+    :switch_modes => ["Design", "Play"]
+    :edit_and_undo => ["Design", "Stock gold", "Undo"]
+    :leave_and_return => ["Back to the floors", card]
+    :run_dearer => ["Undo", "Skip to the end"]
+    :win_another_floor => [
+      "All floors",
+      "Start sorting",
+      "Skip to the end",
+      "Back to the floors",
+      card,
+    ]
+  }
 }

@@ -88,11 +88,17 @@ export function launchChromium(profile, problems) {
   return { send, crash, quit, close: () => (child.kill(), exited) };
 }
 
-export async function openTab(browser, url) {
+// `prelude` is a script to run before the page's own.
+export async function openTab(browser, url, prelude) {
   const { targetId } = (await browser.send("Target.createTarget", { url: "about:blank" })).result;
   const attached = await browser.send("Target.attachToTarget", { targetId, flatten: true });
   const send = (method, params) => browser.send(method, params, attached.result.sessionId);
   await send("Runtime.enable");
+  if (prelude) {
+    await send("Page.enable");
+    await send("Page.addScriptToEvaluateOnNewDocument", { source: prelude });
+  }
+
   await send("Page.navigate", { url });
 
   // There's no answer while one page is giving way to the next.

@@ -1,0 +1,78 @@
+#!/usr/bin/env node
+// Shares a win with storage blocked, and with Chromium's own storage filled. The page tests' full
+// storage refuses every save, but a real one still takes any that's no longer than what it replaces.
+import assert from "node:assert/strict";
+import { mkdtemp, rm } from "node:fs/promises";
+import { tmpdir } from "node:os";
+import { join } from "node:path";
+import { launchChromium, openTab, serve } from "./support/browser.mjs";
+
+const block = `Object.defineProperty(window, "localStorage", {
+  get() { throw new DOMException("Access is denied.", "SecurityError"); },
+})`;
+
+const fill = `for (let size = 1 << 22, count = 0; size > 0; ) {
+  try { localStorage.setItem(count++, "x".repeat(size)); } catch { size >>= 1; }
+}`;
+
+const warns = `document.body.innerText.includes("Your changes couldn't be saved on this device.")`;
+const right = (count) => " Shift+ArrowRight".repeat(count);
+const cheapest = `w${right(2)} Enter${right(1)} Shift+ArrowDown${right(3)} u Enter${right(2)} Shift+ArrowDown${right(1)}`;
+
+const problems = [];
+const profile = await mkdtemp(join(tmpdir(), "wrapped-"));
+const server = await serve("/", problems);
+const browser = launchChromium(profile, problems);
+
+async function copyFirstFloor(prelude) {
+  const tab = await openTab(browser, `http://127.0.0.1:${server.address().port}/`, prelude);
+  await tab.click(".new button:last-child");
+  await tab.click(".original");
+  await tab.click("#to-play");
+  return tab;
+}
+
+async function win(tab, keys, bill) {
+  await tab.has(".transport", 1);
+  await tab.until(`(document.querySelector("#board").focus(), true)`);
+  await tab.press(keys);
+  await tab.click(`[aria-label="Skip to the end"]`);
+  await tab.shows(".verdict b", `All 3 delivered, for ${bill}.`);
+}
+
+async function expectPar(tab, par) {
+  await tab.click(".bar > button:enabled");
+  await tab.has("textarea", 1);
+  const link = await tab.ask(`document.querySelector("textarea").value`);
+  const friend = await openTab(browser, link, block);
+  await friend.until(`document.querySelector(".targets li:nth-child(3)").innerText.trim() === "${par}"`);
+}
+
+try {
+  const blocked = await copyFirstFloor(block);
+  await win(blocked, cheapest, "$22");
+  await blocked.until(warns);
+  await blocked.click("#to-design");
+  await blocked.shows(".brief", "Ready to share. Your best of $22 is its par.");
+  await expectPar(blocked, "$22");
+
+  // Four spare belts cost less than a spare switch, and take more room.
+  const full = await copyFirstFloor();
+  await win(full, `ArrowUp s Enter ArrowDown ${cheapest}`, "$30");
+  await full.reload();
+  await full.has(".transport", 1);
+  await full.ask(fill);
+  await win(full, `ArrowUp Delete Enter${" ArrowRight Enter".repeat(3)}`, "$26");
+  await full.until(warns);
+  await expectPar(full, "$26");
+  await full.reload();
+  await full.shows(".brief", "Ready to share. Your best of $30 is its par.");
+  await expectPar(full, "$30");
+} finally {
+  await browser.close();
+  server.close().closeAllConnections();
+  await rm(profile, { recursive: true, force: true, maxRetries: 10 });
+  for (const problem of problems) console.error(problem);
+}
+
+assert.deepEqual(problems, []);
