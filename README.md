@@ -156,6 +156,11 @@ in part, so a damaged one is listed as unreadable until its link is opened again
 and best wait for that. A tab whose floor is deleted in another says that it's gone. If it missed the
 deletion of a design, its next edit saves that again, as with any save that has gone.
 
+With storage full or blocked, the page warns, and a win that couldn't be saved still counts in that tab
+until it's reloaded. So its design can be shared, with that bill as par and that layout as the hint. It's
+saved at that floor's next win, if there's room by then. A design's or a friend's floor's saved best is
+replaced only along with its kept layout, so what could be shared before still can be after a reload.
+
 There are three limits:
 
 - With storage full, the page warns, and the layout, design or friend's floor that wasn't saved is lost
@@ -319,6 +324,8 @@ Links:
 - The designer's gestures, fields and Undo, what it says went, and when it offers "Share". Edits are
   compared with a plain model, and links with bytes that were written by hand from the format above.
 - Saving designs and friends' floors, and that opening, editing or deleting one leaves the others alone.
+- Sharing a win that couldn't be saved, by page tests, and by [a script](site/test/shared-with-no-room.mjs)
+  that fills Chromium's storage or blocks it.
 - Opening an earlier version's saves, and reading damaged ones.
 - That saves outlast a crash, by page tests that imitate one, and by
   [a script](site/test/killed-after-a-win.mjs) that kills Chromium.

@@ -21,11 +21,18 @@ const cheapest = `w${right(2)} Enter${right(1)} Shift+ArrowDown${right(3)} u Ent
 
 const problems = [];
 const profile = await mkdtemp(join(tmpdir(), "wrapped-"));
-const server = await serve("/", problems);
+const servers = [];
 const browser = launchChromium(profile, problems);
 
+// Each tab has a host of its own, and so storage of its own.
+async function openAlone(query, prelude) {
+  const server = await serve("/", problems);
+  servers.push(server);
+  return openTab(browser, `http://127.0.0.1:${server.address().port}/${query}`, prelude);
+}
+
 async function copyFirstFloor(prelude) {
-  const tab = await openTab(browser, `http://127.0.0.1:${server.address().port}/`, prelude);
+  const tab = await openAlone("", prelude);
   await tab.click(".new button:last-child");
   await tab.click(".original");
   await tab.click("#to-play");
@@ -44,7 +51,7 @@ async function expectPar(tab, par) {
   await tab.click(".bar > button:enabled");
   await tab.has("textarea", 1);
   const link = await tab.ask(`document.querySelector("textarea").value`);
-  const friend = await openTab(browser, link, block);
+  const friend = await openAlone(link.slice(link.indexOf("?")));
   await friend.until(`document.querySelector(".targets li:nth-child(3)").innerText.trim() === "${par}"`);
 }
 
@@ -58,11 +65,12 @@ try {
 
   // Four spare belts cost less than a spare switch, and take more room.
   const full = await copyFirstFloor();
-  await win(full, `ArrowUp s Enter ArrowDown ${cheapest}`, "$30");
+  await win(full, `ArrowRight ArrowUp s Enter ArrowDown ArrowLeft ${cheapest}`, "$30");
   await full.reload();
   await full.has(".transport", 1);
   await full.ask(fill);
-  await win(full, `ArrowUp Delete Enter${" ArrowRight Enter".repeat(3)}`, "$26");
+  const spareBelts = "Enter ArrowRight Enter ArrowDown ArrowDown Enter ArrowLeft Enter";
+  await win(full, `ArrowRight ArrowUp Delete ${spareBelts}`, "$26");
   await full.until(warns);
   await expectPar(full, "$26");
   await full.reload();
@@ -70,7 +78,7 @@ try {
   await expectPar(full, "$30");
 } finally {
   await browser.close();
-  server.close().closeAllConnections();
+  for (const server of servers) server.close().closeAllConnections();
   await rm(profile, { recursive: true, force: true, maxRetries: 10 });
   for (const problem of problems) console.error(problem);
 }

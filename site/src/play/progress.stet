@@ -14,7 +14,8 @@ const key = "wrapped.bests"
 // still open may go on doing so.
 live earlier = storage.slot(key, Bests(), from_text: Bests.salvage)
 live slot = storage.slot(key, Bests(), from_text: Bests.salvage, area: :unsent)
-live bests = merged(@slot.value, @earlier.value)
+var held = Bests()  // Wins that couldn't be saved.
+live bests = merged(merged(@slot.value, @earlier.value), @held)
 
 // A save here takes in the earlier version's good bests, so its damage matters only until then.
 live is_damaged = (@slot.found else @earlier.value).is_damaged
@@ -31,12 +32,22 @@ pub fn best(puzzle: Puzzle) -> Int? { @bests.on(puzzle) }
 
 pub fn stars(level: Level) -> Int { bill.stars(best(level.puzzle()), level.par) }
 
+// What the best would be with this run counted, and any save that this tab has missed.
+pub fn best_after(puzzle: Puzzle, layout: Layout) -> Int? {
+  var all = merged(@bests, newest() else Bests())
+  all.record(puzzle, layout)
+  all.on(puzzle)
+}
+
+// Counts a run in this tab, without saving it.
+pub fn hold(puzzle: Puzzle, layout: Layout) { @held.record(puzzle, layout) }
+
+fn newest() -> Bests? { Bests.salvage(try Storage.get(:unsent, key)) }
+
 // Returns false if the bests couldn't be saved.
 pub fn record(puzzle: Puzzle, layout: Layout) -> Bool {
   // Once a save has failed, a slot won't save over another tab's. But bests can always be merged.
-  if @slot.has_failed and Storage.get(:unsent, key) is some(text) {
-    if Bests.salvage(text) is some(newest) { @slot.set(merged(@slot.value, newest)) }
-  }
+  if @slot.has_failed and newest() is some(saved) { @slot.set(merged(@slot.value, saved)) }
 
   inherited = copy @earlier.value
   @slot.change(it => {

@@ -20,6 +20,8 @@ pub fn puzzle_of(design: Design) -> Puzzle {
   Puzzle { id, floor: design.floor(), parcels: design.parcels }
 }
 
+pub fn is_designed(puzzle: Puzzle) -> Bool { puzzle.id.starts_with(id_prefix) }
+
 pub proof fn no_two_puzzles_share_an_id(one: Design, other: Design) {
   require puzzle_of(one).id == puzzle_of(other).id
   claim is_same_puzzle(one, other)
