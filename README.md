@@ -32,6 +32,9 @@ One finger builds. A second calls off the first one's drag, and nothing is built
 lifted. None of this changes the layout, the run or what Undo does. A drag that leaves the frame
 stops at the last square that shows.
 
+The end of a run never moves the floor under a finger or a held button. A win counts at once, but the
+verdict, the stars and the best above the floor wait until it's let go.
+
 Opening a floor never changes it. For half a second after a click or a tap opens a floor, or any other
 screen, a press within 50 pixels of that click is taken for the rest of a double click, and does
 nothing. "Design" and "Play" each open a screen. Any other press counts, however quick.
@@ -320,6 +323,7 @@ Links:
 - Which two squares a drag or the keys give a move, what shows on the way, calling it off, and that a
   moved switch counts as newly placed. Moves are also compared with a plain model.
 - What gestures build, undo, and saving as text, including from two tabs of which one is behind.
+- That the floor stays put while it's held through the end of a run.
 - That the second press of a double click or tap does nothing on the floor that the first opened.
 - The designer's gestures, fields and Undo, what it says went, and when it offers "Share". Edits are
   compared with a plain model, and links with bytes that were written by hand from the format above.

@@ -67,8 +67,8 @@ pub view Drafting(id: Str, puzzle: Puzzle, work: desk) {
       <Header
         origin={:own}
         title={work.design.title}
-        puzzle={puzzle}
         par={none}
+        best={none}
         can_undo={work.can_undo}
         can_redo={work.can_redo}
         on.undo={perform(:undo)}

@@ -3,10 +3,8 @@ import icons { Icon }
 import ../art/stars { Stars }
 import ../rules/bill
 import ../rules/layout { Layout }
-import ../rules/puzzle { Puzzle }
 import ./icon_button { IconButton }
 import ./placard { Origin }
-import ./progress
 import ./words { money }
 import ./workshop { workshop }
 
@@ -14,8 +12,8 @@ import ./workshop { workshop }
 pub view Header(
   origin: Origin,
   title: Str,
-  puzzle: Puzzle,
   par: Int?,
+  best: Int?,
   can_undo: Bool,
   can_redo: Bool,
   children: view(),
@@ -32,7 +30,7 @@ pub view Header(
       <Icon name={icons.arrow_left}/>
     </a>
     <h1><small>{origin.label()}</small> " " <bdi>{title}</bdi></h1>
-    if par is some(amount) { <Targets best={progress.best(puzzle)} par={amount}/> }
+    if par is some(amount) { <Targets best={best} par={amount}/> }
     <div class="buttons">
       <IconButton label="Undo" icon={icons.undo_2} disabled={not can_undo} on.click={on.undo()}/>
       <IconButton label="Redo" icon={icons.redo_2} disabled={not can_redo} on.click={on.redo()}/>

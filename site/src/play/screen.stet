@@ -1,6 +1,6 @@
 // The screen on which one floor is played.
 import widgets/shortcuts
-import ../rules/batch { dispatch }
+import ../rules/batch { Batch, dispatch }
 import ../rules/bill { Bill }
 import ../rules/layout { Layout }
 import ../rules/level { Level }
@@ -16,6 +16,7 @@ import ./kept { kept }
 import ./manifest { Manifest }
 import ./placard { Origin, Placard }
 import ./playback { playback }
+import ./progress
 import ./receipt { Receipt }
 import ./toolbox { Toolbox }
 import ./transport { Transport }
@@ -24,6 +25,9 @@ import ./worksheet { worksheet }
 import ./workshop { workshop }
 
 type Overlay = hint | help
+
+// What's said above the floor. The end of a run changes it, and so the room that it takes.
+data Tidings { placard: Placard, best: Int?, finished: Batch?, score: Int? }
 
 // One of the ten floors, or a friend's.
 pub view LevelScreen(level: Level, origin: Origin) {
@@ -71,6 +75,23 @@ pub view Screen(
   var listener = shortcuts.Listener()
   var overlay: Overlay? = none
 
+  live latest = Tidings {
+    placard,
+    best: progress.best(puzzle),
+    finished: if @run.is_finished { @batch } else { none },
+    score: @score,
+  }
+
+  var when_pressed: Tidings? = none
+  live said = @when_pressed else @latest
+
+  // Nothing above the floor changes while it's held, or it would move from under the pointer.
+  task hold_tidings {
+    restart on @hand.is_holding
+
+    @when_pressed = if @hand.is_holding { @latest } else { none }
+  }
+
   fn perform(chosen: Action) {
     match chosen {
       :belt => @shop.pick(:belt)
@@ -96,9 +117,9 @@ pub view Screen(
     view top() {
       <Header
         origin={placard.origin}
-        title={placard.title}
-        puzzle={puzzle}
-        par={placard.par}
+        title={@said.placard.title}
+        par={@said.placard.par}
+        best={@said.best}
         can_undo={can_undo}
         can_redo={can_redo}
         on.undo={perform(:undo)}
@@ -122,10 +143,10 @@ pub view Screen(
       }
     }
     view notice() {
-      <Brief text={placard.brief} is_covered={@run.is_finished}/>
+      <Brief text={@said.placard.brief} is_covered={@said.finished is not none}/>
       <div role="status">
-        if @run.is_finished {
-          <Verdict placard={placard} batch={@batch} score={@score}/>
+        if @said.finished is some(sent) {
+          <Verdict placard={@said.placard} batch={sent} score={@said.score}/>
         }
       </div>
     }

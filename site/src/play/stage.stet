@@ -60,6 +60,7 @@ pub view Stage(
   fn press(event: PointerEvent) {
     // A hand that rests on the screen doesn't interrupt a pen or a mouse.
     if event.touch and (hand.is_touching or not is_pressed) { hand.land_on_floor(event) }
+    if not event.touch { hand.press_mouse(event) }
     if event.button == middle_button and not @is_busy { @grab.press(event) }
     if @is_busy or not [main_button, right_button].has(event.button) { return }
     @pointer_id = event.id
@@ -121,6 +122,7 @@ pub view Stage(
   // Once a dialog or another window has the focus, the end of a drag may never be reported.
   fn look_away() {
     @is_keyed = false
+    hand.forget_mouse()
     call_off()
   }
 
