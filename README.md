@@ -66,7 +66,8 @@ own. A copy has the floor's title, and no layout. A blank one is 8 by 5, all yar
 stock. A design has:
 
 - A title of 1 to 40 characters, which can't all be spaces. A character is a Unicode code point, so a
-  combining mark, or each part of a joined emoji, counts as one.
+  combining mark, or each part of a joined emoji, counts as one. A title that's empty or too long is
+  dropped on leaving its field, and the one from before comes back.
 - A size from 3 by 3 to 16 by 10. Resizing keeps the top left, and never removes anything that's inside
   the new size. New squares are gaps. A typed size waits for Enter or for leaving its field, and is one
   step of Undo. Escape drops it, and one that's out of range is refused. The field's arrows resize at once.
@@ -95,7 +96,8 @@ best. The ten floors stand apart, even from an exact copy.
 A link opens its floor for play, empty, with the author's title and par, and their layout as its hint.
 It earns no best, and changes no design. The floor is listed under "From friends" until it's deleted,
 which also deletes the player's layout there. Another link to the same puzzle opens the same entry. If
-its par is lower, its par, title and hint take over, and otherwise nothing changes.
+its par is lower, its par, title and hint take over, and otherwise nothing changes. If a friend's floor is
+deleted in another tab, this tab needs a reload before its link opens it again.
 
 A link that's cut short, can't be read, breaks a rule of designing, has no parcels, or whose layout
 doesn't deliver them all, is refused whole, and nothing is saved.

@@ -34,6 +34,8 @@ test "a title is saved as it's typed, as one step, unless it's empty or too long
   expect tab.value("Title") == "Next Door" and tab.is_disabled("Undo")
   tab.type("Title", each("", "a".repeat(41)))
   expect tab.is_visible("A title needs 1 to 40 characters.") and on_file(tab).title == "Next Door"
+  tab.press("tab")
+  expect tab.value("Title") == "Next Door" and on_file(tab).title == "Next Door"
 }
 
 test "parcels are added, routed, wrapped, put in order and removed" {

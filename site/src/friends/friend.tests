@@ -123,3 +123,12 @@ test "the player has every tool that the author used, and a par of nothing can b
   tab.click("Skip to the end")
   expect tab.is_visible("Your best: $0") and tab.count(css(".verdict .earned")) == 3
 }
+
+test "a friend's floor that's deleted in another tab opens again by its link after a reload" {
+  tab = open_tab(address(next_door(for_15)))
+  other = open_tab("/")
+  for button in ["Delete Next Door", "Delete"] { other.click(button) }
+  expect tab.is_visible("No such floor")
+  tab.reload()
+  expect tab.texts(css("h1 bdi")) == ["Next Door"]
+}
