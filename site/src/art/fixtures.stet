@@ -32,7 +32,13 @@ pub view Bridge(heading: Heading) {
 }
 
 // A free port has no barrier. In the top row there's no room for a signpost.
-pub view Customs(heading: Heading, country: Paper?, checks_on_leaving: Bool, is_open: Bool, is_in_top_row: Bool) {
+pub view Customs(
+  heading: Heading,
+  country: Paper?,
+  checks_on_leaving: Bool,
+  is_open: Bool,
+  is_in_top_row: Bool,
+) {
   // The barrier is on the side where parcels are stopped.
   live shift = if checks_on_leaving { 33 } else { 0 }
 
@@ -52,7 +58,14 @@ pub view Customs(heading: Heading, country: Paper?, checks_on_leaving: Bool, is_
     <g transform={geometry.rotate(heading)}>
       <path class="chevron" d="M6 -7l7 7l-7 7"/>
       if country is some(paper) {
-        <rect class="barrier paper-{paper.name}" x={@shift - 16} y="-22" width="9" height="44" rx="3"/>
+        <rect
+          class="barrier paper-{paper.name}"
+          x={@shift - 16}
+          y="-22"
+          width="9"
+          height="44"
+          rx="3"
+        />
         <circle class="hinge" cx={F64(@shift) - 11.5} cy="-21" r="5"/>
       }
     </g>

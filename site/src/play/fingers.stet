@@ -1,10 +1,10 @@
-// The fingers of a touch that began on the floor. One builds, and any more pinch and pan. A mouse or
-// a pen counts here only as holding the floor.
+// The fingers of a touch that began on the floor. One builds, and any more pinch and pan. A mouse
+// or a pen counts here only as holding the floor.
 import extra/gestures { Motion }
 
 pub helper fingers(on.pinch) {
   var on_floor = gestures.Pointers.new()
-  var down = Set<Int>()  // This also has those that missed the floor, which is small on a phone.
+  var down = Set<Int>()   // This also has those that missed the floor, which is small on a phone.
   var mouse: Int? = none  // The mouse or pen that was pressed on the floor, until it's let go.
 
   // From when a second finger lands until they've all lifted.
