@@ -15,9 +15,17 @@ const fill = `for (let size = 1 << 22, count = 0; size > 0; ) {
   try { localStorage.setItem(count++, "x".repeat(size)); } catch { size >>= 1; }
 }`;
 
+const refuseBests = `const setItem = Storage.prototype.setItem;
+window.isRefusing = true;
+Storage.prototype.setItem = function (key, text) {
+  if (isRefusing && key.endsWith("wrapped.bests")) throw new DOMException("", "QuotaExceededError");
+  setItem.call(this, key, text);
+}`;
+
 const warns = `document.body.innerText.includes("Your changes couldn't be saved on this device.")`;
 const right = (count) => " Shift+ArrowRight".repeat(count);
 const cheapest = `w${right(2)} Enter${right(1)} Shift+ArrowDown${right(3)} u Enter${right(2)} Shift+ArrowDown${right(1)}`;
+const withSpareSwitch = `ArrowRight ArrowUp s Enter ArrowDown ArrowLeft ${cheapest}`;
 
 const problems = [];
 const profile = await mkdtemp(join(tmpdir(), "wrapped-"));
@@ -65,7 +73,7 @@ try {
 
   // Four spare belts cost less than a spare switch, and take more room.
   const full = await copyFirstFloor();
-  await win(full, `ArrowRight ArrowUp s Enter ArrowDown ArrowLeft ${cheapest}`, "$30");
+  await win(full, withSpareSwitch, "$30");
   await full.reload();
   await full.has(".transport", 1);
   await full.ask(fill);
@@ -76,6 +84,23 @@ try {
   await full.reload();
   await full.shows(".brief", "Ready to share. Your best of $30 is its par.");
   await expectPar(full, "$30");
+
+  // Here the layout fits and the best doesn't, until there's room for another floor's.
+  const partial = await copyFirstFloor();
+  await win(partial, withSpareSwitch, "$30");
+  await partial.reload();
+  await partial.has(".transport", 1);
+  await partial.ask(refuseBests);
+  await win(partial, "ArrowRight ArrowUp Delete", "$22");
+  await partial.until(warns);
+  await partial.shows(".brief", "Ready to share. Your best of $22 is its par.");
+  await partial.ask("isRefusing = false");
+  await partial.click(".verdict a");
+  await partial.click("a.start");
+  await win(partial, cheapest, "$22");
+  await partial.click(`[aria-label="Back to the floors"]`);
+  await partial.reload();
+  await partial.shows(`[aria-label="Your floors"] .record`, "Best $30, par $30");
 } finally {
   await browser.close();
   for (const server of servers) server.close().closeAllConnections();
