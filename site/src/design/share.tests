@@ -166,7 +166,7 @@ test "with storage full, a win that beats a saved best can be shared, and leaves
 type Sequel = switch_modes | edit_and_undo | leave_and_return | run_dearer | win_another_floor
 
 test "whatever follows an unsaved win, it can be shared, and so can the best that's saved" {
-  set_time_limit(10m)
+  set_time_limit(3m)
   (has_saved_best, has_room_after, sequel) =
     (each(false, true), each(false, true), each(Sequel.all))
   tab = open_design(next_door(for_19), is_playing: true)

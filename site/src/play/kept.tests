@@ -1,4 +1,6 @@
+import json
 import test_tabs { BrowserTab, css, open_blank_tab }
+import ../levels/levels
 import ./player {
   bests_key, cheapest, drag, layout_key, open_built_floor, open_floor, pieces, place, saved_text,
   spare_belt,
@@ -146,4 +148,15 @@ test "a layout that there was no room to keep is kept at the next run" {
   tab.click("Back to the start")
   expect run(tab) == "All 3 delivered, for $22."
   expect tab.stored(:unsent, kept_key) == saved_text(1, cheapest)
+}
+
+test "a best that storage was too full for is saved with another floor's" {
+  tab = open_built_floor(1, cheapest)
+  tab.store(:unsent, bests_key, `{"by_floor":{"first-border":23}}`)
+  tab.store(:unsent, "wrapped.floor.last-on", json.encode(SavedLayout.of(levels.all[1].model)))
+  tab.set_storage_full(true)
+  expect run(tab) == "All 3 delivered, for $22."
+  tab.set_storage_full(false)
+  for button in ["Next floor", "Skip to the end"] { tab.click(button) }
+  expect tab.stored(:unsent, bests_key) == `{"by_floor":{"first-border":22,"last-on":39}}`
 }

@@ -5,6 +5,7 @@ import ../rules/bests { Bests }
 import ../rules/bill
 import ../rules/layout { Layout }
 import ../rules/level { Level }
+import ../rules/link
 import ../rules/puzzle { Puzzle }
 import ./damage
 
@@ -14,7 +15,8 @@ const key = "wrapped.bests"
 // still open may go on doing so.
 live earlier = storage.slot(key, Bests(), from_text: Bests.salvage)
 live slot = storage.slot(key, Bests(), from_text: Bests.salvage, area: :unsent)
-var held = Bests()  // Wins that couldn't be saved.
+var held = Bests()     // Wins that couldn't be saved.
+var carried = Bests()  // Those on the ten floors, which go with the next save.
 live bests = merged(merged(@slot.value, @earlier.value), @held)
 
 // A save here takes in the earlier version's good bests, so its damage matters only until then.
@@ -47,7 +49,7 @@ fn newest() -> Bests? { Bests.salvage(try Storage.get(:unsent, key)) }
 // Returns false if the bests couldn't be saved.
 pub fn record(puzzle: Puzzle, layout: Layout) -> Bool {
   // Once a save has failed, a slot won't save over another tab's. But bests can always be merged.
-  if @slot.has_failed and newest() is some(saved) { @slot.set(merged(@slot.value, saved)) }
+  if @slot.has_failed and newest() is some(saved) { @slot.set(merged(@carried, saved)) }
 
   inherited = copy @earlier.value
   @slot.change(it => {
@@ -55,6 +57,8 @@ pub fn record(puzzle: Puzzle, layout: Layout) -> Bool {
     it.record(puzzle, layout)
   })
 
+  // A design's best is saved only with its layout, or it couldn't be shared.
+  if @slot.has_failed and not link.is_designed(puzzle) { @carried.record(puzzle, layout) }
   not @slot.has_failed
 }
 
