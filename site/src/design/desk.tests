@@ -69,3 +69,20 @@ test "clicking about at random in a design breaks nothing" {
   tab.set_frame_rate(4)
   tab.run_random_steps(60)
 }
+
+test "a design that has gone from storage is saved again at the next edit" {
+  tab = open_design(next_door(for_15))
+  tab.store(:unsent, design_key, none, is_heard: false)
+  tab.click("Add a parcel")
+  expect tab.count(css(".toast")) == 0 and tab.is_enabled("Undo")
+  tab.reload()
+  expect parcel_count(tab) == 3 and on_file(tab) == next_door(for_15, parcels: "1A 1A 1A")
+}
+
+test "Undo goes back 200 edits, and no further" {
+  set_time_limit(5m)
+  tab = open_design(next_door("."))
+  for _ in 0..201 { tab.click("Stock gold") }
+  for _ in 0..200 { tab.click("Undo") }
+  expect tab.is_disabled("Undo") and on_file(tab).floor().stock == [:red, :gold]
+}

@@ -1,4 +1,4 @@
-import test_tabs { css }
+import test_tabs { css, role }
 import ../play/player { drag, pieces, place, square_size, start_drag }
 import ../rules/samples { drawn, for_15, largest, next_door }
 import ./author { on_file, open_design }
@@ -61,4 +61,26 @@ test "on a phone, the largest design fits and zooms, and a second finger calls o
   tab.finger_up()
   expect square_size(tab) >= 44.0
     and on_file(tab).floor().country_at(Cell { x: 7, y: 4 }) is some(:red)
+}
+
+test "a drag of gaps names each kind of thing that went, and all of it can be put back" {
+  tab = open_design(next_door(for_15))
+  place(tab, "Crossing", 4, 0)
+  tab.click("Gap")
+  drag(tab, [(0, 1), (4, 1), (4, 0)])
+  expect tab.is_visible(
+    "That removed chute 1, 1 crossing, 2 belts, 1 wrapper, 1 unwrapper and 2 parcels."
+  )
+  tab.click("Put back")
+  ground = ". . . r r> r / .1 . . r r rA / . . . r r r"
+  expect on_file(tab) == drawn("Next Door", ground, [:red], "1A 1A", for_15)
+}
+
+test "how to design explains zooming, and keys don't reach the floor behind it" {
+  tab = open_design(next_door(for_15))
+  tab.press("?")
+  expect tab.has_text(role(:dialog, "How to design"), "Zooming and panning")
+  for key in ["g", "escape"] { tab.press(key) }
+  expect tab.count(role(:dialog)) == 0
+  expect tab.name_of(css(`.tool[aria-pressed="true"]`)) == "Rubria"
 }

@@ -1,4 +1,4 @@
-import test_tabs { BrowserTab, css, wait }
+import test_tabs { BrowserTab, css, open_tab, wait }
 import ../levels/levels
 import ../play/player { pieces, press_all, shows }
 import ../rules/design { Design }
@@ -155,4 +155,12 @@ test "a typed size can be mended or called off, and the keys step it and undo it
   press_all(tab, keys)
   expect on_file(tab) == resized(tenth_floor(), "Columns", width)
   expect tab.value("Columns") == "{width}"
+}
+
+test "another tab's title takes the place of one that's being typed" {
+  tab = open_design(next_door(for_15))
+  tab.type("Title", "Mine")
+  open_tab("/?design=1").type("Title", "Theirs")
+  expect tab.value("Title") == "Theirs" and tab.is_disabled("Undo")
+  expect on_file(tab).title == "Theirs"
 }

@@ -132,3 +132,24 @@ test "a friend's floor that's deleted in another tab opens again by its link aft
   tab.reload()
   expect tab.texts(css("h1 bdi")) == ["Next Door"]
 }
+
+test "a win that couldn't be saved counts until a reload, and leaves the saved one whole" {
+  set_time_limit(3m)
+  tab = open_tab(address(next_door(for_15)))
+  win_at_19(tab)
+  tab.set_storage_full(true)
+  tab.click("Eraser")
+  drag(tab, [(0, 0), (3, 0)])
+  for button in ["Skip to the end", "Clear the floor", "Back to my best"] { tab.click(button) }
+  expect pieces(tab) == [2, 1, 1, 0]
+  tab.click("Back to the floors")
+  expect listed(tab) == ["Next Door", "Best $15, par $15"]
+
+  tab.set_storage_full(false)
+  tab.reload()
+  expect listed(tab) == ["Next Door", "Best $19, par $15"]
+  tab.click(css(`[aria-label="From friends"] a`))
+  expect pieces(tab) == [6, 1, 1, 0]
+  for button in ["Clear the floor", "Back to my best"] { tab.click(button) }
+  expect pieces(tab) == [6, 1, 1, 0]
+}

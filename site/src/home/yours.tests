@@ -76,3 +76,12 @@ test "a design with no parcels and no stock can be built on, but not run" {
     and tab.stored_keys(:unsent).all(key => key.starts_with(design_key))
   expect ["Run the batch", "Skip to the end", "Time"].all(control => tab.is_disabled(control))
 }
+
+test "a design whose title can't be read is listed as untitled, and the front page says so" {
+  tab = open_design(next_door(for_15))
+  tab.store(:unsent, design_key, design_text(next_door(for_15)).replace(`"Next Door"`, "7"))
+  tab.visit("/")
+  expect tab.is_visible("Part of a save couldn't be read, so some of a design is missing.")
+  expect tab.texts(css(`[aria-label="Your floors"] b`)) == ["Untitled floor"]
+  expect records(tab) == ["Win it to share it"]
+}

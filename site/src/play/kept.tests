@@ -160,3 +160,17 @@ test "a best that storage was too full for is saved with another floor's" {
   for button in ["Next floor", "Skip to the end"] { tab.click(button) }
   expect tab.stored(:unsent, bests_key) == `{"by_floor":{"first-border":22,"last-on":39}}`
 }
+
+test "a win that couldn't be saved is offered until a reload, and then the saved one is again" {
+  tab = win(spare_belt)
+  tab.set_storage_full(true)
+  place(tab, "Eraser", 1, 0)
+  expect run(tab) == "All 3 delivered, for $22."
+  for button in ["Clear the floor", back] { tab.click(button) }
+  expect pieces(tab) == [7, 1, 1, 0]
+
+  tab.set_storage_full(false)
+  tab.reload()
+  for button in ["Clear the floor", back] { tab.click(button) }
+  expect tab.is_visible("Your best: $23") and pieces(tab) == [8, 1, 1, 0]
+}

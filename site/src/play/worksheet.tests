@@ -82,3 +82,13 @@ fn saved_pieces(tab: BrowserTab) -> List<Int> {
     kind => text.split_text("\"{kind}\"").list().size - 1
   )
 }
+
+test "Undo goes back 200 moves, and no further" {
+  set_time_limit(5m)
+  tab = open_floor(1)
+  tab.press_in(css("#board"), "right")
+  for _ in 0..201 { tab.press("enter") }
+  for _ in 0..200 { tab.click("Undo") }
+  expect tab.is_disabled("Undo") and pieces(tab) == [1, 0, 0, 0]
+  expect tab.stored(:unsent, key) == player.saved_text(1, ". / 1 >")
+}
