@@ -350,6 +350,7 @@ Links:
 | rules/ | The game, with no page in it. Start with trip.stet and laws.stet |
 | levels/ | The floors, drawn as text, each with the layout that sets its par |
 | art/ | The SVG drawings, and the motion of parcels |
+| saves/ | What's kept in the browser: layouts, wins and designs |
 | play/ | The screen for one floor, and its state |
 | design/ | The designer, a design's save and history, and sharing |
 | friends/ | Opening a link, and keeping its floor |

@@ -2,7 +2,7 @@
 import json
 import test_tabs { BrowserTab, open_tab }
 import ../rules/design { Design }
-import ./saved_design { SavedDesign }
+import ../saves/saved_design { SavedDesign }
 
 pub const design_key = "wrapped.design.1"
 

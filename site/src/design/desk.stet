@@ -5,11 +5,11 @@ import router
 import storage
 import extra/undo
 import widgets/toasts
-import ../play/damage
 import ../rules/design { Design }
 import ../rules/editing { Edit, Loss, edited }
+import ../saves/damage
+import ../saves/saved_design { SavedDesign }
 import ./design_words
-import ./saved_design { SavedDesign }
 
 pub const prefix = "wrapped.design."
 

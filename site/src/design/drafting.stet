@@ -8,14 +8,14 @@ import ../play/frame { Brief, Frame }
 import ../play/header { Header }
 import ../play/help { Card, Zooming }
 import ../play/icon_button { IconButton }
-import ../play/kept { kept }
-import ../play/progress
 import ../play/stage { Cursor, Stage }
 import ../rules/brush { Brush }
 import ../rules/editing
 import ../rules/grid { Cell }
 import ../rules/link
 import ../rules/puzzle { Puzzle }
+import ../saves/kept { kept }
+import ../saves/progress
 import ./bar { Bar }
 import ./design_words
 import ./desk { desk }

@@ -3,11 +3,11 @@ import browser
 import icons { Icon }
 import router
 import ../play/help { Card }
-import ../play/kept { kept }
 import ../play/words { money }
 import ../rules/design { Design }
 import ../rules/editing { edited }
 import ../rules/link
+import ../saves/kept { kept }
 
 // The link has the layout that earned the best, whatever is on the floor now.
 pub view ShareButton(design: Design, best: kept) {

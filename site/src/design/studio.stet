@@ -1,12 +1,12 @@
 // The screen for one of the player's own floors.
 import router
 import ../home/dead_end { Gone }
-import ../play/kept { kept }
 import ../play/placard { Placard }
-import ../play/progress
 import ../play/screen { Screen }
 import ../rules/link
 import ../rules/puzzle { Puzzle }
+import ../saves/kept { kept }
+import ../saves/progress
 import ./bar { Bar }
 import ./design_words
 import ./desk { desk }

@@ -4,11 +4,11 @@ import ../art/geometry
 import ../art/plan { Plan }
 import ../art/stars { Stars }
 import ../play/icon_button { IconButton }
-import ../play/progress
 import ../play/words { money }
 import ../rules/bill
 import ../rules/layout { Layout }
 import ../rules/puzzle { Puzzle }
+import ../saves/progress
 
 pub view Gallery(title: Str, note: Str, children: view()) {
   <section aria-label={title} tabindex="-1">

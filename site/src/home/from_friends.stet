@@ -1,7 +1,7 @@
 // The floors that the player has opened from links.
 import ../friends/friend
-import ../play/worksheet
 import ../rules/link
+import ../saves/worksheet
 import ./cards { Deletable, FloorCard, Gallery, Record, Unreadable }
 import ./shelf { shelf }
 

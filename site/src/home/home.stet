@@ -2,7 +2,7 @@
 import icons { Icon }
 import ../friends/friend
 import ../levels/levels
-import ../play/progress
+import ../saves/progress
 import ./cards { FloorCard, Gallery, Record }
 import ./from_friends { FromFriends }
 import ./primer { Primer }

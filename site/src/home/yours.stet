@@ -3,15 +3,15 @@ import icons { Icon }
 import ../art/geometry
 import ../art/plan { Plan }
 import ../design/desk
-import ../design/saved_design { SavedDesign }
 import ../levels/levels
-import ../play/damage
 import ../play/help { Card }
-import ../play/kept { kept }
 import ../rules/design { Design }
 import ../rules/layout { Layout }
 import ../rules/link
 import ../rules/puzzle { Puzzle }
+import ../saves/damage
+import ../saves/kept { kept }
+import ../saves/saved_design { SavedDesign }
 import ./cards { Deletable, FloorCard, Gallery, Record }
 import ./shelf { shelf }
 

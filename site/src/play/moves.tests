@@ -7,8 +7,8 @@ import ../rules/grid { Cell }
 import ../rules/layout { Layout }
 import ../rules/notation { read_layout }
 import ../rules/samples { largest }
+import ../saves/saved_layout as saved { SavedLayout }
 import ./player { cheapest, drag, open_built_floor, pieces, point, press_all, start_drag }
-import ./saved { SavedLayout }
 
 with test_tabs
 

@@ -3,7 +3,7 @@ import json
 import test_tabs { BrowserTab, css, open_tab }
 import ../levels/levels
 import ../rules/notation { read_layout }
-import ./saved { SavedLayout }
+import ../saves/saved_layout { SavedLayout }
 
 pub const bests_key = "wrapped.bests"
 pub const layout_key = "wrapped.floor.first-border"

@@ -5,6 +5,9 @@ import ../rules/bill { Bill }
 import ../rules/layout { Layout }
 import ../rules/level { Level }
 import ../rules/puzzle { Puzzle }
+import ../saves/kept { kept }
+import ../saves/progress
+import ../saves/worksheet { worksheet }
 import ./board { Board }
 import ./commands { Action }
 import ./fingers
@@ -12,16 +15,13 @@ import ./frame { Brief, Frame }
 import ./header { Header, PlayButtons }
 import ./help { Help, Hint }
 import ./inspector { Inspector }
-import ./kept { kept }
 import ./manifest { Manifest }
 import ./placard { Origin, Placard }
 import ./playback { playback }
-import ./progress
 import ./receipt { Receipt }
 import ./toolbox { Toolbox }
 import ./transport { Transport }
 import ./verdict { Verdict }
-import ./worksheet { worksheet }
 import ./workshop { workshop }
 
 type Overlay = hint | help

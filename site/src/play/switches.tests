@@ -4,8 +4,8 @@ import test_tabs { BrowserTab, css }
 import ../levels/levels
 import ../rules/grid { Cell }
 import ../rules/paper { Paper }
+import ../saves/saved_layout { SavedLayout }
 import ./player { drag, open_floor, place, start_drag }
-import ./saved { SavedLayout }
 
 with test_tabs
 

@@ -4,11 +4,11 @@ import ../art/machines { Machine }
 import ../rules/bill
 import ../rules/building { Tool }
 import ../rules/level { Level }
+import ../rules/paper { Paper }
 import ../rules/piece { Switch }
 import ../rules/puzzle { Puzzle }
 import ./words
 import ./workshop { workshop }
-import ../rules/paper { Paper }
 
 pub fn wrappers(puzzle: Puzzle) -> List<Tool> {
   puzzle.floor.stock.map(paper => Tool.wrapper(paper))

@@ -1,7 +1,7 @@
 import json
 import test_tabs { BrowserTab, css, open_blank_tab }
 import ../levels/levels
-import ./player {
+import ../play/player {
   bests_key, cheapest, drag, layout_key, open_built_floor, open_floor, pieces, place, saved_text,
   spare_belt,
 }

@@ -1,7 +1,7 @@
 import json
 import test_tabs { BrowserTab, css }
+import ../play/player { open_floor, pieces }
 import ../rules/grid { Cell }
-import ./player { open_floor, pieces }
 
 with test_tabs
 
@@ -67,7 +67,7 @@ fn make(tab: BrowserTab, move: Move) {
 
 // They stand in Rubria, clear of the row that the belts are laid along.
 fn unwrappers(count: Int) -> Text {
-  pieces = List.filled_by(count, i => saved.Placed {
+  pieces = List.filled_by(count, i => saved_layout.Placed {
     cell: Cell { x: 6 + i % 3, y: [0, 2, 3, 4][i / 3] },
     piece: :unwrapper(:right),
   })

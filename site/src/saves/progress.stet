@@ -1,12 +1,12 @@
 // The player's best bills, as they're kept in the browser.
 import page { Storage }
 import storage
-import ../rules/bests { Bests }
 import ../rules/bill
 import ../rules/layout { Layout }
 import ../rules/level { Level }
 import ../rules/link
 import ../rules/puzzle { Puzzle }
+import ./bests { Bests }
 import ./damage
 
 const key = "wrapped.bests"

@@ -7,7 +7,7 @@ import ../rules/floor { Floor }
 import ../rules/layout { Layout }
 import ../rules/level { Level }
 import ./damage
-import ./saved { SavedLayout }
+import ./saved_layout { SavedLayout }
 
 pub const prefix = "wrapped.floor."
 

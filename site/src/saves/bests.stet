@@ -1,10 +1,10 @@
 // The lowest bill that the player has had on each floor, for a batch that was all delivered.
 import json { Json }
-import ./batch { dispatch }
-import ./bill
-import ./layout { Layout }
-import ./puzzle { Puzzle }
-import ./tariff
+import ../rules/batch { dispatch }
+import ../rules/bill
+import ../rules/layout { Layout }
+import ../rules/puzzle { Puzzle }
+import ../rules/tariff
 
 pub type Bests {
   by_floor: Map<Text, Int> = Map(),

@@ -1,11 +1,11 @@
 // A design as it's kept in the browser.
 import json { Json }
-import ../play/saved { Placed, SavedLayout }
 import ../rules/design { Design, Height, Sketch, Title, Width, least_side, most_parcels, untitled }
 import ../rules/floor { Tile }
 import ../rules/grid { Cell }
 import ../rules/paper { Paper }
 import ../rules/trip { Parcel }
+import ./saved_layout { Placed, SavedLayout }
 
 data Square is Json { cell: Cell, tile: Tile }
 

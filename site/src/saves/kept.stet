@@ -9,7 +9,7 @@ import ../rules/puzzle { Puzzle }
 import ../rules/tariff
 import ./damage
 import ./progress
-import ./saved { SavedLayout }
+import ./saved_layout { SavedLayout }
 
 // The layouts of wins that couldn't be saved, by puzzle. Like their bests, they last until a
 // reload.

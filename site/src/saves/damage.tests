@@ -2,8 +2,8 @@
 import json
 import test_tabs { BrowserTab, TabStorageArea, css, open_blank_tab, open_tab, wait }
 import ../levels/levels
-import ./player { bests_key, cheapest, layout_key, pieces, saved_text }
-import ./saved { SavedLayout }
+import ../play/player { bests_key, cheapest, layout_key, pieces, saved_text }
+import ./saved_layout as saved { SavedLayout }
 
 with test_tabs
 
