@@ -14,8 +14,7 @@ import ../rules/editing
 import ../rules/grid { Cell }
 import ../rules/link
 import ../rules/puzzle { Puzzle }
-import ../saves/kept { kept }
-import ../saves/progress
+import ../saves/wins { best_win }
 import ./bar { Bar }
 import ./design_words
 import ./desk { desk }
@@ -109,15 +108,15 @@ pub view Drafting(id: Str, puzzle: Puzzle, work: desk) {
 
 // A kept layout's slot can't change its key, so this and the next view start over for each puzzle.
 view Share(puzzle: Puzzle, work: desk) {
-  live best = kept(puzzle, tells_of_damage: false)
+  live win = best_win(puzzle, tells_of_damage: false)
 
-  <ShareButton design={work.design} best={@best}/>
+  <ShareButton design={work.design} win={@win}/>
 }
 
 view Standing(puzzle: Puzzle) {
-  live best = kept(puzzle)
+  live win = best_win(puzzle)
 
-  <Brief text={design_words.standing(puzzle, progress.best(puzzle), @best.total)}/>
+  <Brief text={design_words.standing(puzzle, wins.best(puzzle), @win.total)}/>
 }
 
 view Help(on.close) {

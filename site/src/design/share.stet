@@ -7,21 +7,21 @@ import ../play/words { money }
 import ../rules/design { Design }
 import ../rules/editing { edited }
 import ../rules/link
-import ../saves/kept { kept }
+import ../saves/wins { best_win }
 
 // The link has the layout that earned the best, whatever is on the floor now.
-pub view ShareButton(design: Design, best: kept) {
+pub view ShareButton(design: Design, win: best_win) {
   var site: Text? = none  // The site's address, while the dialog is open.
 
   <button
-    class.primary={best.layout is not none}
-    disabled={best.layout is none}
+    class.primary={win.layout is not none}
+    disabled={win.layout is none}
     on.click={@site = "{window.origin}{router.url.cut('?').0}"}
   >
     <Icon name={icons.send}/>
     "Share"
   </button>
-  if @site is some(site) and best.layout is some(layout) and best.total is some(par) {
+  if @site is some(site) and win.layout is some(layout) and win.total is some(par) {
     <LinkCard
       address="{site}?shared#{link.write(edited(design, :build(layout.pieces)))}"
       par={par}

@@ -5,8 +5,7 @@ import ../play/placard { Placard }
 import ../play/screen { Screen }
 import ../rules/link
 import ../rules/puzzle { Puzzle }
-import ../saves/kept { kept }
-import ../saves/progress
+import ../saves/wins { best_win }
 import ./bar { Bar }
 import ./design_words
 import ./desk { desk }
@@ -28,25 +27,25 @@ pub view Studio(id: Str) {
 
 // Plays the design. It starts over for each puzzle, since a run and a kept layout belong to one.
 view Trial(id: Str, puzzle: Puzzle, work: desk) {
-  live best = kept(puzzle)
+  live win = best_win(puzzle)
 
   <Screen
     placard={Placard {
       origin: :own,
       title: work.design.title,
-      brief: design_words.standing(puzzle, progress.best(puzzle), @best.total),
-      par: @best.total,
+      brief: design_words.standing(puzzle, wins.best(puzzle), @win.total),
+      par: @win.total,
       hint: none,
     }}
     puzzle={puzzle}
     layout={work.design.layout}
     can_undo={work.can_undo}
     can_redo={work.can_redo}
-    best={@best}
+    win={@win}
     on.build={work.apply(:build(value.pieces))}
     on.undo={work.undo()}
     on.redo={work.redo()}
   >
-    <Bar id={id} is_playing><ShareButton design={work.design} best={@best}/></Bar>
+    <Bar id={id} is_playing><ShareButton design={work.design} win={@win}/></Bar>
   </Screen>
 }

@@ -8,7 +8,7 @@ import ../play/words { money }
 import ../rules/bill
 import ../rules/layout { Layout }
 import ../rules/puzzle { Puzzle }
-import ../saves/progress
+import ../saves/wins
 
 pub view Gallery(title: Str, note: Str, children: view()) {
   <section aria-label={title} tabindex="-1">
@@ -28,8 +28,8 @@ pub view FloorCard(to: Href, title: Str, puzzle: Puzzle, children: view()) {
 }
 
 pub view Record(puzzle: Puzzle, par: Int) {
-  <Stars count={bill.stars(progress.best(puzzle), par)}/>
-  if progress.best(puzzle) is some(best) {
+  <Stars count={bill.stars(wins.best(puzzle), par)}/>
+  if wins.best(puzzle) is some(best) {
     "Best {money(best)}, par {money(par)}"
   } else {
     "Par {money(par)}"

@@ -2,7 +2,7 @@
 import icons { Icon }
 import ../friends/friend
 import ../levels/levels
-import ../saves/progress
+import ../saves/wins
 import ./cards { FloorCard, Gallery, Record }
 import ./from_friends { FromFriends }
 import ./primer { Primer }
@@ -11,7 +11,7 @@ import ./showcase { Showcase }
 import ./yours { YourFloors }
 
 pub view Home() {
-  live earned = levels.all.sum(level => progress.stars(level))
+  live earned = levels.all.sum(level => wins.stars(level))
   live friends = shelf.shelf(friend.prefix)
 
   <main>
@@ -45,8 +45,8 @@ pub view Home() {
 
 // Leads to the first floor that has the fewest stars.
 view StartLink() {
-  live fewest = levels.all.map(level => progress.stars(level)).min()
-  live number = 1 + (levels.all.find_where(level => progress.stars(level) == @fewest) else 0)
+  live fewest = levels.all.map(level => wins.stars(level)).min()
+  live number = 1 + (levels.all.find_where(level => wins.stars(level) == @fewest) else 0)
 
   <a class="button primary start" href="?floor={@number}">
     if @number == 1 and @fewest == 0 { "Start sorting" } else { "Go on to floor {@number}" }

@@ -10,8 +10,8 @@ import ../rules/layout { Layout }
 import ../rules/link
 import ../rules/puzzle { Puzzle }
 import ../saves/damage
-import ../saves/kept { kept }
 import ../saves/saved_design { SavedDesign }
+import ../saves/wins { best_win }
 import ./cards { Deletable, FloorCard, Gallery, Record }
 import ./shelf { shelf }
 
@@ -76,9 +76,9 @@ view DesignCard(id: Str, design: Design, saves: shelf) {
 }
 
 view Standing(puzzle: Puzzle) {
-  live best = kept(puzzle, tells_of_damage: false)
+  live win = best_win(puzzle, tells_of_damage: false)
 
-  if @best.total is some(par) {
+  if @win.total is some(par) {
     <Record puzzle={puzzle} par={par}/>
   } else if puzzle.parcels.is_empty() {
     "It has no parcels yet"

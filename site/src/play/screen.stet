@@ -5,8 +5,7 @@ import ../rules/bill { Bill }
 import ../rules/layout { Layout }
 import ../rules/level { Level }
 import ../rules/puzzle { Puzzle }
-import ../saves/kept { kept }
-import ../saves/progress
+import ../saves/wins { best_win }
 import ../saves/worksheet { worksheet }
 import ./board { Board }
 import ./commands { Action }
@@ -32,7 +31,7 @@ data Tidings { placard: Placard, best: Int?, finished: Batch?, score: Int? }
 // One of the ten floors, or a friend's.
 pub view LevelScreen(level: Level, origin: Origin) {
   live sheet = worksheet(level)
-  live best = kept(level.puzzle())
+  live win = best_win(level.puzzle())
 
   <Screen
     placard={Placard.of(level, origin)}
@@ -40,7 +39,7 @@ pub view LevelScreen(level: Level, origin: Origin) {
     layout={@sheet.layout}
     can_undo={@sheet.can_undo}
     can_redo={@sheet.can_redo}
-    best={@best}
+    win={@win}
     on.build={@sheet.commit(value)}
     on.undo={@sheet.undo()}
     on.redo={@sheet.redo()}
@@ -54,7 +53,7 @@ pub view Screen(
   layout: Layout,
   can_undo: Bool,
   can_redo: Bool,
-  best: kept,
+  win: best_win,
   children: view(),
   on.build: Layout,
   on.undo,
@@ -70,14 +69,14 @@ pub view Screen(
   )
   live batch = dispatch(layout, puzzle.parcels)
   live score = bill.score(layout, @batch)
-  live run = playback(@batch, on.finish: if @score is not none { best.record(layout) })
+  live run = playback(@batch, on.finish: if @score is not none { win.record(layout) })
   live hand = fingers.fingers(on.pinch: @shop.cancel_press())
   var listener = shortcuts.Listener()
   var overlay: Overlay? = none
 
   live latest = Tidings {
     placard,
-    best: progress.best(puzzle),
+    best: wins.best(puzzle),
     finished: if @run.is_finished { @batch } else { none },
     score: @score,
   }
@@ -127,7 +126,7 @@ pub view Screen(
       >
         <PlayButtons
           shop={@shop}
-          best_layout={best.layout}
+          best_layout={win.layout}
           has_hint={placard.hint is not none}
           on.hint={perform(:hint)}
           on.help={perform(:help)}
