@@ -8,10 +8,9 @@ import widgets/toasts
 import ../rules/design { Design }
 import ../rules/editing { Edit, Loss, edited }
 import ../saves/damage
+import ../saves/keys
 import ../saves/saved_design { SavedDesign }
 import ./design_words
-
-pub const prefix = "wrapped.design."
 
 // A new design waits here for its desk to save it, so that it opens even if storage is full.
 var started: (Text, Design)? = none
@@ -24,7 +23,7 @@ pub fn start(design: Design) {
 }
 
 pub helper desk(id: Str) {
-  live key = "{prefix}{id}"
+  live key = keys.floor(:design, id)
 
   live slot = storage.slot<SavedDesign>(
     @key,

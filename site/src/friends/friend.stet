@@ -4,8 +4,8 @@ import ../home/dead_end { DeadEnd, Gone }
 import ../play/screen { LevelScreen }
 import ../rules/level { Level }
 import ../rules/link { Refusal }
+import ../saves/keys
 
-pub const prefix = "wrapped.friend."
 pub const how_to_mend = "Its save is damaged. Open its link again to mend it."
 
 type Opening = opened(Level) | refused(Refusal)
@@ -32,7 +32,7 @@ pub view LinkedFloor(code: Str) {
 // `arriving` is the link that it was opened by.
 pub view FriendsFloor(id: Str, arriving: Str? = none) {
   live slot = storage.slot<Text>(
-    "{prefix}{id}",
+    keys.floor(:friend, id),
     "",
     from_text: read_as_is,
     to_text: write_as_is,

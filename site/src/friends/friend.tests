@@ -98,7 +98,7 @@ test "opening, copying and deleting my own link leave my design and its best alo
 test "a damaged entry says so, and is mended by its link" {
   tab = open_tab(address(next_door(for_15)))
   text = each("nonsense", link.write(next_door(for_15, parcels: "1A")))
-  tab.store(:unsent, prefix + link.puzzle_of(next_door(".")).id, text)
+  tab.store(:unsent, "wrapped.friend.{link.puzzle_of(next_door(".")).id}", text)
   expect tab.is_visible("This floor can't be read")
   tab.click("Back to the floors")
   expect listed(tab) == ["Unreadable floor", how_to_mend]

@@ -1,7 +1,6 @@
 // The floors that the player has opened from links.
 import ../friends/friend
 import ../rules/link
-import ../saves/worksheet
 import ./cards { Deletable, FloorCard, Gallery, Record, Unreadable }
 import ./shelf { shelf }
 
@@ -22,12 +21,11 @@ view FriendCard(id: Str, code: Str, saves: shelf) {
 
   <Deletable
     title={@title}
-    on.delete={
-      saves.ask_to_delete(@title, "Your layout there goes too. Its link will still open it.", [
-        "{friend.prefix}{id}",
-        "{worksheet.prefix}{id}",
-      ])
-    }
+    on.delete={saves.ask_to_delete(
+      id,
+      @title,
+      "Your layout there goes too. Its link will still open it.",
+    )}
   >
     if @level is some(level) {
       <FloorCard to="?friend={id}" title={@title} puzzle={level.puzzle()}>

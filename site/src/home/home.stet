@@ -1,6 +1,5 @@
 // The front page: what the game is, and the floors to choose from.
 import icons { Icon }
-import ../friends/friend
 import ../levels/levels
 import ../saves/wins
 import ./cards { FloorCard, Gallery, Record }
@@ -12,7 +11,7 @@ import ./yours { YourFloors }
 
 pub view Home() {
   live earned = levels.all.sum(level => wins.stars(level))
-  live friends = shelf.shelf(friend.prefix)
+  live friends = shelf.shelf(:friend)
 
   <main>
     <title>"Wrapped at Every Border"</title>

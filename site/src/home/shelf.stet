@@ -2,13 +2,14 @@
 import page { Storage }
 import storage
 import widgets/dialog
+import ../saves/keys { FloorKind }
 
-// A floor's id is what follows the prefix in its key.
-pub helper shelf(prefix: Str) {
-  pub var texts = saved_under(prefix)
-  live other_tabs = storage.watch(prefix, on.outside_change: @texts = saved_under(prefix))
+// `texts` has each floor's save, by its id.
+pub helper shelf(kind: FloorKind) {
+  pub var texts = saved_under(kind.prefix)
+  live other_tabs = storage.watch(kind.prefix, on.outside_change: @texts = saved_under(kind.prefix))
 
-  pub action ask_to_delete(title: Text, detail: Text, keys: List<Text>) {
+  pub action ask_to_delete(id: Text, title: Text, detail: Text) {
     skip if running
 
     if await dialog.confirm(
@@ -17,8 +18,8 @@ pub helper shelf(prefix: Str) {
       accept: "Delete",
       is_destructive: true,
     ) {
-      delete(keys)
-      @texts = saved_under(prefix)
+      delete(keys.deleted_with(kind, id))
+      @texts = saved_under(kind.prefix)
     }
   }
 }
@@ -34,9 +35,9 @@ fn saved_under(prefix: Str) -> Map<Text, Text> {
   texts
 }
 
-pub fn delete(keys: [Text]) {
+pub fn delete(doomed: [Text]) {
   for stored in Storage.keys(:unsent) {
-    if keys.any(key => stored == key or stored.starts_with("{key}.")) {
+    if doomed.any(key => stored == key or stored.starts_with("{key}.")) {
       _ = Storage.set(:unsent, stored, none)
     }
   }

@@ -17,7 +17,7 @@ import ./shelf { shelf }
 
 pub view YourFloors(friends: shelf) {
   var is_copying = false
-  live saves = shelf(desk.prefix)
+  live saves = shelf(:design)
   live salvaged = @saves.texts.map(
     (id, text) => (copy id, SavedDesign.salvage(text) else panic("any text can be salvaged"))
   )
@@ -61,13 +61,11 @@ view DesignCard(id: Str, design: Design, saves: shelf) {
 
   <Deletable
     title={design.title}
-    on.delete={
-      saves.ask_to_delete(
-        design.title,
-        "This can't be undone. Any link that you've shared will still work.",
-        ["{desk.prefix}{id}"],
-      )
-    }
+    on.delete={saves.ask_to_delete(
+      id,
+      design.title,
+      "This can't be undone. Any link that you've shared will still work.",
+    )}
   >
     <FloorCard to="?design={id}" title={design.title} puzzle={@puzzle}>
       <Standing key={@puzzle.id} puzzle={@puzzle}/>

@@ -10,6 +10,7 @@ import ../rules/puzzle { Puzzle }
 import ./bests { Bests }
 import ./damage
 import ./kept
+import ./keys
 import ./saved_layout { SavedLayout }
 
 // What this tab has of the wins that it couldn't save whole. A reload loses it.
@@ -19,12 +20,10 @@ type Unsaved {
   bests_to_retry: Bests = Bests(),          // Each goes with the next win of any puzzle.
 }
 
-const key_for_bests = "wrapped.bests"
-
 // Only `:unsent` outlasts a crash. An earlier version saved in `:local`, and a tab of it that's
 // still open may go on doing so.
-live earlier = storage.slot(key_for_bests, Bests(), from_text: Bests.salvage)
-live bests_slot = storage.slot(key_for_bests, Bests(), from_text: Bests.salvage, area: :unsent)
+live earlier = storage.slot(keys.bests, Bests(), from_text: Bests.salvage)
+live bests_slot = storage.slot(keys.bests, Bests(), from_text: Bests.salvage, area: :unsent)
 var unsaved = Unsaved {}
 live bests = merged(merged(@bests_slot.value, @earlier.value), @unsaved.bests)
 
@@ -44,7 +43,7 @@ pub fn best(puzzle: Puzzle) -> Int? { @bests.on(puzzle) }
 pub fn stars(level: Level) -> Int { bill.stars(best(level.puzzle()), level.par) }
 
 pub helper best_win(puzzle: Puzzle, tells_of_damage: Bool = true) {
-  live key = "wrapped.best-layout.{puzzle.id}"
+  live key = keys.kept_layout(puzzle.id)
 
   live slot =
     storage.slot<SavedLayout>(@key, SavedLayout {}, from_text: SavedLayout.salvage, area: :unsent)
@@ -130,7 +129,7 @@ fn best_after(puzzle: Puzzle, played: Layout) -> Int? {
   all.on(puzzle)
 }
 
-fn newest_bests() -> Bests? { Bests.salvage(try Storage.get(:unsent, key_for_bests)) }
+fn newest_bests() -> Bests? { Bests.salvage(try Storage.get(:unsent, keys.bests)) }
 
 // The result is a new value, so it's saved in place of a damaged one even if no best has changed.
 fn merged(ours: Bests, theirs: Bests) -> Bests {

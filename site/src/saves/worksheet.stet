@@ -7,15 +7,14 @@ import ../rules/floor { Floor }
 import ../rules/layout { Layout }
 import ../rules/level { Level }
 import ./damage
+import ./keys
 import ./saved_layout { SavedLayout }
-
-pub const prefix = "wrapped.floor."
 
 pub helper worksheet(level: Level) {
   // Only `:unsent` outlasts a crash. What an earlier version left in `:local` stands in until
   // something is saved there. It's never copied as the floor opens, since after a crash that would
   // replace newer work that's still on its way back.
-  live key = "{prefix}{level.id}"
+  live key = keys.layout(level.id)
 
   live earlier = storage.slot<SavedLayout>(
     @key,
