@@ -5,6 +5,7 @@ import ../rules/bill
 import ../rules/layout { Layout }
 import ../rules/puzzle { Puzzle }
 import ../rules/tariff
+import ./lenient
 
 pub type Bests {
   by_floor: Map<Text, Int> = Map(),
@@ -24,16 +25,14 @@ pub fn Bests.new() -> Bests {
   Bests {}
 }
 
-// Reads a best at a time, so that one that's damaged doesn't take the others with it. The result is
-// only an optional since a slot asks for one.
+// Keeps every best that can be read. The result is only an optional since a slot asks for one.
 pub fn Bests.salvage(text: Str) -> Bests? {
-  options = json.Options { allow_duplicates: true }
-  document = json.parse_with(text, options) catch _ { return Bests { is_damaged: true } }
-  entries = document.at("by_floor").as_object() else return Bests { is_damaged: true }
+  save = lenient.parse(text)
+  entries = save.at("by_floor").as_object() else return Bests { is_damaged: true }
   if json.try_decode<Bests>(text) is some(whole) { return whole }
   var by_floor = Map<Text, Int>(), is_damaged = false
   for entry in entries {
-    if json.try_decode<Int>(entry.value.json()) is some(best) and best >= 0 {
+    if lenient.value<Int>(entry.value) is some(best) and best >= 0 {
       by_floor[entry.name] = min(best, by_floor.get(entry.name) else best)
     } else {
       is_damaged = true

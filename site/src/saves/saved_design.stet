@@ -5,6 +5,7 @@ import ../rules/floor { Tile }
 import ../rules/grid { Cell }
 import ../rules/paper { Paper }
 import ../rules/trip { Parcel }
+import ./lenient
 import ./saved_layout { Placed, SavedLayout }
 
 data Square is Json { cell: Cell, tile: Tile }
@@ -29,39 +30,26 @@ pub fn SavedDesign.of(design: Design) -> SavedDesign {
   SavedDesign { title, width, height, squares, stock, parcels, pieces }
 }
 
-// Reads an entry at a time, so that one that's damaged doesn't take the others with it. The result
-// is never none, or a design that's there would seem to have been deleted.
+// Keeps every entry that can be read. The result is never none, or a design that's there would seem
+// to have been deleted.
 pub fn SavedDesign.salvage(text: Str) -> SavedDesign? {
   claim result is not none
 
   if json.try_decode<SavedDesign>(text) is some(whole) { return whole }
-  squares = entries<Square>(text, "squares")
+  save = lenient.parse(text)
+  squares = lenient.items<Square>(save, "squares")
   columns = squares.filter_map(square => Width.of(try square.cell.x.checked_add(1)))
   rows = squares.filter_map(square => Height.of(try square.cell.y.checked_add(1)))
   SavedDesign {
-    title: Title.of(field<Text>(text, "title") else "") else untitled,
-    width: Width.of(field<Int>(text, "width") else 0) else columns.max() else least_side,
-    height: Height.of(field<Int>(text, "height") else 0) else rows.max() else least_side,
+    title: Title.of(lenient.field<Text>(save, "title") else "") else untitled,
+    width: Width.of(lenient.field<Int>(save, "width") else 0) else columns.max() else least_side,
+    height: Height.of(lenient.field<Int>(save, "height") else 0) else rows.max() else least_side,
     squares,
-    stock: entries<Paper>(text, "stock"),
-    parcels: entries<Parcel>(text, "parcels"),
-    pieces: entries<Placed>(text, "pieces"),
+    stock: lenient.items<Paper>(save, "stock"),
+    parcels: lenient.items<Parcel>(save, "parcels"),
+    pieces: lenient.items<Placed>(save, "pieces"),
     is_damaged: true,
   }
-}
-
-const lenient = json.Options { allow_duplicates: true }
-
-fn field<T: Json + Owned>(text: Str, name: Str) -> T? {
-  document = json.parse_with(text, lenient) catch _ { return none }
-  found = try (try document.root().as_object()).list().first_where(entry => entry.name == name)
-  json.try_decode<T>(found.value.json())
-}
-
-fn entries<T: Json + Owned>(text: Str, name: Str) -> List<T> {
-  document = json.parse_with(text, lenient) catch _ { return [] }
-  items = document.at(name).as_list() else return []
-  items.filter_map(item => json.try_decode<T>(item.json()))
 }
 
 pub fn SavedDesign.restore(self) -> Design {

@@ -4,6 +4,7 @@ import ../rules/floor { Floor }
 import ../rules/grid { Cell }
 import ../rules/layout { Layout, may_stand }
 import ../rules/piece { Piece }
+import ./lenient
 
 pub data Placed { cell: Cell, piece: Piece }
 
@@ -15,16 +16,15 @@ pub data SavedLayout {
 pub Placed is Json
 pub SavedLayout is Json { skip is_damaged }
 
-// Reads a piece at a time, so that one that's damaged doesn't take the others with it. The result
-// is never none, or a slot would put its default in place of a save that's there.
+// Keeps every piece that can be read. The result is never none, or a slot would put its default in
+// place of a save that's there.
 pub fn SavedLayout.salvage(text: Str) -> SavedLayout? {
   claim result is not none
 
-  options = json.Options { allow_duplicates: true }
-  document = json.parse_with(text, options) catch _ { return SavedLayout { is_damaged: true } }
-  entries = document.at("pieces").as_list() else return SavedLayout { is_damaged: true }
+  save = lenient.parse(text)
+  entries = save.at("pieces").as_list() else return SavedLayout { is_damaged: true }
   if json.try_decode<SavedLayout>(text) is some(whole) { return whole }
-  pieces = entries.filter_map(entry => json.try_decode<Placed>(entry.json()))
+  pieces = lenient.items<Placed>(save, "pieces")
   SavedLayout { pieces, is_damaged: pieces.size < entries.count() }
 }
 
