@@ -5,8 +5,7 @@ import ../design/author { on_file, open_design }
 import ../levels/levels
 import ../rules/grid { Cell }
 import ../rules/layout { Layout }
-import ../rules/notation { read_layout }
-import ../rules/samples { largest }
+import ../rules/samples { largest, layout_on }
 import ../saves/saved_layout as saved { SavedLayout }
 import ./player { cheapest, drag, open_built_floor, pieces, point, press_all, start_drag }
 
@@ -31,7 +30,7 @@ fn saved_layout(tab: BrowserTab, number: Int) -> Layout {
 }
 
 fn has_saved(tab: BrowserTab, number: Int, rows: Str) -> Bool {
-  saved_layout(tab, number) == read_layout(levels.all[number - 1].floor(), rows.replace("/", "\n"))
+  saved_layout(tab, number) == layout_on(levels.all[number - 1].floor(), rows)
 }
 
 fn is_untouched(tab: BrowserTab) -> Bool {

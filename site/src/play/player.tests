@@ -2,7 +2,7 @@
 import json
 import test_tabs { BrowserTab, css, open_tab }
 import ../levels/levels
-import ../rules/notation { read_layout }
+import ../rules/samples { layout_on }
 import ../saves/saved_layout { SavedLayout }
 
 pub const bests_key = "wrapped.bests"
@@ -14,9 +14,9 @@ pub const spare_belt = ". > / 1 > +r> v / . . . > = > -> > v / . . . . . . . . >
 
 pub fn open_floor(number: Int) -> BrowserTab { open_tab("/?floor={number}") }
 
-// A layout as it's saved. The drawing's rows are separated by slashes.
+// A layout as it's saved.
 pub fn saved_text(number: Int, rows: Str) -> Text {
-  json.encode(SavedLayout.of(read_layout(levels.all[number - 1].floor(), rows.replace("/", "\n"))))
+  json.encode(SavedLayout.of(layout_on(levels.all[number - 1].floor(), rows)))
 }
 
 // Opens a floor with a layout that was saved earlier.

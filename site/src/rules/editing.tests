@@ -1,7 +1,5 @@
 import ./floor { Address }
-import ./samples { drawn, for_15, next_door }
-
-fn at(x: Int, y: Int) -> Cell { Cell { x, y } }
+import ./samples { at, drawn, for_15, next_door }
 
 fn loss(change: Edit) -> Loss {
   Loss.between(next_door(for_15), edited(next_door(for_15), change))

@@ -1,12 +1,11 @@
 import ./notation { read_floor, read_layout }
 import ./piece { Switch }
+import ./samples { at }
 
 const drawing = """
   .1 .  .  ~  r
   .  .  .  r> rA
   """
-
-fn at(x: Int, y: Int) -> Cell { Cell { x, y } }
 
 test "a drawing is read square by square" {
   floor = read_floor(drawing)

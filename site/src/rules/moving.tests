@@ -1,44 +1,33 @@
-import ./notation { read_floor, read_layout }
-
-const floor = read_floor("""
-  .  .  .  .  ~  r
-  .1 .  .  .  r> r
-  .  .  .  .  ~  rA
-  """)
-
-// The drawing's rows are separated by slashes.
-fn drawn(rows: Str) -> Layout { read_layout(floor, rows.replace("/", "\n")) }
-
-fn at(x: Int, y: Int) -> Cell { Cell { x, y } }
+import ./samples { at, laid }
 
 fn after_move(rows: Str, from: Cell, to: Cell) -> Layout {
-  expect refusal(drawn(rows), from, to) is none
-  moved(drawn(rows), from, to)
+  expect refusal(laid(rows), from, to) is none
+  moved(laid(rows), from, to)
 }
 
 test "on an empty square, a piece keeps its facing and its paper" {
   word = each("^", "+g<", "-v", "?b^<", "?_v>")
-  expect after_move("{word} >", at(0, 0), at(2, 1)) == drawn(". > / 1 . {word}")
+  expect after_move("{word} >", at(0, 0), at(2, 1)) == laid(". > / 1 . {word}")
 }
 
 test "in a trade, each square keeps its direction" {
-  expect after_move("+b> > v", at(0, 0), at(2, 0)) == drawn("> > +bv")
-  expect after_move("+b> > -^", at(2, 0), at(0, 0)) == drawn("-> > +b^")
-  expect after_move("+b> +y<", at(0, 0), at(1, 0)) == drawn("+y> +b<")
-  expect after_move("> v", at(0, 0), at(1, 0)) == drawn("> v")
+  expect after_move("+b> > v", at(0, 0), at(2, 0)) == laid("> > +bv")
+  expect after_move("+b> > -^", at(2, 0), at(0, 0)) == laid("-> > +b^")
+  expect after_move("+b> +y<", at(0, 0), at(1, 0)) == laid("+y> +b<")
+  expect after_move("> v", at(0, 0), at(1, 0)) == laid("> v")
 }
 
 test "in a trade with a switch, both keep their own exits" {
   word = each("^", "+g<", "-v", "?_<v")
   (from, to) = each((at(0, 0), at(1, 0)), (at(1, 0), at(0, 0)))
-  expect after_move("?r^> {word}", from, to) == drawn("{word} ?r^>")
+  expect after_move("?r^> {word}", from, to) == laid("{word} ?r^>")
 }
 
 test "a move that goes nowhere, or that has no piece, changes nothing and isn't refused" {
   (from, to) =
     each((at(0, 0), at(0, 0)), (at(2, 0), at(0, 0)), (at(2, 0), at(4, 0)), (at(0, 1), at(1, 1)))
 
-  expect after_move("+r> v", from, to) == drawn("+r> v")
+  expect after_move("+r> v", from, to) == laid("+r> v")
 }
 
 test "a move is refused whole if either piece couldn't stand where it would go" {
@@ -52,7 +41,7 @@ test "a move is refused whole if either piece couldn't stand where it would go" 
     (at(5, 0), at(0, 0), Refusal.wrapper_abroad),
   )
 
-  layout = drawn("+r> > . . ~ -v")
+  layout = laid("+r> > . . ~ -v")
   expect refusal(layout, from, to) == reason and moved(layout, from, to) == layout
 }
 
@@ -64,7 +53,7 @@ test "any moves leave the layout that a plain model does" (
   moves: List<(Column, Row, Column, Row)>,
 ) {
   rows = "+r> ?gv> ^ . ~ -v / 1 -> ?_^< +b^ = . / . < v . ~ A"
-  var layout = drawn(rows)
+  var layout = laid(rows)
   var grid = rows.split('/').list().map(row => row.words().list().map(word => Text(word)))
   for (x, y, to_x, to_y) in moves {
     layout = moved(layout, at(x, y), at(to_x, to_y))
@@ -79,7 +68,7 @@ test "any moves leave the layout that a plain model does" (
       (grid[y][x], grid[to_y][to_x]) = (other, one)
     }
 
-    expect layout == drawn(grid.map(row => row.join(" ")).join("/"))
+    expect layout == laid(grid.map(row => row.join(" ")).join("/"))
   }
 }
 

@@ -1,18 +1,36 @@
-// Designs for the tests to share.
+// Floors, layouts and designs for the tests to share. Here a drawing fits on one line, with slashes
+// between its rows.
 import codec
 import ./design { Design, Sketch, Title }
+import ./floor { Floor }
+import ./grid { Cell }
+import ./layout { Layout }
 import ./notation { read_floor, read_layout, read_parcels }
 import ./paper { Paper }
 
-// Layouts for Next Door, by their bills. A drawing's rows are separated by slashes.
+pub fn at(x: Int, y: Int) -> Cell { Cell { x, y } }
+
+fn in_rows(drawing: Str) -> Text { drawing.replace("/", "\n") }
+
+pub fn layout_on(floor: Floor, drawing: Str) -> Layout { read_layout(floor, in_rows(drawing)) }
+
+pub const small_floor = read_floor("""
+  .  .  .  .  ~  r
+  .1 .  .  .  r> r
+  .  .  .  .  ~  rA
+  """)
+
+pub fn laid(drawing: Str) -> Layout { layout_on(small_floor, drawing) }
+
+// Layouts for Next Door, by their bills.
 pub const for_15 = ". / 1 > +r> -> >"
 pub const for_19 = "> > > > / 1 > +r> -> >"
 
 pub fn drawn(title: Title, ground: Str, stock: [Paper], parcels: Str, layout: Str) -> Design {
-  floor = read_floor(ground.replace("/", "\n"), stock: stock)
+  floor = read_floor(in_rows(ground), stock: stock)
   Design.of(Sketch {
     ..Design.copied(title, floor, read_parcels(floor, parcels)).sketch(),
-    pieces: read_layout(floor, layout.replace("/", "\n")).pieces,
+    pieces: layout_on(floor, layout).pieces,
   })
 }
 
