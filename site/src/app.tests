@@ -1,5 +1,5 @@
 import test_tabs { css, open_tab, wait }
-import ./play/player { open_floor, solve_first_floor }
+import ./testing/player { open_floor, solve_first_floor }
 
 with test_tabs
 

@@ -1,8 +1,8 @@
 import test_tabs { BrowserTab, css }
-import ../design/author { design_key, design_text, open_design }
 import ../levels/levels
-import ../play/player { drag, nearly_solve_third_floor, open_floor, pieces, place }
 import ../rules/samples { drawn }
+import ../testing/player { drag, nearly_solve_third_floor, open_design, open_floor, place }
+import ../testing/stored { design_key, design_text }
 
 with test_tabs
 
@@ -83,7 +83,7 @@ test "a crossing is signed for the country that it faces, or else for its own gr
     (". r . / r .> . / . r .", "Free port", ""),
     (". r . / r .> ~ / . r .", "Free port", ""),
   ] {
-    tab.store(:unsent, design_key, design_text(drawn("T", ground, [], "", ".")))
+    tab.store(:unsent, design_key("1"), design_text(drawn("T", ground, [], "", ".")))
     expect tab.texts(css("#board .country")) == [sign]
     expect tab.count(css("#board .barrier")) == tab.count(css("#board .barrier.paper-{barrier}"))
     expect tab.count(css("#board .barrier")) == if barrier == "" { 0 } else { 1 }

@@ -1,6 +1,7 @@
 import test_tabs { BrowserTab, css, open_tab, wait }
 import ../rules/samples { for_15, next_door }
-import ./author { design_key, design_text, on_file, open_design }
+import ../testing/player { open_design }
+import ../testing/stored { design_key, design_text, on_file }
 
 with test_tabs
 
@@ -19,7 +20,7 @@ test "a tab that missed a save catches up, and says why its move wasn't made" {
   tab = open_design(next_door(for_15))
   tab.click("Add a parcel")
   theirs = next_door(".", parcels: "1A")
-  tab.store(:unsent, design_key, design_text(theirs), is_heard: false)
+  tab.store(:unsent, design_key("1"), design_text(theirs), is_heard: false)
   tab.click(each("Add a parcel", "Undo", "Stock red"))
   expect on_file(tab) == theirs and parcel_count(tab) == 1 and tab.is_disabled("Undo")
   expect tab.count(css(".toast")) == 1
@@ -51,7 +52,7 @@ test "a damaged design says so until it's replaced, and its spare copy isn't lis
   tab = open_design(next_door(for_15))
   tab.store(
     :unsent,
-    design_key,
+    design_key("1"),
     design_text(next_door(for_15, parcels: "1A/g 1A")).replace("green", "pink"),
   )
   tab.reload()
@@ -72,7 +73,7 @@ test "clicking about at random in a design breaks nothing" {
 
 test "a design that has gone from storage is saved again at the next edit" {
   tab = open_design(next_door(for_15))
-  tab.store(:unsent, design_key, none, is_heard: false)
+  tab.store(:unsent, design_key("1"), none, is_heard: false)
   tab.click("Add a parcel")
   expect tab.count(css(".toast")) == 0 and tab.is_enabled("Undo")
   tab.reload()

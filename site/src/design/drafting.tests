@@ -1,7 +1,7 @@
 import test_tabs { css, role }
-import ../play/player { drag, pieces, place, square_size, start_drag }
 import ../rules/samples { drawn, for_15, largest, next_door }
-import ./author { on_file, open_design }
+import ../testing/player { drag, open_design, pieces, place, square_size, start_drag }
+import ../testing/stored { on_file }
 
 with test_tabs
 

@@ -1,11 +1,11 @@
 import test_tabs { BrowserTab, css, open_tab, wait }
 import ../levels/levels
-import ../play/player { pieces, press_all, shows }
 import ../rules/design { Design }
 import ../rules/editing { edited }
 import ../rules/floor { Floor }
 import ../rules/samples { drawn, for_15, largest, next_door }
-import ./author { on_file, open_design }
+import ../testing/player { open_design, pieces, press_all, shows }
+import ../testing/stored { on_file }
 
 with test_tabs
 

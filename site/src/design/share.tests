@@ -1,7 +1,7 @@
 import test_tabs { BrowserTab, css, open_tab }
-import ../play/player { cheapest, drag, layout_key, pieces, place, saved_text }
 import ../rules/samples { for_15, for_19, largest, next_door }
-import ./author { on_file, open_design }
+import ../testing/player { cheapest, drag, open_design, pieces, place }
+import ../testing/stored { kept_key, layout_key, on_file, saved_text }
 
 with test_tabs
 
@@ -94,7 +94,7 @@ test "the largest design runs for $1181, and its link keeps within the limit" {
 test "a best whose kept layout is damaged is no par, until it's won again" {
   tab = open_design(next_door(for_15), is_playing: true)
   for button in ["Skip to the end", "Design"] { tab.click(button) }
-  tab.store(:unsent, "wrapped.best-layout.{link.puzzle_of(next_door(".")).id}", "nonsense")
+  tab.store(:unsent, kept_key(link.puzzle_of(next_door(".")).id), "nonsense")
   expect tab.is_disabled("Share") and tab.has_text(css(".brief"), "best of $15 is missing")
   expect tab.count(css(".toast")) == 1
   tab.click("Play")
@@ -170,7 +170,7 @@ test "whatever follows an unsaved win, it can be shared, and so can the best tha
   (has_saved_best, has_room_after, sequel) =
     (each(false, true), each(false, true), each(Sequel.all))
   tab = open_design(next_door(for_19), is_playing: true)
-  tab.store(:unsent, layout_key, saved_text(1, cheapest))
+  tab.store(:unsent, layout_key(1), saved_text(1, cheapest))
   if has_saved_best { tab.click("Skip to the end") }
   tab.set_storage_full(true)
   erase_spare_belts(tab)

@@ -1,8 +1,8 @@
 import test_tabs { BrowserTab, css, open_tab }
-import ../design/author { on_file, open_design }
-import ../play/player { drag, pieces, place }
 import ../rules/design { Design }
 import ../rules/samples { by_hand, drawn, for_15, for_19, next_door }
+import ../testing/player { drag, open_design, pieces, place }
+import ../testing/stored { friend_key, on_file }
 
 with test_tabs
 
@@ -98,7 +98,7 @@ test "opening, copying and deleting my own link leave my design and its best alo
 test "a damaged entry says so, and is mended by its link" {
   tab = open_tab(address(next_door(for_15)))
   text = each("nonsense", link.write(next_door(for_15, parcels: "1A")))
-  tab.store(:unsent, "wrapped.friend.{link.puzzle_of(next_door(".")).id}", text)
+  tab.store(:unsent, friend_key(link.puzzle_of(next_door(".")).id), text)
   expect tab.is_visible("This floor can't be read")
   tab.click("Back to the floors")
   expect listed(tab) == ["Unreadable floor", how_to_mend]

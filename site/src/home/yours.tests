@@ -1,7 +1,9 @@
 import test_tabs { BrowserTab, css, open_tab }
-import ../design/author { design_key, design_text, on_file, open_design }
-import ../play/player { cheapest, drag, open_built_floor, pieces, solve_first_floor }
 import ../rules/samples { drawn, for_15, next_door }
+import ../testing/player {
+  cheapest, drag, open_built_floor, open_design, pieces, solve_first_floor,
+}
+import ../testing/stored { design_key, design_text, on_file }
 
 with test_tabs
 
@@ -57,7 +59,7 @@ test "two designs of one puzzle share its best, which outlasts deleting either" 
 
   expect on_file(tab) == next_door(".") and tab.is_visible("Your best: $15")
   tab.click("Back to the floors")
-  tab.store(:unsent, design_key, design_text(next_door(for_15, title: "First")))
+  tab.store(:unsent, design_key("1"), design_text(next_door(for_15, title: "First")))
   for button in ["Delete First", "Delete"] { tab.click(button) }
   expect records(tab) == ["Best $15, par $15"]
 }
@@ -66,20 +68,20 @@ test "a tab whose design is deleted in another says so, and doesn't bring it bac
   (tab, other) = (open_design(next_door(for_15)), open_tab("/"))
   for button in ["Delete Next Door", "Delete"] { other.click(button) }
   tab.press("ctrl+z")
-  expect tab.is_visible("No such floor") and tab.stored(:unsent, design_key) is none
+  expect tab.is_visible("No such floor") and tab.stored(:unsent, design_key("1")) is none
 }
 
 test "a design with no parcels and no stock can be built on, but not run" {
   tab = open_design(drawn("Bare", ".1 . .A / . / .", [], "", "."), is_playing: true)
   for key in ["w", "shift+right", "r"] { tab.press_in(css("#board"), key) }
   expect pieces(tab) == [1, 0, 0, 0]
-    and tab.stored_keys(:unsent).all(key => key.starts_with(design_key))
+    and tab.stored_keys(:unsent).all(key => key.starts_with(design_key("1")))
   expect ["Run the batch", "Skip to the end", "Time"].all(control => tab.is_disabled(control))
 }
 
 test "a design whose title can't be read is listed as untitled, and the front page says so" {
   tab = open_design(next_door(for_15))
-  tab.store(:unsent, design_key, design_text(next_door(for_15)).replace(`"Next Door"`, "7"))
+  tab.store(:unsent, design_key("1"), design_text(next_door(for_15)).replace(`"Next Door"`, "7"))
   tab.visit("/")
   expect tab.is_visible("Part of a save couldn't be read, so some of a design is missing.")
   expect tab.texts(css(`[aria-label="Your floors"] b`)) == ["Untitled floor"]

@@ -1,5 +1,5 @@
 import test_tabs { css }
-import ./player { drag, lay_first_belt, open_floor, pieces, place, point, start_drag }
+import ../testing/player { lay_first_belt, open_floor, pieces, place, point, start_drag }
 
 with test_tabs
 

@@ -1,5 +1,5 @@
 import test_tabs { css, role }
-import ./player { open_floor, pieces, press_all, start_drag }
+import ../testing/player { open_floor, pieces, press_all, start_drag }
 
 with test_tabs
 

@@ -1,5 +1,6 @@
 import test_tabs { BrowserTab, css }
-import ./player { open_on_phone, pieces, saved_cells, shows, square_size, view_box }
+import ../testing/player { open_on_phone, pieces, shows, square_size, view_box }
+import ../testing/stored { saved_cells }
 
 with test_tabs
 

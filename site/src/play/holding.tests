@@ -1,8 +1,8 @@
 // The end of a run doesn't move the floor under a finger or a held button.
 import test_tabs { BrowserTab, css, wait }
-import ../design/author { on_file, open_design }
 import ../rules/samples { for_15, next_door }
-import ./player { cheapest, open_built_floor, square_size, start_drag }
+import ../testing/player { cheapest, open_built_floor, open_design, square_size, start_drag }
+import ../testing/stored { on_file }
 
 with test_tabs
 

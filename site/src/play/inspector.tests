@@ -1,5 +1,5 @@
 import test_tabs { css }
-import ./player { lay_first_belt, nearly_solve_third_floor, open_floor }
+import ../testing/player { lay_first_belt, nearly_solve_third_floor, open_floor }
 
 with test_tabs
 

@@ -1,8 +1,7 @@
 // What's kept from one visit to the next, whatever happens in between.
 import test_tabs { BrowserTab, css, open_blank_tab }
-import ./player {
-  bests_key, layout_key, open_built_floor, open_floor, pieces, saved_text, spare_belt,
-}
+import ../testing/player { open_built_floor, open_floor, pieces, spare_belt }
+import ../testing/stored { bests_key, layout_key, saved_text }
 
 with test_tabs
 
@@ -13,14 +12,14 @@ test "after any two moves, a crash loses nothing, and an earlier version's save 
   set_time_limit(5m)
   tab = open_blank_tab()
   earlier = [
-    (layout_key, saved_text(1, spare_belt)),
+    (layout_key(1), saved_text(1, spare_belt)),
     (bests_key, `{"by_floor":{"first-border":24,"last-on":46}}`),
   ]
 
   for (key, text) in earlier { tab.store(:local, key, text) }
   tab.visit("/?floor=1")
   expect pieces(tab) == [8, 1, 1, 0] and tab.is_visible("Your best: $24")
-  for move in [each(Move.all), each(Move.all)] { make(tab, move) }
+  for move in [each(Move.all), each(Move.all)] { take_turn(tab, move) }
   shown = (pieces(tab), tab.texts(css(".met")))
 
   for key in tab.stored_keys(:local) { tab.store(:local, key, none, is_heard: false) }
@@ -33,10 +32,10 @@ test "after any two moves, a crash loses nothing, and an earlier version's save 
 
 test "an earlier version's tab is followed until this one has saved that floor" {
   tab = open_floor(1)
-  tab.store(:local, layout_key, saved_text(1, spare_belt))
+  tab.store(:local, layout_key(1), saved_text(1, spare_belt))
   expect pieces(tab) == [8, 1, 1, 0]
-  make(tab, :clear)
-  tab.store(:local, layout_key, saved_text(1, ". > >"))
+  take_turn(tab, :clear)
+  tab.store(:local, layout_key(1), saved_text(1, ". > >"))
   expect pieces(tab) == [0, 0, 0, 0] and tab.is_enabled("Undo")
   tab.reload()
   expect pieces(tab) == [0, 0, 0, 0]
@@ -44,17 +43,17 @@ test "an earlier version's tab is followed until this one has saved that floor" 
 
 test "a tab that missed a floor being cleared doesn't bring an earlier version's layout back" {
   tab = open_floor(1)
-  tab.store(:local, layout_key, saved_text(1, spare_belt))
-  tab.store(:unsent, layout_key, saved_text(1, "."), is_heard: false)
-  make(tab, :lay_belt)
-  expect pieces(tab) == [0, 0, 0, 0] and tab.stored(:unsent, layout_key) == saved_text(1, ".")
+  tab.store(:local, layout_key(1), saved_text(1, spare_belt))
+  tab.store(:unsent, layout_key(1), saved_text(1, "."), is_heard: false)
+  take_turn(tab, :lay_belt)
+  expect pieces(tab) == [0, 0, 0, 0] and tab.stored(:unsent, layout_key(1)) == saved_text(1, ".")
   expect tab.is_visible("Another tab had changed this floor, so your move wasn't made.")
 }
 
 test "an earlier version's tab can lower a best, but can't raise or drop one" {
   tab = open_built_floor(1, spare_belt)
   tab.store(:local, bests_key, `{"by_floor":{"last-on":46,"two-doors":60}}`)
-  make(tab, :run)
+  take_turn(tab, :run)
   tab.store(:local, bests_key, `{"by_floor":{"first-border":30,"last-on":40}}`)
   tab.click("Back to the floors")
   expect tab.texts(css(".record"))[..3]
@@ -63,16 +62,16 @@ test "an earlier version's tab can lower a best, but can't raise or drop one" {
 
 test "nothing is saved by opening the game, which could replace what a crash has yet to give back" {
   tab = open_blank_tab()
-  tab.store(:local, layout_key, saved_text(1, spare_belt))
+  tab.store(:local, layout_key(1), saved_text(1, spare_belt))
   tab.store(:local, bests_key, `{"by_floor":{"first-border":24}}`)
   tab.visit("/?floor=1")
   expect tab.stored_keys(:unsent).is_empty()
-  tab.store(:unsent, layout_key, saved_text(1, "."))
+  tab.store(:unsent, layout_key(1), saved_text(1, "."))
   tab.store(:unsent, bests_key, `{"by_floor":{"first-border":22}}`)
   expect pieces(tab) == [0, 0, 0, 0] and tab.is_visible("Your best: $22")
 }
 
-fn make(tab: BrowserTab, move: Move) {
+fn take_turn(tab: BrowserTab, move: Move) {
   match move {
     :erase_spare => for key in ["right", "up", "delete"] { tab.press_in(css("#board"), key) }
     :lay_belt => tab.press_in(css("#board"), "shift+down")

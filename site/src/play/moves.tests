@@ -1,13 +1,12 @@
 // Moving pieces with the Move tool.
-import json
 import test_tabs { BrowserTab, css, open_tab }
-import ../design/author { on_file, open_design }
 import ../levels/levels
 import ../rules/grid { Cell }
-import ../rules/layout { Layout }
 import ../rules/samples { largest, layout_on }
-import ../saves/saved_layout as saved { SavedLayout }
-import ./player { cheapest, drag, open_built_floor, pieces, point, press_all, start_drag }
+import ../testing/player {
+  cheapest, drag, open_built_floor, open_design, pieces, point, press_all, start_drag,
+}
+import ../testing/stored { on_file, saved_layout }
 
 with test_tabs
 
@@ -21,12 +20,6 @@ fn open_hint(number: Int) -> BrowserTab {
   expect saved_layout(tab, number) == levels.all[number - 1].model
   tab.click("Move")
   tab
-}
-
-fn saved_layout(tab: BrowserTab, number: Int) -> Layout {
-  level = levels.all[number - 1]
-  text = tab.stored(:unsent, "wrapped.floor.{level.id}") else panic("nothing is saved")
-  json.decode<SavedLayout>(text).restore(level.floor())
 }
 
 fn has_saved(tab: BrowserTab, number: Int, rows: Str) -> Bool {
@@ -47,8 +40,8 @@ fn drawn_at(tab: BrowserTab, selector: Str) -> (Int, Int) {
   ((x.to_int() else panic("no x")) / 60, (y?.to_int() else panic("no y")) / 60)
 }
 
-// Each parcel's fate, and then the total.
-fn run(tab: BrowserTab) -> List<Text> {
+// Runs the batch to its end.
+fn fates_and_total(tab: BrowserTab) -> List<Text> {
   tab.click("Skip to the end")
   tab.texts(css(".manifest .fate")) + tab.texts(css(".total dd"))
 }
@@ -59,7 +52,7 @@ test "a wrapper slides onto a bend, as one step that's saved" {
   traded = ". / 1 > > +rv / . . . > = > -> > v / . . . . . . . . >"
   tab = open_hint(1)
   drag(tab, [(2, 1), (3, 1)])
-  expect has_saved(tab, 1, traded) and run(tab) == thrice("Delivered", "$22")
+  expect has_saved(tab, 1, traded) and fates_and_total(tab) == thrice("Delivered", "$22")
   tab.click("Undo")
   expect is_untouched(tab)
   tab.click("Redo")
@@ -72,16 +65,17 @@ test "a belt trades with the unwrapper, and leaves the square between them alone
   tab = open_hint(1)
   drag(tab, [(8, 2), (7, 2), (6, 2)])
   expect has_saved(tab, 1, ". / 1 > +r> v / . . . > = > > > -v / . . . . . . . . >")
-  expect run(tab) == thrice("Delivered", "$22")
+  expect fates_and_total(tab) == thrice("Delivered", "$22")
 }
 
 test "a move to an empty square calls back the run, and leaves the best" {
   tab = open_hint(1)
-  expect run(tab) == thrice("Delivered", "$22") and tab.count(css(".verdict")) == 1
+  expect fates_and_total(tab) == thrice("Delivered", "$22") and tab.count(css(".verdict")) == 1
   drag(tab, [(2, 1), (2, 0)])
   expect tab.is_visible("Run the batch") and tab.count(css(".verdict")) == 0
   expect has_saved(tab, 1, ". . +r> / 1 > . v / . . . > = > -> > v / . . . . . . . . >")
-  expect run(tab) == thrice("Ran out of belt", "$91") and tab.texts(css(".receipt dd"))[0] == "$16"
+  expect fates_and_total(tab) == thrice("Ran out of belt", "$91")
+    and tab.texts(css(".receipt dd"))[0] == "$16"
   expect tab.is_visible("Your best: $22")
 }
 
@@ -104,7 +98,7 @@ test "a piece goes back from where it can't stand, and the page says why" {
 
 test "a click, a drag from no piece or back to the start, and a trade of belts change nothing" {
   tab = open_hint(1)
-  expect run(tab) == thrice("Delivered", "$22")
+  expect fates_and_total(tab) == thrice("Delivered", "$22")
   drag(tab, [(6, 2)])
   drag(tab, [(1, 3)])
   drag(tab, [(1, 3), (1, 1)])
@@ -189,7 +183,7 @@ test "a switch and the belt that it trades with keep their own exits" {
       + "/ . ^ . . . . . . . . . -v / 2 ^",
   )
   circles = "Went round in circles"
-  expect run(tab) == ["Delivered", circles, "Delivered", circles, "Delivered", "$101"]
+  expect fates_and_total(tab) == ["Delivered", circles, "Delivered", circles, "Delivered", "$101"]
 }
 
 test "on the largest floor, a piece goes from one corner to the other, for the same bill" {
@@ -220,7 +214,7 @@ test "the keys carry a piece over a crossing, and put it down as one step" {
   expect tab.texts(css("main [aria-live]"))
     == ["Column 4, row 3, in the yard: an unwrapper going right."]
   expect has_saved(tab, 1, ". / 1 > +r> v / . . . -> = > > > v / . . . . . . . . >")
-  expect run(tab) == thrice("Refused by Rubria", "$97")
+  expect fates_and_total(tab) == thrice("Refused by Rubria", "$97")
   tab.click("Undo")
   expect is_untouched(tab)
 }

@@ -1,9 +1,9 @@
 // Opening a floor never changes it.
 import test_tabs { BrowserTab, css, open_tab, wait }
-import ../design/author { design_key, design_text, on_file }
 import ../rules/design { Design }
 import ../rules/samples { for_15, next_door }
-import ./player { cheapest, drag, layout_key, open_built_floor, pieces, place, saved_text }
+import ../testing/player { cheapest, drag, open_built_floor, pieces, place }
+import ../testing/stored { design_key, design_text, layout_key, on_file, saved_text }
 
 with test_tabs
 
@@ -48,7 +48,7 @@ test "a double click or tap on a card opens its floor as it was left" {
 
   wait(2s)
   for _ in 0..2 { drag(tab, [(1, 1)]) }
-  expect tab.stored(:unsent, layout_key) == saved_text(1, cheapest.replace("1 >", "1 <"))
+  expect tab.stored(:unsent, layout_key(1)) == saved_text(1, cheapest.replace("1 >", "1 <"))
   for _ in 0..2 { tab.click("Undo") }
   tab.reload()
   tab.click("Skip to the end")
@@ -118,8 +118,8 @@ test "whatever opens a floor, a second press there does nothing" {
   is_phone = each(false, true)
   tab = still_tab()
   if is_phone { tab.resize(360, 740) }
-  tab.store(:unsent, layout_key, saved_text(1, cheapest))
-  tab.store(:unsent, design_key, design_text(next_door(for_15)))
+  tab.store(:unsent, layout_key(1), saved_text(1, cheapest))
+  tab.store(:unsent, design_key("1"), design_text(next_door(for_15)))
   tab.visit(address)
   if way != "" { tab.click(way) }
   wait(1s)
@@ -142,7 +142,7 @@ test "a second press does nothing to whichever part of the new screen it lands o
   (is_finger, gap) = each((false, 450ms), (true, 100ms))
   tab = still_tab()
   for id in 1..=20 {
-    tab.store(:unsent, "wrapped.design.{id}", design_text(next_door(for_15)))
+    tab.store(:unsent, design_key("{id}"), design_text(next_door(for_15)))
   }
 
   tab.visit(address)

@@ -1,5 +1,8 @@
 import test_tabs { TabStorageArea, css, role, wait }
-import ./player { drag, nearly_solve_third_floor, open_floor, pieces, place, solve_first_floor }
+import ../testing/player {
+  drag, nearly_solve_third_floor, open_floor, pieces, place, solve_first_floor,
+}
+import ../testing/stored { bests_key, layout_key }
 
 with test_tabs
 
@@ -82,9 +85,9 @@ test "a tab that missed another's save catches up, and says why its move wasn't 
   tab = open_floor(1)
   saved = `{"pieces":[{"cell":{"x":6,"y":2},"piece":{"unwrapper":"right"}}]}`
   area = each(TabStorageArea.unsent, TabStorageArea.local)  // An earlier version's tab uses :local.
-  tab.store(area, "wrapped.floor.first-border", saved, is_heard: false)
+  tab.store(area, layout_key(1), saved, is_heard: false)
   drag(tab, [(6, 0), (7, 0)])
-  expect tab.stored(area, "wrapped.floor.first-border") == saved
+  expect tab.stored(area, layout_key(1)) == saved
   expect pieces(tab) == [0, 0, 1, 0] and tab.is_disabled("Undo")
   expect tab.is_visible("Another tab had changed this floor, so your move wasn't made.")
 
@@ -96,7 +99,7 @@ test "a tab that missed another's save catches up, and says why its move wasn't 
 test "a layout that has gone from storage is saved again at the next move" {
   tab = open_floor(1)
   solve_first_floor(tab)
-  tab.store(:unsent, "wrapped.floor.first-border", none, is_heard: false)
+  tab.store(:unsent, layout_key(1), none, is_heard: false)
   drag(tab, [(6, 0), (7, 0)])
   expect pieces(tab) == [9, 1, 1, 0] and tab.is_enabled("Undo")
   tab.reload()
@@ -111,10 +114,10 @@ test "saved pieces that break the rules are left out" {
     {"cell":{"x":999,"y":2},"piece":{"belt":"up"}},
     {"cell":{"x":2,"y":2},"piece":{"wrapper":["red","right"]}}]}
     `
-  tab.store(:unsent, "wrapped.floor.first-border", saved)
+  tab.store(:unsent, layout_key(1), saved)
   tab.reload()
   expect pieces(tab) == [0, 1, 0, 0]
-  tab.store(:unsent, "wrapped.floor.first-border", "nonsense")
+  tab.store(:unsent, layout_key(1), "nonsense")
   tab.reload()
   expect pieces(tab) == [0, 0, 0, 0]
 }
@@ -142,9 +145,9 @@ test "a best isn't recorded until the run has finished" {
   solve_first_floor(tab)
   tab.type("Time", "16")
   expect tab.texts(css(".manifest .fate")) == List.filled(3, "Delivered")
-  expect tab.stored(:unsent, "wrapped.bests") is none
+  expect tab.stored(:unsent, bests_key) is none
   tab.type("Time", "17")
-  expect tab.stored(:unsent, "wrapped.bests") == `{"by_floor":{"first-border":22}}`
+  expect tab.stored(:unsent, bests_key) == `{"by_floor":{"first-border":22}}`
 }
 
 test "a tab that finishes later keeps the bests that other tabs have saved" {
@@ -152,10 +155,10 @@ test "a tab that finishes later keeps the bests that other tabs have saved" {
   solve_first_floor(first)
   nearly_solve_third_floor(third)
   place(third, "Unwrapper", 11, 4)
-  first.store(:unsent, "wrapped.bests", `{"by_floor":{"first-border":21,"last-on":46}}`)
+  first.store(:unsent, bests_key, `{"by_floor":{"first-border":21,"last-on":46}}`)
   third.click("Skip to the end")
   first.click("Skip to the end")
-  expect first.stored(:unsent, "wrapped.bests")
+  expect first.stored(:unsent, bests_key)
     == `{"by_floor":{"first-border":21,"last-on":46,"two-doors":51}}`
 
   first.click("Back to the floors")
@@ -166,7 +169,7 @@ test "a tab that finishes later keeps the bests that other tabs have saved" {
 
 test "bests that can't be read count for nothing, and the next is saved" {
   tab = open_floor(1)
-  tab.store(:unsent, "wrapped.bests", "nonsense")
+  tab.store(:unsent, bests_key, "nonsense")
   tab.reload()
   expect tab.count(css(".met")) == 0
   solve_first_floor(tab)

@@ -1,19 +1,15 @@
 // Aiming a switch by dragging out of it.
-import json
-import test_tabs { BrowserTab, css }
-import ../levels/levels
+import test_tabs { BrowserTab }
 import ../rules/grid { Cell }
 import ../rules/paper { Paper }
-import ../saves/saved_layout { SavedLayout }
-import ./player { drag, open_floor, place, start_drag }
+import ../testing/player { drag, open_floor, place, start_drag }
+import ../testing/stored { saved_layout }
 
 with test_tabs
 
 // Where the switch at 9, 3 sends green parcels, and where it sends the rest.
 fn exits(tab: BrowserTab) -> Text {
-  saved = json.decode<SavedLayout>(tab.stored(:unsent, "wrapped.floor.two-doors") else "")
-  piece =
-    saved.restore(levels.all[2].floor()).pieces.get(Cell { x: 9, y: 3 }) else panic("no piece")
+  piece = saved_layout(tab, 3).pieces.get(Cell { x: 9, y: 3 }) else panic("no piece")
   "{piece.exit(Paper.green).name} {piece.exit(none).name}"
 }
 

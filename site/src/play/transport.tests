@@ -1,5 +1,5 @@
 import test_tabs { css, wait }
-import ./player { lay_first_belt, open_floor, place, solve_first_floor }
+import ../testing/player { lay_first_belt, open_floor, place, solve_first_floor }
 
 with test_tabs
 

@@ -1,9 +1,10 @@
-import test_tabs { BrowserTab, css }
+import test_tabs { css }
 import ../levels/levels
-import ./player {
-  drag, open_floor, open_on_phone, saved_cells, shows, solve_first_floor, square_size, start_drag,
+import ../testing/player {
+  drag, open_floor, open_on_phone, pieces, shows, solve_first_floor, square_size, start_drag,
   view_box,
 }
+import ../testing/stored { saved_cells }
 
 with test_tabs
 
@@ -104,7 +105,7 @@ test "zooming leaves the layout, the run and Undo alone, and the next floor open
   for button in ["Zoom in", "Zoom in", "Zoom out", "Show all", "Zoom in"] { tab.click(button) }
   expect saved_cells(tab, 1) == built and tab.is_visible("All 3 delivered, for $22.")
   tab.click("Undo")
-  expect player.pieces(tab) == [8, 1, 0, 0] and tab.is_enabled("Show all")
+  expect pieces(tab) == [8, 1, 0, 0] and tab.is_enabled("Show all")
   tab.click("Redo")
   tab.click("Skip to the end")
   tab.click("Next floor")

@@ -2,8 +2,8 @@
 import json
 import test_tabs { BrowserTab, TabStorageArea, css, open_blank_tab, open_tab, wait }
 import ../levels/levels
-import ../play/player { bests_key, cheapest, layout_key, pieces, saved_text }
-import ./saved_layout as saved { SavedLayout }
+import ../testing/player { cheapest, pieces }
+import ../testing/stored { bests_key, hint_text, layout_key, saved_text }
 
 with test_tabs
 
@@ -28,7 +28,7 @@ test "bests that are damaged are left out, and the good one outlasts the next wi
   expect tab.texts(css(".record"))[..3] == ["Best $22, par $22", "Par $39", "Par $51"]
   expect tab.is_visible("3 of 30 stars") and tab.is_visible(some_bests_lost)
 
-  tab.store(:unsent, "wrapped.floor.last-on", json.encode(SavedLayout.of(levels.all[1].model)))
+  tab.store(:unsent, layout_key(2), hint_text(2))
   tab.visit("/?floor=2")
   tab.click("Skip to the end")
   tab.visit("/")
@@ -39,14 +39,14 @@ test "bests that are damaged are left out, and the good one outlasts the next wi
 test "a switch with both exits up is left out, and the rest of the layout opens" {
   switch = `{"cell":{"x":1,"y":0},"piece":{"switch":{"turn":"up","onward":"up"}}}`
   saved = saved_text(1, cheapest).replace(`"pieces":[`, `"pieces":[` + switch + ",")
-  tab = open_with("/?floor=1", each(areas), [(layout_key, saved)])
+  tab = open_with("/?floor=1", each(areas), [(layout_key(1), saved)])
   expect pieces(tab) == [7, 1, 1, 0] and tab.is_visible(some_pieces_lost)
   expect tab.texts(css(".receipt dd"))[0] == "$16"
 }
 
 test "a save of which nothing can be read starts empty, and says so until it's replaced" {
   text = each("nonsense", "", "null", `{}`, `{"pieces":[{"cell"`, `{"pieces":7,"by_floor":[22]}`)
-  tab = open_with("/?floor=1", each(areas), [(bests_key, text), (layout_key, text)])
+  tab = open_with("/?floor=1", each(areas), [(bests_key, text), (layout_key(1), text)])
   expect pieces(tab) == [0, 0, 0, 0] and tab.count(css(".met")) == 0
   expect tab.is_visible(all_pieces_lost) and tab.is_visible(all_bests_lost)
   tab.press_in(css("#board"), "shift+right")
@@ -55,14 +55,14 @@ test "a save of which nothing can be read starts empty, and says so until it's r
 }
 
 test "an earlier version's layout doesn't come back in place of a damaged one" {
-  tab = open_with("/?floor=1", :unsent, [(layout_key, "nonsense")])
-  tab.store(:local, layout_key, saved_text(1, cheapest))
+  tab = open_with("/?floor=1", :unsent, [(layout_key(1), "nonsense")])
+  tab.store(:local, layout_key(1), saved_text(1, cheapest))
   tab.reload()
   expect pieces(tab) == [0, 0, 0, 0] and tab.is_visible(all_pieces_lost)
 }
 
 test "damaged text is still on the device after it's been replaced" {
-  tab = open_with("/?floor=1", :unsent, [(layout_key, "nonsense")])
+  tab = open_with("/?floor=1", :unsent, [(layout_key(1), "nonsense")])
   tab.press_in(css("#board"), "shift+right")
   expect tab.stored_keys(:unsent).any(key => tab.stored(:unsent, key) == "nonsense")
 }
@@ -110,7 +110,7 @@ test "every good entry is kept, and damage is told of if there is any" (
   saved_bests = `{"by_floor":{` + bests.join(",") + `}}`
   saved_layout = `{"pieces":[` + placed.join(",") + `]}`
   area: TabStorageArea = if is_earlier { :local } else { :unsent }
-  tab = open_with("/?floor=1", area, [(bests_key, saved_bests), (layout_key, saved_layout)])
+  tab = open_with("/?floor=1", area, [(bests_key, saved_bests), (layout_key(1), saved_layout)])
   good = entries.count(entry => entry is :good(_))
   expect pieces(tab) == [good, 0, 0, 0]
   expect tab.is_visible(some_pieces_lost) == (0 < good < entries.size)

@@ -1,31 +1,28 @@
-import json
 import test_tabs { BrowserTab, css, open_blank_tab }
-import ../levels/levels
-import ../play/player {
-  bests_key, cheapest, drag, layout_key, open_built_floor, open_floor, pieces, place, saved_text,
-  spare_belt,
-}
+import ../testing/player { cheapest, drag, open_built_floor, open_floor, pieces, place, spare_belt }
+import ../testing/stored { bests_key, hint_text, kept_key, layout_key, saved_text }
 
 with test_tabs
 
 const back = "Back to my best"
-const kept_key = "wrapped.best-layout.first-border"
+const first_kept_key = kept_key("first-border")
 const layout_lost = "Part of a save couldn't be read, so the layout for your best is missing."
 
 // Another way to pay $22, which turns down a square sooner.
 const tie = ". / 1 > +r> v / . . . > = > -> v / . . . . . . . > >"
 
-fn run(tab: BrowserTab) -> Text {
+// Runs the batch to its end.
+fn verdict_of(tab: BrowserTab) -> Text {
   tab.click("Skip to the end")
   tab.texts(css(".verdict b"))[0]
 }
 
 // Puts a layout on the first floor, as another tab would.
-fn build(tab: BrowserTab, rows: Str) { tab.store(:unsent, layout_key, saved_text(1, rows)) }
+fn build(tab: BrowserTab, rows: Str) { tab.store(:unsent, layout_key(1), saved_text(1, rows)) }
 
 fn win(rows: Str) -> BrowserTab {
   tab = open_built_floor(1, rows)
-  expect run(tab).starts_with("All 3 delivered")
+  expect verdict_of(tab).starts_with("All 3 delivered")
   tab
 }
 
@@ -35,12 +32,12 @@ test "the layout that won comes back after a clear and a reload, as one move" {
   drag(tab, [(0, 1), (3, 1), (3, 2), (8, 2), (8, 3), (9, 3)])
   place(tab, "Wrapper with red", 2, 1)
   place(tab, "Unwrapper", 6, 2)
-  expect run(tab) == "All 3 delivered, for $22." and tab.is_disabled(back)
+  expect verdict_of(tab) == "All 3 delivered, for $22." and tab.is_disabled(back)
   tab.click("Clear the floor")
   tab.reload()
   tab.click(back)
   expect pieces(tab) == [7, 1, 1, 0] and tab.is_disabled(back)
-  expect run(tab) == "All 3 delivered, for $22."
+  expect verdict_of(tab) == "All 3 delivered, for $22."
   tab.click("Undo")
   expect pieces(tab) == [0, 0, 0, 0] and tab.is_enabled(back)
 }
@@ -54,10 +51,10 @@ test "a tie, a higher bill and a failed run leave the kept layout alone" {
 
   tab = win(cheapest)
   build(tab, rows)
-  expect run(tab) == verdict and tab.is_visible("Your best: $22")
+  expect verdict_of(tab) == verdict and tab.is_visible("Your best: $22")
   tab.click(back)
   expect pieces(tab) == [7, 1, 1, 0] and tab.is_visible("Run the batch")
-  expect tab.stored(:unsent, layout_key) == saved_text(1, cheapest)
+  expect tab.stored(:unsent, layout_key(1)) == saved_text(1, cheapest)
 }
 
 test "there's nothing to go back to once the same layout has been built again by hand" {
@@ -71,7 +68,7 @@ test "there's nothing to go back to once the same layout has been built again by
 test "a lower bill replaces the kept layout, in this tab and in another" {
   (tab, other) = (win(spare_belt), open_floor(1))
   build(tab, cheapest)
-  expect run(tab) == "All 3 delivered, for $22."
+  expect verdict_of(tab) == "All 3 delivered, for $22."
   other.click("Clear the floor")
   other.click(back)
   expect pieces(other) == [7, 1, 1, 0] and other.is_visible("Your best: $22")
@@ -80,23 +77,23 @@ test "a lower bill replaces the kept layout, in this tab and in another" {
 test "a tab that missed a lower bill doesn't replace its layout" {
   tab = open_built_floor(1, spare_belt)
   tab.store(:unsent, bests_key, `{"by_floor":{"first-border":22}}`, is_heard: false)
-  tab.store(:unsent, kept_key, saved_text(1, cheapest), is_heard: false)
-  expect run(tab) == "All 3 delivered, for $23." and tab.is_visible("Your best: $22")
+  tab.store(:unsent, first_kept_key, saved_text(1, cheapest), is_heard: false)
+  expect verdict_of(tab) == "All 3 delivered, for $23." and tab.is_visible("Your best: $22")
   tab.click(back)
   expect pieces(tab) == [7, 1, 1, 0]
 }
 
 test "an earlier version's best gains a layout from the first run that equals it" {
   tab = open_blank_tab()
-  tab.store(:local, layout_key, saved_text(1, spare_belt))
+  tab.store(:local, layout_key(1), saved_text(1, spare_belt))
   tab.store(:local, bests_key, `{"by_floor":{"first-border":22}}`)
   tab.visit("/?floor=1")
   expect pieces(tab) == [8, 1, 1, 0] and tab.is_disabled(back)
   expect tab.texts(css(".met")) == ["deliver all", "$26", "$22", "Your best: $22"]
-  expect run(tab) == "All 3 delivered, for $23." and tab.is_disabled(back)
+  expect verdict_of(tab) == "All 3 delivered, for $23." and tab.is_disabled(back)
   for key in ["right", "up", "delete"] { tab.press_in(css("#board"), key) }
   expect pieces(tab) == [7, 1, 1, 0] and tab.is_disabled(back)
-  expect run(tab) == "All 3 delivered, for $22."
+  expect verdict_of(tab) == "All 3 delivered, for $22."
   tab.click("Clear the floor")
   expect tab.is_enabled(back)
   tab.reload()
@@ -117,45 +114,46 @@ test "a kept layout that's damaged isn't offered, and its best stays to gain ano
   text = each("nonsense", whole.replace("[\{", "[7,\{"), whole.replace("down", "up"))
   tab = win(cheapest)
   tab.click("Clear the floor")
-  tab.store(:unsent, kept_key, text)
+  tab.store(:unsent, first_kept_key, text)
   tab.reload()
   expect tab.is_disabled(back) and tab.is_visible("Your best: $22") and tab.is_visible(layout_lost)
   build(tab, tie)
-  expect run(tab) == "All 3 delivered, for $22."
-  expect tab.stored(:unsent, kept_key) == saved_text(1, tie)
+  expect verdict_of(tab) == "All 3 delivered, for $22."
+  expect tab.stored(:unsent, first_kept_key) == saved_text(1, tie)
 }
 
 test "a win that storage was too full for is saved at the next run, beside another tab's" {
   tab = win(spare_belt)
   build(tab, cheapest)
   tab.set_storage_full(true)
-  expect run(tab) == "All 3 delivered, for $22."
+  expect verdict_of(tab) == "All 3 delivered, for $22."
   expect tab.is_visible("Your changes couldn't be saved on this device.")
   tab.set_storage_full(false)
   tab.store(:unsent, bests_key, `{"by_floor":{"first-border":23,"last-on":46}}`)
   tab.click("Back to the start")
-  expect run(tab) == "All 3 delivered, for $22."
+  expect verdict_of(tab) == "All 3 delivered, for $22."
   expect tab.stored(:unsent, bests_key) == `{"by_floor":{"first-border":22,"last-on":46}}`
-  expect tab.stored(:unsent, kept_key) == saved_text(1, cheapest)
+  expect tab.stored(:unsent, first_kept_key) == saved_text(1, cheapest)
 }
 
 test "a layout that there was no room to keep is kept at the next run" {
   tab = open_built_floor(1, cheapest)
   tab.store(:unsent, bests_key, `{"by_floor":{"first-border":22}}`)
   tab.set_storage_full(true)
-  expect run(tab) == "All 3 delivered, for $22." and tab.stored(:unsent, kept_key) is none
+  expect verdict_of(tab) == "All 3 delivered, for $22."
+    and tab.stored(:unsent, first_kept_key) is none
   tab.set_storage_full(false)
   tab.click("Back to the start")
-  expect run(tab) == "All 3 delivered, for $22."
-  expect tab.stored(:unsent, kept_key) == saved_text(1, cheapest)
+  expect verdict_of(tab) == "All 3 delivered, for $22."
+  expect tab.stored(:unsent, first_kept_key) == saved_text(1, cheapest)
 }
 
 test "a best that storage was too full for is saved with another floor's" {
   tab = open_built_floor(1, cheapest)
   tab.store(:unsent, bests_key, `{"by_floor":{"first-border":23}}`)
-  tab.store(:unsent, "wrapped.floor.last-on", json.encode(SavedLayout.of(levels.all[1].model)))
+  tab.store(:unsent, layout_key(2), hint_text(2))
   tab.set_storage_full(true)
-  expect run(tab) == "All 3 delivered, for $22."
+  expect verdict_of(tab) == "All 3 delivered, for $22."
   tab.set_storage_full(false)
   for button in ["Next floor", "Skip to the end"] { tab.click(button) }
   expect tab.stored(:unsent, bests_key) == `{"by_floor":{"first-border":22,"last-on":39}}`
@@ -165,7 +163,7 @@ test "a win that couldn't be saved is offered until a reload, and then the saved
   tab = win(spare_belt)
   tab.set_storage_full(true)
   place(tab, "Eraser", 1, 0)
-  expect run(tab) == "All 3 delivered, for $22."
+  expect verdict_of(tab) == "All 3 delivered, for $22."
   for button in ["Clear the floor", back] { tab.click(button) }
   expect pieces(tab) == [7, 1, 1, 0]
 

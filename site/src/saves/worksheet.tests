@@ -1,11 +1,10 @@
 import json
 import test_tabs { BrowserTab, css }
-import ../play/player { open_floor, pieces }
 import ../rules/grid { Cell }
+import ../testing/player { open_floor, pieces }
+import ../testing/stored { layout_key, saved_pieces, saved_text }
 
 with test_tabs
-
-const key = "wrapped.floor.first-border"
 
 type Move = lay_belt | undo | redo | clear
 type Step = move(Move, is_storage_full: Bool) | other_tab_saves(is_heard: Bool) | reload
@@ -18,21 +17,21 @@ test "a move is saved, but never over a layout that this tab hasn't shown" (step
   tab = open_floor(1)
   var other_saves = 0, is_behind = false
   for step in steps {
-    (shown, saved) = (pieces(tab), saved_pieces(tab))
+    (shown, saved) = (pieces(tab), saved_pieces(tab, 1))
     match step {
       :move(move, is_storage_full) => {
         tab.set_storage_full(is_storage_full)
-        make(tab, move)
+        change_layout(tab, move)
         tab.set_storage_full(false)
-        if is_behind { expect saved_pieces(tab) == saved }
-        if pieces(tab) != shown and pieces(tab) != saved_pieces(tab) {
+        if is_behind { expect saved_pieces(tab, 1) == saved }
+        if pieces(tab) != shown and pieces(tab) != saved_pieces(tab, 1) {
           expect is_behind or is_storage_full
           expect tab.is_visible("Your changes couldn't be saved on this device.")
         }
       }
       :other_tab_saves(is_heard) => {
         other_saves += 1
-        tab.store(:unsent, key, unwrappers(other_saves), is_heard: is_heard)
+        tab.store(:unsent, layout_key(1), unwrappers(other_saves), is_heard: is_heard)
         is_behind = true
       }
       :reload => {
@@ -41,22 +40,22 @@ test "a move is saved, but never over a layout that this tab hasn't shown" (step
       }
     }
 
-    if pieces(tab) == saved_pieces(tab) { is_behind = false }
+    if pieces(tab) == saved_pieces(tab, 1) { is_behind = false }
   }
 }
 
 test "after any move in a tab that missed a change, the floor shows what's saved" {
   set_time_limit(5m)
   tab = open_floor(1)
-  for move in [Move.lay_belt, Move.lay_belt, Move.lay_belt, Move.undo] { make(tab, move) }
+  for move in [Move.lay_belt, Move.lay_belt, Move.lay_belt, Move.undo] { change_layout(tab, move) }
   missed = each(some(unwrappers(1)), some(unwrappers(0)), none)
-  tab.store(:unsent, key, missed, is_heard: false)
-  make(tab, each(Move.all))
-  expect pieces(tab) == saved_pieces(tab)
-  if missed is not none { expect tab.stored(:unsent, key) == missed }
+  tab.store(:unsent, layout_key(1), missed, is_heard: false)
+  change_layout(tab, each(Move.all))
+  expect pieces(tab) == saved_pieces(tab, 1)
+  if missed is not none { expect tab.stored(:unsent, layout_key(1)) == missed }
 }
 
-fn make(tab: BrowserTab, move: Move) {
+fn change_layout(tab: BrowserTab, move: Move) {
   match move {
     :lay_belt => tab.press_in(css("#board"), "shift+right")
     :undo => tab.press("ctrl+z")
@@ -75,14 +74,6 @@ fn unwrappers(count: Int) -> Text {
   json.encode(SavedLayout { pieces })
 }
 
-// This counts as `pieces` does.
-fn saved_pieces(tab: BrowserTab) -> List<Int> {
-  text = tab.stored(:unsent, key) else ""
-  ["belt", "wrapper", "unwrapper", "switch"].map(
-    kind => text.split_text("\"{kind}\"").list().size - 1
-  )
-}
-
 test "Undo goes back 200 moves, and no further" {
   set_time_limit(5m)
   tab = open_floor(1)
@@ -90,5 +81,5 @@ test "Undo goes back 200 moves, and no further" {
   for _ in 0..201 { tab.press("enter") }
   for _ in 0..200 { tab.click("Undo") }
   expect tab.is_disabled("Undo") and pieces(tab) == [1, 0, 0, 0]
-  expect tab.stored(:unsent, key) == player.saved_text(1, ". / 1 >")
+  expect tab.stored(:unsent, layout_key(1)) == saved_text(1, ". / 1 >")
 }

@@ -1,12 +1,7 @@
 // What a player does with the pointer and the keys, and sees on the floor, for the page tests.
-import json
 import test_tabs { BrowserTab, css, open_tab }
-import ../levels/levels
-import ../rules/samples { layout_on }
-import ../saves/saved_layout { SavedLayout }
-
-pub const bests_key = "wrapped.bests"
-pub const layout_key = "wrapped.floor.first-border"
+import ../rules/design { Design }
+import ./stored { design_key, design_text, layout_key, saved_text }
 
 // The first floor's $22 layout, and the same with a spare belt at 1, 0.
 pub const cheapest = ". . / 1 > +r> v / . . . > = > -> > v / . . . . . . . . >"
@@ -14,16 +9,18 @@ pub const spare_belt = ". > / 1 > +r> v / . . . > = > -> > v / . . . . . . . . >
 
 pub fn open_floor(number: Int) -> BrowserTab { open_tab("/?floor={number}") }
 
-// A layout as it's saved.
-pub fn saved_text(number: Int, rows: Str) -> Text {
-  json.encode(SavedLayout.of(layout_on(levels.all[number - 1].floor(), rows)))
-}
-
 // Opens a floor with a layout that was saved earlier.
 pub fn open_built_floor(number: Int, rows: Str) -> BrowserTab {
   tab = open_floor(number)
-  tab.store(:unsent, "wrapped.floor.{levels.all[number - 1].id}", saved_text(number, rows))
+  tab.store(:unsent, layout_key(number), saved_text(number, rows))
   tab.reload()
+  tab
+}
+
+// Opens a design that was saved earlier, with the id 1.
+pub fn open_design(design: Design, is_playing: Bool = false) -> BrowserTab {
+  tab = open_tab(if is_playing { "/?design=1&play" } else { "/?design=1" })
+  tab.store(:unsent, design_key("1"), design_text(design))
   tab
 }
 
@@ -85,12 +82,6 @@ pub fn open_on_phone(number: Int) -> BrowserTab {
   tab = open_floor(number)
   tab.resize(360, 740)
   tab
-}
-
-// The squares that have a piece in what's saved, by column and then by row.
-pub fn saved_cells(tab: BrowserTab, number: Int) -> List<(Int, Int)> {
-  text = tab.stored(:unsent, "wrapped.floor.{levels.all[number - 1].id}") else return []
-  json.decode<SavedLayout>(text).pieces.map(placed => (placed.cell.x, placed.cell.y)).sorted()
 }
 
 // The left, top, width and height of the part of the drawing that's in the frame.
