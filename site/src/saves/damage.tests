@@ -2,7 +2,7 @@
 import json
 import test_tabs { BrowserTab, TabStorageArea, css, open_blank_tab, open_tab, wait }
 import ../levels/levels
-import ../testing/player { cheapest, pieces }
+import ../testing/player { cheapest, open_floor, pieces, solve_first_floor }
 import ../testing/stored { bests_key, hint_text, layout_key, saved_text }
 
 with test_tabs
@@ -52,6 +52,33 @@ test "a save of which nothing can be read starts empty, and says so until it's r
   tab.press_in(css("#board"), "shift+right")
   wait(1s)
   expect pieces(tab) == [1, 0, 0, 0] and not tab.is_visible(all_pieces_lost)
+}
+
+test "saved pieces that break the rules are left out" {
+  tab = open_floor(1)
+  saved = `
+    {"pieces":[
+    {"cell":{"x":7,"y":2},"piece":{"wrapper":["red","right"]}},
+    {"cell":{"x":999,"y":2},"piece":{"belt":"up"}},
+    {"cell":{"x":2,"y":2},"piece":{"wrapper":["red","right"]}}]}
+    `
+  tab.store(:unsent, layout_key(1), saved)
+  tab.reload()
+  expect pieces(tab) == [0, 1, 0, 0]
+  tab.store(:unsent, layout_key(1), "nonsense")
+  tab.reload()
+  expect pieces(tab) == [0, 0, 0, 0]
+}
+
+test "bests that can't be read count for nothing, and the next is saved" {
+  tab = open_floor(1)
+  tab.store(:unsent, bests_key, "nonsense")
+  tab.reload()
+  expect tab.count(css(".met")) == 0
+  solve_first_floor(tab)
+  tab.click("Skip to the end")
+  tab.reload()
+  expect tab.is_visible("Your best: $22")
 }
 
 test "an earlier version's layout doesn't come back in place of a damaged one" {

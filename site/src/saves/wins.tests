@@ -1,5 +1,10 @@
+// Saving a best and its kept layout: through a reload, between tabs, with storage full, and over an
+// earlier version's.
 import test_tabs { BrowserTab, css, open_blank_tab }
-import ../testing/player { cheapest, drag, open_built_floor, open_floor, pieces, place, spare_belt }
+import ../testing/player {
+  cheapest, drag, nearly_solve_third_floor, open_built_floor, open_floor, pieces, place,
+  solve_first_floor, spare_belt,
+}
 import ../testing/stored { bests_key, hint_text, kept_key, layout_key, saved_text }
 
 with test_tabs
@@ -24,6 +29,68 @@ fn win(rows: Str) -> BrowserTab {
   tab = open_built_floor(1, rows)
   expect verdict_of(tab).starts_with("All 3 delivered")
   tab
+}
+
+test "the best bill is kept, whichever order the runs come in" {
+  tab = open_floor(1)
+  solve_first_floor(tab)
+  drag(tab, [(6, 0), (7, 0)])
+  tab.click("Skip to the end")
+  expect tab.texts(css(".met")) == ["deliver all", "$26", "Your best: $24"]
+  expect tab.count(css(".verdict .earned")) == 2
+  tab.click("Undo")
+  tab.click("Skip to the end")
+  tab.click("Redo")
+  tab.click("Skip to the end")
+  tab.reload()
+  expect tab.is_visible("Your best: $22")
+}
+
+test "a cheaper run with returns leaves the best alone" {
+  tab = open_floor(1)
+  solve_first_floor(tab)
+  tab.click("Skip to the end")
+  tab.click("Clear the floor")
+  tab.click("Skip to the end")
+  tab.reload()
+  expect tab.is_visible("Your best: $22")
+}
+
+test "a best isn't recorded until the run has finished" {
+  tab = open_floor(1)
+  solve_first_floor(tab)
+  tab.type("Time", "16")
+  expect tab.texts(css(".manifest .fate")) == List.filled(3, "Delivered")
+  expect tab.stored(:unsent, bests_key) is none
+  tab.type("Time", "17")
+  expect tab.stored(:unsent, bests_key) == `{"by_floor":{"first-border":22}}`
+}
+
+test "a tab that finishes later keeps the bests that other tabs have saved" {
+  (first, third) = (open_floor(1), open_floor(3))
+  solve_first_floor(first)
+  nearly_solve_third_floor(third)
+  place(third, "Unwrapper", 11, 4)
+  first.store(:unsent, bests_key, `{"by_floor":{"first-border":21,"last-on":46}}`)
+  third.click("Skip to the end")
+  first.click("Skip to the end")
+  expect first.stored(:unsent, bests_key)
+    == `{"by_floor":{"first-border":21,"last-on":46,"two-doors":51}}`
+
+  first.click("Back to the floors")
+  expect first.is_visible("8 of 30 stars")
+  expect first.texts(css(".record"))[..4]
+    == ["Best $21, par $22", "Best $46, par $39", "Best $51, par $51", "Par $78"]
+}
+
+test "an earlier version's tab can lower a best, but can't raise or drop one" {
+  tab = open_built_floor(1, spare_belt)
+  tab.store(:local, bests_key, `{"by_floor":{"last-on":46,"two-doors":60}}`)
+  tab.click("Skip to the end")
+  tab.store(:local, bests_key, `{"by_floor":{"first-border":30,"last-on":40}}`)
+  tab.click("Back to the floors")
+  expect tab.texts(css(".record"))[..3]
+    == ["Best $23, par $22", "Best $40, par $39", "Best $60, par $51"]
 }
 
 test "the layout that won comes back after a clear and a reload, as one move" {
@@ -120,6 +187,14 @@ test "a kept layout that's damaged isn't offered, and its best stays to gain ano
   build(tab, tie)
   expect verdict_of(tab) == "All 3 delivered, for $22."
   expect tab.stored(:unsent, first_kept_key) == saved_text(1, tie)
+}
+
+test "the game can still be played when nothing can be saved" {
+  tab = open_floor(1)
+  tab.set_storage_full(true)
+  solve_first_floor(tab)
+  tab.click("Skip to the end")
+  expect tab.texts(css(".verdict b")) == ["All 3 delivered, for $22."]
 }
 
 test "a win that storage was too full for is saved at the next run, beside another tab's" {

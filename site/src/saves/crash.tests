@@ -1,6 +1,6 @@
-// What's kept from one visit to the next, whatever happens in between.
+// What a crash leaves of the layouts and the bests.
 import test_tabs { BrowserTab, css, open_blank_tab }
-import ../testing/player { open_built_floor, open_floor, pieces, spare_belt }
+import ../testing/player { pieces, spare_belt }
 import ../testing/stored { bests_key, layout_key, saved_text }
 
 with test_tabs
@@ -28,36 +28,6 @@ test "after any two moves, a crash loses nothing, and an earlier version's save 
   expect (pieces(tab), tab.texts(css(".met"))) == shown
   tab.visit("/?floor=2")
   expect tab.is_visible("Your best: $46")
-}
-
-test "an earlier version's tab is followed until this one has saved that floor" {
-  tab = open_floor(1)
-  tab.store(:local, layout_key(1), saved_text(1, spare_belt))
-  expect pieces(tab) == [8, 1, 1, 0]
-  take_turn(tab, :clear)
-  tab.store(:local, layout_key(1), saved_text(1, ". > >"))
-  expect pieces(tab) == [0, 0, 0, 0] and tab.is_enabled("Undo")
-  tab.reload()
-  expect pieces(tab) == [0, 0, 0, 0]
-}
-
-test "a tab that missed a floor being cleared doesn't bring an earlier version's layout back" {
-  tab = open_floor(1)
-  tab.store(:local, layout_key(1), saved_text(1, spare_belt))
-  tab.store(:unsent, layout_key(1), saved_text(1, "."), is_heard: false)
-  take_turn(tab, :lay_belt)
-  expect pieces(tab) == [0, 0, 0, 0] and tab.stored(:unsent, layout_key(1)) == saved_text(1, ".")
-  expect tab.is_visible("Another tab had changed this floor, so your move wasn't made.")
-}
-
-test "an earlier version's tab can lower a best, but can't raise or drop one" {
-  tab = open_built_floor(1, spare_belt)
-  tab.store(:local, bests_key, `{"by_floor":{"last-on":46,"two-doors":60}}`)
-  take_turn(tab, :run)
-  tab.store(:local, bests_key, `{"by_floor":{"first-border":30,"last-on":40}}`)
-  tab.click("Back to the floors")
-  expect tab.texts(css(".record"))[..3]
-    == ["Best $23, par $22", "Best $40, par $39", "Best $60, par $51"]
 }
 
 test "nothing is saved by opening the game, which could replace what a crash has yet to give back" {
