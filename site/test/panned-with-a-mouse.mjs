@@ -2,21 +2,14 @@
 // Zooms and pans the floor in the ways that the page tests can't: with the middle button, and by
 // the wheel while a key is held.
 import assert from "node:assert/strict";
-import { mkdtemp, rm } from "node:fs/promises";
-import { tmpdir } from "node:os";
-import { join } from "node:path";
-import { launchChromium, openTab, serve } from "./support/browser.mjs";
+import { inSession } from "./support/session.mjs";
 
 const [ctrl, shift] = [2, 8];
 const board = `document.querySelector("#board")`;
 const box = `${board}.viewBox.baseVal`;
 
-const problems = [];
-const profile = await mkdtemp(join(tmpdir(), "wrapped-"));
-const server = await serve("/", problems);
-const browser = launchChromium(profile, problems);
-try {
-  const tab = await openTab(browser, `http://127.0.0.1:${server.address().port}/?floor=10`);
+await inSession(async (session) => {
+  const tab = await session.open(`${await session.host()}?floor=10`);
   await tab.shows("h1", "Floor 10 Christmas Eve");
 
   // Where the middle of the square at 7, 4 is in the window.
@@ -42,11 +35,4 @@ try {
   await tab.mouse({ type: "mouseWheel", ...start, deltaX: 0, deltaY: -50, modifiers: shift });
   await tab.until(`${box}.x < ${left} && ${box}.y === ${top}`);
   await tab.has(`[aria-label="Undo"]:disabled`, 1);
-} finally {
-  await browser.close();
-  server.close().closeAllConnections();
-  await rm(profile, { recursive: true, force: true, maxRetries: 10 });
-  for (const problem of problems) console.error(problem);
-}
-
-assert.deepEqual(problems, []);
+});

@@ -1,11 +1,8 @@
 #!/usr/bin/env node
 // Serves the built site as a plain static host would, at its top and in a folder, and plays it in
 // Chromium. The page tests can't see a mistake here, since they always serve it at the top.
-import assert from "node:assert/strict";
-import { mkdtemp, rm } from "node:fs/promises";
-import { tmpdir } from "node:os";
-import { join } from "node:path";
-import { launchChromium, openTab, serve } from "./support/browser.mjs";
+import { firstLayoutKey } from "./support/game.mjs";
+import { inSession } from "./support/session.mjs";
 
 // The first floor's answer, as the page would have saved it.
 const piece = (x, y, piece) => ({ cell: { x, y }, piece });
@@ -19,12 +16,12 @@ const solution = JSON.stringify({
 });
 
 // This follows each kind of link that the page has, and loads a floor by its address.
-async function play(browser, home, entry) {
-  const tab = await openTab(browser, home + entry);
+async function play(session, home, entry) {
+  const tab = await session.open(home + entry);
   await tab.shows("h1", "Wrapped at Every Border");
   await tab.until(`getComputedStyle(document.querySelector(".floors")).display === "grid"`);
   await tab.until(`document.querySelector("link[rel=icon]").href === "${home}icon.svg"`);
-  await tab.until(`(localStorage["wrapped.floor.first-border"] = '${solution}', true)`);
+  await tab.until(`(localStorage["${firstLayoutKey}"] = '${solution}', true)`);
 
   await tab.click("a.start");
   await tab.shows("h1", "Floor 1 The First Border");
@@ -44,22 +41,8 @@ async function play(browser, home, entry) {
   await tab.until(`location.href === "${home}?floor=10"`);
 }
 
-const problems = [];
-const profile = await mkdtemp(join(tmpdir(), "wrapped-"));
-const browser = launchChromium(profile, problems);
-try {
+await inSession(async (session) => {
   for (const [folder, entry] of [["/", ""], ["/games/wrapped/", ""], ["/a%20b/", "index.html"]]) {
-    const server = await serve(folder, problems);
-    try {
-      await play(browser, `http://127.0.0.1:${server.address().port}${folder}`, entry);
-    } finally {
-      server.close().closeAllConnections();
-    }
+    await play(session, await session.host(folder), entry);
   }
-} finally {
-  await browser.close();
-  await rm(profile, { recursive: true, force: true, maxRetries: 10 });
-  for (const problem of problems) console.error(problem);
-}
-
-assert.deepEqual(problems, []);
+});
