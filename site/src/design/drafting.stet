@@ -3,8 +3,8 @@ import icons
 import widgets/shortcuts { Command }
 import ../art/plan { Plan }
 import ../play/commands { next_tool }
-import ../play/fingers
 import ../play/frame { Brief, Frame }
+import ../play/grip { grip }
 import ../play/header { Header }
 import ../play/help { Card, Zooming }
 import ../play/icon_button { IconButton }
@@ -42,7 +42,7 @@ const keys: List<Command<Action>> = [
 
 pub view Drafting(id: Str, puzzle: Puzzle, work: desk) {
   live paints = easel(work.design, on.change: work.apply(value))
-  live hand = fingers.fingers(on.pinch: @paints.call_off())
+  live hand = grip(@paints.is_pressed, on.pinch: @paints.call_off())
   var listener = shortcuts.Listener()
   var shows_help = false
 
@@ -91,7 +91,6 @@ pub view Drafting(id: Str, puzzle: Puzzle, work: desk) {
       layout={work.design.layout}
       start={Cell { x: 0, y: 0 }}
       caption={design_words.brush_help(@paints.brush)}
-      is_pressed={@paints.is_pressed}
       hand={@hand}
       on.gesture={@paints.follow(value)}
     >

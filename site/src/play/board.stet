@@ -10,19 +10,18 @@ import ../rules/level { Level }
 import ../rules/moving
 import ../rules/puzzle { Puzzle }
 import ../rules/trip { travel }
-import ./fingers { fingers }
+import ./grip { grip }
 import ./playback { playback }
 import ./stage { Cursor, Stage }
 import ./words
 import ./workshop { Carry, workshop }
 
 // While the floor is empty, it shows the route through `guide`'s own layout.
-pub view Board(puzzle: Puzzle, shop: workshop, run: playback, hand: fingers, guide: Level?) {
+pub view Board(puzzle: Puzzle, shop: workshop, run: playback, hand: grip, guide: Level?) {
   <Stage
     layout={shop.layout}
     start={puzzle.parcels.first()?.origin else Cell { x: 0, y: 0 }}
     caption={words.tool_help(shop.tool)}
-    is_pressed={shop.is_pressed}
     is_rolling={run.is_playing}
     carried={if shop.carry is some(carry) { shop.layout.pieces.get(carry.from) } else { none }}
     hand={hand}

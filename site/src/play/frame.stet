@@ -1,9 +1,9 @@
 // The parts of a floor's screen, whether it's being played or designed.
-import ./fingers { fingers }
+import ./grip { grip }
 
 pub view Frame(
   floor_title: Str,
-  hand: fingers,
+  hand: grip,
   top: view(),
   notice: view(),
   children: view(),
@@ -12,9 +12,9 @@ pub view Frame(
 ) {
   <div
     class="screen"
-    on.pointerdown={hand.land_anywhere(event)}
-    on.pointerup={hand.lift(event)}
-    on.pointercancel={hand.lift(event)}
+    on.pointerdown={hand.press_anywhere(event)}
+    on.pointerup={hand.lift_anywhere(event)}
+    on.pointercancel={hand.lift_anywhere(event)}
     ...
   >
     <title>"{floor_title} · Wrapped at Every Border"</title>

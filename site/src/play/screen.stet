@@ -9,8 +9,8 @@ import ../saves/wins { best_win }
 import ../saves/worksheet { worksheet }
 import ./board { Board }
 import ./commands { Action }
-import ./fingers
 import ./frame { Brief, Frame }
+import ./grip { grip }
 import ./header { Header, PlayButtons }
 import ./help { Help, Hint }
 import ./inspector { Inspector }
@@ -70,7 +70,7 @@ pub view Screen(
   live batch = dispatch(layout, puzzle.parcels)
   live score = bill.score(layout, @batch)
   live run = playback(@batch, on.finish: if @score is not none { win.record(layout) })
-  live hand = fingers.fingers(on.pinch: @shop.cancel_press())
+  live hand = grip(@shop.is_pressed, on.pinch: @shop.cancel_press())
   var listener = shortcuts.Listener()
   var overlay: Overlay? = none
 

@@ -8,7 +8,7 @@ import ../rules/building { Stroke }
 import ../rules/grid { Cell, Heading }
 import ../rules/layout { Layout }
 import ../rules/piece { Piece }
-import ./fingers { fingers }
+import ./grip { grip, middle_button, right_button }
 import ./viewport { Viewport }
 import ./words
 
@@ -20,17 +20,12 @@ pub type Gesture =
   | click(Cell)  // This and the next are the keys', which have no press to wait out.
   | draw(Stroke)
 
-const main_button = 0
-const middle_button = 1
-const right_button = 2
-
 // `drawing` is given the cursor's square.
 pub view Stage(
   layout: Layout,
   start: Cell,
   caption: Str,
-  is_pressed: Bool,
-  hand: fingers,
+  hand: grip,
   is_rolling: Bool = false,
   carried: Piece? = none,
   drawing: view(Cell),
@@ -39,15 +34,12 @@ pub view Stage(
   var cursor = start
   var viewport = Viewport(layout.floor)
   var is_hovered = false
-  var is_keyed = false                // Whether it was a key that last moved the cursor.
-  var pointer_id = 0                  // Whose press it is.
-  var grab = gestures.Pointers.new()  // The middle button, while it's panning.
+  var is_keyed = false  // Whether it was a key that last moved the cursor.
 
   // This outlasts the focus, so that the zoom's buttons keep the keyboard's cursor in view too.
   var follows_cursor = false
 
   live floor = layout.floor
-  live is_busy = is_pressed or hand.is_pinching
 
   // A floor that's been resized shows whole, with the cursor still on it.
   task fit_floor {
@@ -58,22 +50,14 @@ pub view Stage(
   }
 
   fn press(event: PointerEvent) {
-    // A hand that rests on the screen doesn't interrupt a pen or a mouse.
-    if event.touch and (hand.is_touching or not is_pressed) { hand.land_on_floor(event) }
-    if not event.touch { hand.press_mouse(event) }
-    if event.button == middle_button and not @is_busy { @grab.press(event) }
-    if @is_busy or not [main_button, right_button].has(event.button) { return }
-    @pointer_id = event.id
-    on.gesture(:press(@viewport.cell_under(event), event.button == right_button))
+    if hand.press_floor(event) {
+      on.gesture(:press(@viewport.cell_under(event), event.button == right_button))
+    }
   }
 
   fn move(event: PointerEvent) {
-    if (hand.move(event) else @grab.move(event)) is some(motion) {
-      @viewport.follow(motion, event.width, event.height)
-    }
-
-    if is_pressed and event.id != @pointer_id { return }
-    point(event)
+    if hand.move(event) is some(motion) { @viewport.follow(motion, event.width, event.height) }
+    if hand.may_point(event) { point(event) }
   }
 
   fn point(event: PointerEvent) {
@@ -86,17 +70,12 @@ pub view Stage(
     on.gesture(:drag(cell))
   }
 
-  fn lift(event: PointerEvent) {
-    @grab.cancel(event)
-    if event.id == @pointer_id { on.gesture(:let_go) }
-  }
-
   // While the whole floor shows there's nothing to pan, so the wheel scrolls the page. The floor
   // stays still under a press, which would otherwise build where the pointer no longer is.
   fn turn_wheel(event: PointerEvent) {
     if not (event.ctrl or event.meta or @viewport.is_zoomed()) { return }
     event.prevent_default()
-    if is_pressed { return }
+    if hand.is_building { return }
     var motion = gestures.wheel(event)
     if event.shift and motion.dx == 0.0 { (motion.dx, motion.dy) = (motion.dy, 0.0) }
     @viewport.follow(motion, event.width, event.height)
@@ -104,7 +83,7 @@ pub view Stage(
   }
 
   fn zoom(asked: F64) {
-    if is_pressed { return }
+    if hand.is_building { return }
     @viewport.zoom_step(asked)
     if @follows_cursor { follow_cursor() }
   }
@@ -127,7 +106,7 @@ pub view Stage(
   }
 
   fn call_off() {
-    @grab = gestures.Pointers.new()
+    hand.stop_panning()
     on.gesture(:call_off)
   }
 
@@ -144,7 +123,7 @@ pub view Stage(
   }
 
   fn press_key(event: KeyEvent) {
-    if @is_busy or event.ctrl or event.alt or event.meta { return }
+    if hand.is_busy or event.ctrl or event.alt or event.meta { return }
     match event.key {
       "ArrowUp" => step(:up, event.shift)
       "ArrowRight" => step(:right, event.shift)
@@ -176,7 +155,7 @@ pub view Stage(
       style.--height={geometry.height(@floor)}
       on.pointerdown={press(event)}
       on.pointermove={move(event)}
-      on.pointerup={lift(event)}
+      on.pointerup={if hand.lift_from_floor(event) { on.gesture(:let_go) }}
       on.pointercancel={call_off()}
       on.pointerleave={@is_hovered = false}
       on.mousedown={if event.button == middle_button { event.prevent_default() }}
