@@ -4,7 +4,7 @@ import widgets/shortcuts { Command }
 import ../art/plan { Plan }
 import ../play/commands { next_tool }
 import ../play/frame { Brief, Frame }
-import ../play/grip { grip }
+import ../play/grip
 import ../play/header { Header }
 import ../play/help { Card, Zooming }
 import ../play/icon_button { IconButton }
@@ -42,7 +42,7 @@ const keys: List<Command<Action>> = [
 
 pub view Drafting(id: Str, puzzle: Puzzle, work: desk) {
   live paints = easel(work.design, on.change: work.apply(value))
-  live hand = grip(@paints.is_pressed, on.pinch: @paints.call_off())
+  live hand = grip.grip(@paints.is_pressed, on.pinch: @paints.call_off())
   var listener = shortcuts.Listener()
   var shows_help = false
 

@@ -2,11 +2,9 @@
 import icons { Icon }
 import ../art/stars { Stars }
 import ../rules/bill
-import ../rules/layout { Layout }
 import ./icon_button { IconButton }
 import ./placard { Origin }
 import ./words { money }
-import ./workshop { workshop }
 
 // The children are the buttons that come after Undo and Redo.
 pub view Header(
@@ -37,25 +35,6 @@ pub view Header(
       children()
     </div>
   </header>
-}
-
-pub view PlayButtons(shop: workshop, best_layout: Layout?, has_hint: Bool, on.hint, on.help) {
-  <IconButton
-    label="Clear the floor"
-    icon={icons.trash_2}
-    disabled={shop.layout.pieces.is_empty()}
-    on.click={shop.clear()}
-  />
-  <IconButton
-    label="Back to my best"
-    icon={icons.trophy}
-    disabled={best_layout is none or best_layout == shop.layout}
-    on.click={shop.replace_layout(best_layout else return)}
-  />
-  if has_hint {
-    <button class="ghost" on.click={on.hint()}><Icon name={icons.lightbulb}/>"Hint"</button>
-  }
-  <IconButton label="How to play" icon={icons.circle_question_mark} on.click={on.help()}/>
 }
 
 // What each star takes. Those that the player has earned are lit.

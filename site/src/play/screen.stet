@@ -1,6 +1,6 @@
 // The screen on which one floor is played.
 import widgets/shortcuts
-import ../rules/batch { Batch, dispatch }
+import ../rules/batch { dispatch }
 import ../rules/bill { Bill }
 import ../rules/layout { Layout }
 import ../rules/level { Level }
@@ -9,24 +9,20 @@ import ../saves/wins { best_win }
 import ../saves/worksheet { worksheet }
 import ./board { Board }
 import ./commands { Action }
-import ./frame { Brief, Frame }
-import ./grip { grip }
-import ./header { Header, PlayButtons }
+import ./frame { Frame }
+import ./grip
 import ./help { Help, Hint }
 import ./inspector { Inspector }
 import ./manifest { Manifest }
 import ./placard { Origin, Placard }
 import ./playback { playback }
 import ./receipt { Receipt }
+import ./tidings { Notice, PlayHeader, Tidings, steady }
 import ./toolbox { Toolbox }
 import ./transport { Transport }
-import ./verdict { Verdict }
 import ./workshop { workshop }
 
 type Overlay = hint | help
-
-// What's said above the floor. The end of a run changes it, and so the room that it takes.
-data Tidings { placard: Placard, best: Int?, finished: Batch?, score: Int? }
 
 // One of the ten floors, or a friend's.
 pub view LevelScreen(level: Level, origin: Origin) {
@@ -70,26 +66,19 @@ pub view Screen(
   live batch = dispatch(layout, puzzle.parcels)
   live score = bill.score(layout, @batch)
   live run = playback(@batch, on.finish: if @score is not none { win.record(layout) })
-  live hand = grip(@shop.is_pressed, on.pinch: @shop.cancel_press())
+  live hand = grip.grip(@shop.is_pressed, on.pinch: @shop.cancel_press())
   var listener = shortcuts.Listener()
   var overlay: Overlay? = none
 
-  live latest = Tidings {
-    placard,
-    best: wins.best(puzzle),
-    finished: if @run.is_finished { @batch } else { none },
-    score: @score,
-  }
-
-  var when_pressed: Tidings? = none
-  live said = @when_pressed else @latest
-
-  // Nothing above the floor changes while it's held, or it would move from under the pointer.
-  task hold_tidings {
-    restart on @hand.is_holding
-
-    @when_pressed = if @hand.is_holding { @latest } else { none }
-  }
+  live above = steady(
+    Tidings {
+      placard,
+      best: wins.best(puzzle),
+      finished: if @run.is_finished { @batch } else { none },
+      score: @score,
+    },
+    is_held: @hand.is_holding,
+  )
 
   fn perform(chosen: Action) {
     match chosen {
@@ -114,24 +103,14 @@ pub view Screen(
     on.keydown={if @listener.press(event, commands.all) is some(id) { perform(id) }}
   >
     view top() {
-      <Header
-        origin={placard.origin}
-        title={@said.placard.title}
-        par={@said.placard.par}
-        best={@said.best}
+      <PlayHeader
+        tidings={@above.tidings}
+        shop={@shop}
+        best_layout={win.layout}
         can_undo={can_undo}
         can_redo={can_redo}
-        on.undo={perform(:undo)}
-        on.redo={perform(:redo)}
-      >
-        <PlayButtons
-          shop={@shop}
-          best_layout={win.layout}
-          has_hint={placard.hint is not none}
-          on.hint={perform(:hint)}
-          on.help={perform(:help)}
-        />
-      </Header>
+        on.choose={perform(value)}
+      />
       children()
       match @overlay {
         some(:hint) => if placard.hint is some(level) {
@@ -141,14 +120,7 @@ pub view Screen(
         none => {}
       }
     }
-    view notice() {
-      <Brief text={@said.placard.brief} is_covered={@said.finished is not none}/>
-      <div role="status">
-        if @said.finished is some(sent) {
-          <Verdict placard={@said.placard} batch={sent} score={@said.score}/>
-        }
-      </div>
-    }
+    view notice() { <Notice tidings={@above.tidings}/> }
     view side() {
       if @run.can_run {
         <Inspector layout={layout} run={@run}/>
