@@ -9,7 +9,7 @@ import ../rules/grid { Cell, Heading }
 import ../rules/layout { Layout }
 import ../rules/piece { Piece }
 import ./grip { grip, middle_button, right_button }
-import ./viewport { Viewport }
+import ./viewport { Viewport, ZoomStep }
 import ./words
 
 pub type Gesture =
@@ -82,7 +82,7 @@ pub view Stage(
     point(event)
   }
 
-  fn zoom(asked: F64) {
+  fn zoom(asked: ZoomStep) {
     if hand.is_building { return }
     @viewport.zoom_step(asked)
     if @follows_cursor { follow_cursor() }
@@ -131,9 +131,9 @@ pub view Stage(
       "ArrowLeft" => step(:left, event.shift)
       "Enter" | " " => on.gesture(:click(@cursor))
       "Delete" | "Backspace" => on.gesture(:draw(Stroke(@cursor, is_erasing: true)))
-      "+" | "=" => zoom(2.0)
-      "-" => zoom(0.5)
-      "0" => zoom(0.0)
+      "+" | "=" => zoom(:zoom_in)
+      "-" => zoom(:zoom_out)
+      "0" => zoom(:show_all)
       else => return
     }
 
@@ -173,7 +173,7 @@ pub view Stage(
     <buttons.Buttons
       can_zoom_in={@viewport.can_zoom_in()}
       can_zoom_out={@viewport.is_zoomed()}
-      on.zoom={zoom(value)}
+      on.zoom={zoom(step_for(value))}
     />
   </div>
   <p class="sr-only" aria-live="polite">
@@ -182,6 +182,11 @@ pub view Stage(
       {words.square(layout, @cursor)}
     }
   </p>
+}
+
+// Stet's buttons ask for 2, a half or 0 times the scale, but a viewport has its own step.
+fn step_for(factor: F64) -> ZoomStep {
+  if factor > 1.0 { :zoom_in } else if factor > 0.0 { :zoom_out } else { :show_all }
 }
 
 // Outlines a square. The children are drawn faintly on it.

@@ -11,6 +11,8 @@ import ../rules/grid { Cell }
 const step = 1.5
 const most_scale = step * step * step
 
+pub type ZoomStep = zoom_in | zoom_out | show_all
+
 // `whole` and `shown` are in the drawing's units.
 pub type Viewport { floor: Floor, whole: Rect, zoom: Zoom }
 
@@ -53,10 +55,14 @@ pub fn Viewport.follow(edit self, motion: Motion, width: F64, height: F64) {
   @zoom.follow(motion, Extent(width, width), Extent(height, height), most_scale)
 }
 
-// Zooms by one step about the middle of the frame: in if `asked` is over 1, and otherwise out. If
-// it's 0, the whole floor shows.
-pub fn Viewport.zoom_step(edit self, asked: F64) {
-  scale = if asked > 1.0 { step } else if asked > 0.0 { 1.0 / step } else { 0.0 }
+// Zooms about the middle of the frame.
+pub fn Viewport.zoom_step(edit self, asked: ZoomStep) {
+  scale = match asked {
+    :zoom_in => step
+    :zoom_out => 1.0 / step
+    :show_all => 0.0
+  }
+
   (width, height) = (@whole.width, @whole.height)
   @follow(Motion { x: width / 2.0, y: height / 2.0, scale }, width, height)
 }

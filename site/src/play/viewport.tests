@@ -18,7 +18,7 @@ fn after(floor: Floor, changes: [Change]) -> Viewport {
         viewport.follow(Motion { x: F64(x), y: F64(y), scale: F64(tenths) / 10.0 }, 255.0, 255.0)
       :pan(dx, dy) =>
         viewport.follow(Motion { x: 0.0, y: 0.0, dx: F64(dx), dy: F64(dy) }, 255.0, 255.0)
-      :step(is_in) => viewport.zoom_step(if is_in { 2.0 } else { 0.5 })
+      :step(is_in) => viewport.zoom_step(if is_in { :zoom_in } else { :zoom_out })
     }
   }
 
@@ -33,7 +33,7 @@ test "the frame never leaves the floor, and one step shows all of it again" (
   (box, whole) = (viewport.shown(), geometry.bounds(floor))
   expect whole.x - 0.001 <= box.x and box.x + box.width <= whole.x + whole.width + 0.001
   expect whole.y - 0.001 <= box.y and box.y + box.height <= whole.y + whole.height + 0.001
-  viewport.zoom_step(0.0)
+  viewport.zoom_step(:show_all)
   expect viewport.shown() == whole and not viewport.is_zoomed()
 }
 
