@@ -351,6 +351,7 @@ Links:
 | levels/ | The floors, drawn as text, each with the layout that sets its par |
 | art/ | The SVG drawings, and the motion of parcels |
 | saves/ | What's kept in the browser: layouts, wins and designs |
+| parts/ | What any screen may use, such as the dialog |
 | play/ | The screen for one floor, and its state |
 | design/ | The designer, a design's save and history, and sharing |
 | friends/ | Opening a link, and keeping its floor |

@@ -1,5 +1,5 @@
 // What the page says about a design.
-import ../play/words { money }
+import ../parts/words { money }
 import ../rules/brush { Brush }
 import ../rules/editing { Loss, Refusal }
 import ../rules/puzzle { Puzzle }

@@ -2,12 +2,13 @@
 import icons
 import widgets/shortcuts { Command }
 import ../art/plan { Plan }
+import ../parts/icon_button { IconButton }
+import ../parts/modal { Modal }
 import ../play/commands { next_tool }
 import ../play/frame { Brief, Frame }
 import ../play/grip
 import ../play/header { Header }
-import ../play/help { Card, Zooming }
-import ../play/icon_button { IconButton }
+import ../play/help { Zooming }
 import ../play/stage { Cursor, Stage }
 import ../rules/brush { Brush }
 import ../rules/editing
@@ -119,7 +120,7 @@ view Standing(puzzle: Puzzle) {
 }
 
 view Help(on.close) {
-  <Card title="How to design" on.close={on.close()}>
+  <Modal title="How to design" on.close={on.close()}>
     <div class="columns">
       <div>
         <p>
@@ -134,5 +135,5 @@ view Help(on.close) {
       </div>
       <shortcuts.Sheet commands={keys}/>
     </div>
-  </Card>
+  </Modal>
 }

@@ -2,8 +2,8 @@
 import icons { Icon }
 import extra/sortable { Sortable }
 import ../art/cutaway { CutawayPicture }
-import ../play/icon_button { IconButton }
-import ../play/words
+import ../parts/icon_button { IconButton }
+import ../parts/words
 import ../rules/design { Parcels, most_chutes, most_parcels }
 import ../rules/floor { Address, Floor }
 import ../rules/paper { Paper }

@@ -2,8 +2,8 @@
 import browser
 import icons { Icon }
 import router
-import ../play/help { Card }
-import ../play/words { money }
+import ../parts/modal { Modal }
+import ../parts/words { money }
 import ../rules/design { Design }
 import ../rules/editing { edited }
 import ../rules/link
@@ -22,7 +22,7 @@ pub view ShareButton(design: Design, win: best_win) {
     "Share"
   </button>
   if @site is some(site) and win.layout is some(layout) and win.total is some(par) {
-    <LinkCard
+    <LinkModal
       address="{site}?shared#{link.write(edited(design, :build(layout.pieces)))}"
       par={par}
       on.close={@site = none}
@@ -30,7 +30,7 @@ pub view ShareButton(design: Design, win: best_win) {
   }
 }
 
-view LinkCard(address: Str, par: Int, on.close) {
+view LinkModal(address: Str, par: Int, on.close) {
   var outcome = ""
 
   action copy_link() {
@@ -43,7 +43,7 @@ view LinkCard(address: Str, par: Int, on.close) {
     }
   }
 
-  <Card title="Send it to a friend" on.close={on.close()}>
+  <Modal title="Send it to a friend" on.close={on.close()}>
     <p class="share">
       "This link holds the whole floor as it is now, with a par of {money(par)} and your best layout as "
       "its hint. Nothing that you edit or delete later will change it."
@@ -55,5 +55,5 @@ view LinkCard(address: Str, par: Int, on.close) {
       </button>
       <span role="status">{@outcome}</span>
     </div>
-  </Card>
+  </Modal>
 }

@@ -1,6 +1,6 @@
 // The screen for one of the player's own floors.
 import router
-import ../home/dead_end { Gone }
+import ../parts/dead_end { Gone }
 import ../play/placard { Placard }
 import ../play/screen { Screen }
 import ../rules/link

@@ -1,6 +1,6 @@
 // A floor from a friend, opened by its link or from the front page.
 import storage
-import ../home/dead_end { DeadEnd, Gone }
+import ../parts/dead_end { DeadEnd, Gone }
 import ../play/screen { LevelScreen }
 import ../rules/level { Level }
 import ../rules/link { Refusal }

@@ -3,8 +3,8 @@ import icons
 import ../art/geometry
 import ../art/plan { Plan }
 import ../art/stars { Stars }
-import ../play/icon_button { IconButton }
-import ../play/words { money }
+import ../parts/icon_button { IconButton }
+import ../parts/words { money }
 import ../rules/bill
 import ../rules/layout { Layout }
 import ../rules/puzzle { Puzzle }

@@ -1,10 +1,10 @@
 // The front page: what the game is, and the floors to choose from.
 import icons { Icon }
 import ../levels/levels
+import ../parts/primer { Primer }
 import ../saves/wins
 import ./cards { FloorCard, Gallery, Record }
 import ./from_friends { FromFriends }
-import ./primer { Primer }
 import ./shelf
 import ./showcase { Showcase }
 import ./yours { YourFloors }

@@ -4,8 +4,8 @@ import ../art/geometry
 import ../art/plan { Activity, Plan }
 import ../art/traffic { Traffic }
 import ../levels/front_page { demo }
-import ../play/icon_button { IconButton }
-import ../play/playback { playback }
+import ../parts/icon_button { IconButton }
+import ../parts/playback { playback }
 import ../rules/batch { dispatch }
 
 // It opens at a moment when there are parcels all along the belts.

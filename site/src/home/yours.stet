@@ -4,7 +4,7 @@ import ../art/geometry
 import ../art/plan { Plan }
 import ../design/desk
 import ../levels/levels
-import ../play/help { Card }
+import ../parts/modal { Modal }
 import ../rules/design { Design }
 import ../rules/layout { Layout }
 import ../rules/link
@@ -38,7 +38,7 @@ pub view YourFloors(friends: shelf) {
     }
   </Gallery>
   if @is_copying {
-    <Card title="Copy a floor" on.close={@is_copying = false}>
+    <Modal title="Copy a floor" on.close={@is_copying = false}>
       <div class="originals">
         for i, level in levels.all {
           <Original source="Floor {i + 1}" title={level.title} puzzle={level.puzzle()}/>
@@ -52,7 +52,7 @@ pub view YourFloors(friends: shelf) {
           <Original source="From a friend" title={level.title} puzzle={level.puzzle()}/>
         }
       </div>
-    </Card>
+    </Modal>
   }
 }
 

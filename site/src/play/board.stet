@@ -4,6 +4,8 @@ import ../art/geometry
 import ../art/machines { Machine }
 import ../art/plan { Activity, Plan }
 import ../art/traffic { Traffic, Trail }
+import ../parts/playback { playback }
+import ../parts/words
 import ../rules/building
 import ../rules/grid { Cell }
 import ../rules/level { Level }
@@ -11,9 +13,7 @@ import ../rules/moving
 import ../rules/puzzle { Puzzle }
 import ../rules/trip { travel }
 import ./grip { grip }
-import ./playback { playback }
 import ./stage { Cursor, Stage }
-import ./words
 import ./workshop { Carry, workshop }
 
 // While the floor is empty, it shows the route through `guide`'s own layout.

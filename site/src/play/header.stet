@@ -1,10 +1,10 @@
 // The bar along the top of a floor.
 import icons { Icon }
 import ../art/stars { Stars }
+import ../parts/icon_button { IconButton }
+import ../parts/words { money }
 import ../rules/bill
-import ./icon_button { IconButton }
 import ./placard { Origin }
-import ./words { money }
 
 // The children are the buttons that come after Undo and Redo.
 pub view Header(

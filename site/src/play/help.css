@@ -1,9 +1,5 @@
-:global(dialog):has(.contents) { width: 58rem; max-width: calc(100vw - 20px); }
-:global(dialog):has(.hint) { width: 44rem; }
+:global(dialog[open]):has(.hint) { width: 44rem; }
 
-.contents { display: grid; gap: 16px; }
-header { display: flex; align-items: center; justify-content: space-between; }
-h2 { margin: 0; font-size: 1.35rem; }
 h3 { margin: 0 0 6px; font-size: 1.1rem; }
 p { margin: 0; }
 ul { margin: 0 0 14px; padding-left: 1.2em; }

@@ -1,18 +1,16 @@
 // The two dialogs: how to play, and a hint for this floor.
-import icons
-import widgets/dialog
 import widgets/shortcuts
 import ../art/geometry
 import ../art/plan { Plan }
-import ../home/primer { Primer }
+import ../parts/modal { Modal }
+import ../parts/primer { Primer }
+import ../parts/words { money }
 import ../rules/level { Level }
 import ../rules/wrapping { max_layers }
 import ./commands
-import ./icon_button { IconButton }
-import ./words { money }
 
 pub view Help(on.close) {
-  <Card title="How to play" on.close={on.close()}>
+  <Modal title="How to play" on.close={on.close()}>
     <Primer/>
     <div class="halves">
       <div>
@@ -47,7 +45,7 @@ pub view Help(on.close) {
       </div>
       <div><h3>"Shortcuts"</h3><shortcuts.Sheet commands={commands.all}/></div>
     </div>
-  </Card>
+  </Modal>
 }
 
 pub view Zooming() {
@@ -65,7 +63,7 @@ pub view Zooming() {
 pub view Hint(level: Level, setter: Str, on.close) {
   var shows_model = false
 
-  <Card title="A word from the {setter}" on.close={on.close()}>
+  <Modal title="A word from the {setter}" on.close={on.close()}>
     <p class="hint">{level.hint}</p>
     <button aria-expanded={@shows_model} on.click={@shows_model = not @shows_model}>
       "{if @shows_model { "Hide" } else { "Show" }} the {setter}'s {money(level.par)} layout"
@@ -75,16 +73,5 @@ pub view Hint(level: Level, setter: Str, on.close) {
         <Plan puzzle={level.puzzle()} layout={level.model}/>
       </svg>
     }
-  </Card>
-}
-
-pub view Card(title: Str, children: view(), on.close) {
-  <dialog.Dialog aria-label={title} on.close={on.close()}>
-    <div class="contents">
-      <header>
-        <h2>{title}</h2><IconButton label="Close" icon={icons.x} on.click={on.close()}/>
-      </header>
-      children()
-    </div>
-  </dialog.Dialog>
+  </Modal>
 }

@@ -1,9 +1,9 @@
 // A large cutaway of the parcel that's being followed, and each change of paper that led to it.
 import ../art/cutaway { CutawayPicture }
+import ../parts/playback { playback }
+import ../parts/words
 import ../rules/layout { Layout }
-import ./playback { playback }
 import ./story
-import ./words
 
 // A parcel in a loop can change its paper a great many times.
 const max_frames = 11

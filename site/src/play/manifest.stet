@@ -3,10 +3,10 @@ import fields
 import icons { Icon }
 import extra/data_table
 import ../art/cutaway { CutawayPicture }
+import ../parts/playback { playback }
+import ../parts/words
 import ../rules/batch { Shipment }
 import ../rules/floor { Floor }
-import ./playback { playback }
-import ./words
 
 data Line { number: Int, route: Text, status: Text }
 Line is fields.Fields

@@ -1,6 +1,6 @@
 // The bill, which grows as the batch runs.
+import ../parts/words
 import ../rules/bill { Bill }
-import ./words
 
 pub view Receipt(charges: Bill) {
   <section class="receipt light" aria-label="Bill">

@@ -1,5 +1,6 @@
 // The screen on which one floor is played.
 import widgets/shortcuts
+import ../parts/playback { playback }
 import ../rules/batch { dispatch }
 import ../rules/bill { Bill }
 import ../rules/layout { Layout }
@@ -15,7 +16,6 @@ import ./help { Help, Hint }
 import ./inspector { Inspector }
 import ./manifest { Manifest }
 import ./placard { Origin, Placard }
-import ./playback { playback }
 import ./receipt { Receipt }
 import ./tidings { Notice, PlayHeader, Tidings, steady }
 import ./toolbox { Toolbox }

@@ -4,13 +4,13 @@ import page
 import extra/gestures
 import extra/zoomable/buttons
 import ../art/geometry
+import ../parts/words
 import ../rules/building { Stroke }
 import ../rules/grid { Cell, Heading }
 import ../rules/layout { Layout }
 import ../rules/piece { Piece }
 import ./grip { grip, middle_button, right_button }
 import ./viewport { Viewport, ZoomStep }
-import ./words
 
 pub type Gesture =
   | press(Cell, is_erasing: Bool)

@@ -1,10 +1,10 @@
 // One parcel's trip, told as the things that happened to it.
+import ../parts/words
 import ../rules/batch { Shipment }
 import ../rules/layout { Layout }
 import ../rules/piece { Piece }
 import ../rules/trip { Stop, Trip }
 import ../rules/wrapping { Wrapping, max_layers }
-import ./words
 
 pub data Event { tick: Int, text: Text, wrapping: Wrapping, is_change_of_paper: Bool = false }
 

@@ -1,11 +1,11 @@
 // What's said above the floor in play. The end of a run changes it, and so the room that it takes.
 import icons { Icon }
+import ../parts/icon_button { IconButton }
 import ../rules/batch { Batch }
 import ../rules/layout { Layout }
 import ./commands { Action }
 import ./frame { Brief }
 import ./header { Header }
-import ./icon_button { IconButton }
 import ./placard { Placard }
 import ./verdict { Verdict }
 import ./workshop { workshop }

@@ -1,13 +1,13 @@
 // The row of tools under the floor.
 import icons { Icon }
 import ../art/machines { Machine }
+import ../parts/words
 import ../rules/bill
 import ../rules/building { Tool }
 import ../rules/level { Level }
 import ../rules/paper { Paper }
 import ../rules/piece { Switch }
 import ../rules/puzzle { Puzzle }
-import ./words
 import ./workshop { workshop }
 
 pub fn wrappers(puzzle: Puzzle) -> List<Tool> {

@@ -1,7 +1,7 @@
 // The controls that run a batch, and move back and forth through it.
 import icons { Icon }
-import ./icon_button { IconButton }
-import ./playback { playback }
+import ../parts/icon_button { IconButton }
+import ../parts/playback { playback }
 
 pub view Transport(run: playback) {
   <div class="transport">

@@ -2,10 +2,10 @@
 import icons { Icon }
 import ../art/stars { Stars }
 import ../levels/levels
+import ../parts/words { money }
 import ../rules/batch { Batch }
 import ../rules/bill
 import ./placard { Origin, Placard }
-import ./words { money }
 
 pub view Verdict(placard: Placard, batch: Batch, score: Int?) {
   live count = batch.shipments.size

@@ -1,11 +1,11 @@
 // The tool in hand, and the gesture that's under way. Whoever owns the layout saves what's built.
 import widgets/toasts
+import ../parts/words
 import ../rules/building { LastDrags, Stroke, Tool }
 import ../rules/grid { Cell }
 import ../rules/layout { Layout }
 import ../rules/moving
 import ./stage { Gesture }
-import ./words
 
 // A press that never leaves its square is a click.
 type Press { stroke: Stroke, has_moved: Bool = false }
