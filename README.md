@@ -352,7 +352,8 @@ Links:
 | art/ | The SVG drawings, and the motion of parcels |
 | saves/ | What's kept in the browser: layouts, wins and designs |
 | parts/ | What any screen may use, such as the dialog |
-| play/ | The screen for one floor, and its state |
+| workbench/ | What playing and designing share, such as the zoom and the pointer |
+| play/ | The screen for playing one floor |
 | design/ | The designer, a design's save and history, and sharing |
 | friends/ | Opening a link, and keeping its floor |
 | home/ | The front page |

@@ -4,18 +4,18 @@ import widgets/shortcuts { Command }
 import ../art/plan { Plan }
 import ../parts/icon_button { IconButton }
 import ../parts/modal { Modal }
-import ../play/commands { next_tool }
-import ../play/frame { Brief, Frame }
-import ../play/grip
-import ../play/header { Header }
-import ../play/help { Zooming }
-import ../play/stage { Cursor, Stage }
 import ../rules/brush { Brush }
 import ../rules/editing
 import ../rules/grid { Cell }
 import ../rules/link
 import ../rules/puzzle { Puzzle }
 import ../saves/wins { best_win }
+import ../workbench/frame { Brief, Frame }
+import ../workbench/grip
+import ../workbench/header { Header }
+import ../workbench/rack { next_tool }
+import ../workbench/stage { Cursor, Stage }
+import ../workbench/zooming { Zooming }
 import ./bar { Bar }
 import ./design_words
 import ./desk { desk }

@@ -1,11 +1,11 @@
 // The brush in hand, and the drag that's under way.
 import widgets/toasts
-import ../play/stage { Gesture }
 import ../rules/brush { Brush }
 import ../rules/building { Stroke }
 import ../rules/design { Design }
 import ../rules/editing { Edit, edited }
 import ../rules/grid { Cell }
+import ../workbench/stage { Gesture }
 import ./design_words
 
 type Drag { brush: Brush, cells: List<Cell> }

@@ -2,11 +2,11 @@
 import icons { Icon }
 import ../art/fixtures { Bridge, Door }
 import ../art/ground { Swatch }
-import ../play/toolbox { Rack, Tray, ToolButton }
 import ../rules/brush { Brush }
 import ../rules/design { most_chutes }
 import ../rules/floor { Address }
 import ../rules/paper { Paper }
+import ../workbench/rack { Rack, ToolButton, Tray }
 import ./design_words
 import ./easel { easel }
 

@@ -12,8 +12,8 @@ import ../rules/level { Level }
 import ../rules/moving
 import ../rules/puzzle { Puzzle }
 import ../rules/trip { travel }
-import ./grip { grip }
-import ./stage { Cursor, Stage }
+import ../workbench/grip { grip }
+import ../workbench/stage { Cursor, Stage }
 import ./workshop { Carry, workshop }
 
 // While the floor is empty, it shows the route through `guide`'s own layout.

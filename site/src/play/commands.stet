@@ -1,4 +1,4 @@
-// The keyboard's shortcuts. The keys that move about the floor are in stage.stet.
+// The keyboard's shortcuts. The keys that move about the floor are in workbench/stage.stet.
 import widgets/shortcuts { Command }
 
 pub type Action =
@@ -29,10 +29,3 @@ pub const all: List<Command<Action>> = [
   Command { id: Action.hint, label: "Hint", keys: "h" },
   Command { id: Action.help, label: "How to play", keys: "?" },
 ]
-
-// The tool after the one in hand, or the first if that isn't among them. A floor with no stock has
-// no wrappers to pick.
-pub fn next_tool<T: Equal + Copy>(tools: [T], in_hand: T) -> T {
-  index = tools.find(in_hand) else return (tools.first() else in_hand)
-  tools[(index + 1) % tools.size]
-}

@@ -7,6 +7,7 @@ import ../parts/primer { Primer }
 import ../parts/words { money }
 import ../rules/level { Level }
 import ../rules/wrapping { max_layers }
+import ../workbench/zooming { Zooming }
 import ./commands
 
 pub view Help(on.close) {
@@ -46,18 +47,6 @@ pub view Help(on.close) {
       <div><h3>"Shortcuts"</h3><shortcuts.Sheet commands={commands.all}/></div>
     </div>
   </Modal>
-}
-
-pub view Zooming() {
-  <h3>"Zooming and panning"</h3>
-  <ul>
-    <li>"The buttons under the floor zoom in, zoom out and show all of it."</li>
-    <li>"Two fingers pinch and pan. One finger builds, and a second calls off its drag."</li>
-    <li>
-      "To pan with a mouse, drag with the middle button, or turn the wheel, with Shift to go "
-      "sideways. With Ctrl, the wheel zooms."
-    </li>
-  </ul>
 }
 
 pub view Hint(level: Level, setter: Str, on.close) {

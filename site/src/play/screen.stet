@@ -8,14 +8,16 @@ import ../rules/level { Level }
 import ../rules/puzzle { Puzzle }
 import ../saves/wins { best_win }
 import ../saves/worksheet { worksheet }
+import ../workbench/frame { Frame }
+import ../workbench/grip
+import ../workbench/origin { Origin }
+import ../workbench/rack { next_tool }
 import ./board { Board }
 import ./commands { Action }
-import ./frame { Frame }
-import ./grip
 import ./help { Help, Hint }
 import ./inspector { Inspector }
 import ./manifest { Manifest }
-import ./placard { Origin, Placard }
+import ./placard { Placard }
 import ./receipt { Receipt }
 import ./tidings { Notice, PlayHeader, Tidings, steady }
 import ./toolbox { Toolbox }
@@ -83,9 +85,9 @@ pub view Screen(
   fn perform(chosen: Action) {
     match chosen {
       :belt => @shop.pick(:belt)
-      :wrapper => @shop.pick(commands.next_tool(toolbox.wrappers(puzzle), @shop.tool))
+      :wrapper => @shop.pick(next_tool(toolbox.wrappers(puzzle), @shop.tool))
       :unwrapper => @shop.pick(:unwrapper)
-      :switch => @shop.pick(commands.next_tool(toolbox.switches(puzzle, placard.hint), @shop.tool))
+      :switch => @shop.pick(next_tool(toolbox.switches(puzzle, placard.hint), @shop.tool))
       :eraser => @shop.pick(:eraser)
       :mover => @shop.pick(:mover)
       :run => @run.play_or_pause()

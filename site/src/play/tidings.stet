@@ -3,9 +3,9 @@ import icons { Icon }
 import ../parts/icon_button { IconButton }
 import ../rules/batch { Batch }
 import ../rules/layout { Layout }
+import ../workbench/frame { Brief }
+import ../workbench/header { Header }
 import ./commands { Action }
-import ./frame { Brief }
-import ./header { Header }
 import ./placard { Placard }
 import ./verdict { Verdict }
 import ./workshop { workshop }

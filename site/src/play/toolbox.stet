@@ -1,4 +1,4 @@
-// The row of tools under the floor.
+// The player's tools, under the floor.
 import icons { Icon }
 import ../art/machines { Machine }
 import ../parts/words
@@ -8,6 +8,7 @@ import ../rules/level { Level }
 import ../rules/paper { Paper }
 import ../rules/piece { Switch }
 import ../rules/puzzle { Puzzle }
+import ../workbench/rack { Rack, ToolButton, Tray }
 import ./workshop { workshop }
 
 pub fn wrappers(puzzle: Puzzle) -> List<Tool> {
@@ -54,32 +55,6 @@ view Drawer(title: Str, price: Int?, tools: List<Tool>, shop: workshop) {
       </ToolButton>
     }
   </Tray>
-}
-
-pub view Rack(is_crowded: Bool = false, children: view()) {
-  <div class="toolbox" class.crowded={is_crowded}>children()</div>
-}
-
-pub view ToolButton(label: Str, is_in_hand: Bool, children: view(), on.pick) {
-  <button
-    class="plain tool"
-    aria-label={label}
-    aria-pressed={is_in_hand}
-    data-tip={label}
-    on.click={on.pick()}
-  >
-    children()
-  </button>
-}
-
-pub view Tray(title: Str, price: Int? = none, children: view()) {
-  <div class="drawer" role="group" aria-label={title}>
-    <div class="tools">children()</div>
-    <p>
-      {title}
-      if price is some(amount) { " " <span>{words.money(amount)}</span> }
-    </p>
-  </div>
 }
 
 pub view ToolPicture(tool: Tool) {

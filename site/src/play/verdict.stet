@@ -5,7 +5,8 @@ import ../levels/levels
 import ../parts/words { money }
 import ../rules/batch { Batch }
 import ../rules/bill
-import ./placard { Origin, Placard }
+import ../workbench/origin { Origin }
+import ./placard { Placard }
 
 pub view Verdict(placard: Placard, batch: Batch, score: Int?) {
   live count = batch.shipments.size

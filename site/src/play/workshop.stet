@@ -5,7 +5,7 @@ import ../rules/building { LastDrags, Stroke, Tool }
 import ../rules/grid { Cell }
 import ../rules/layout { Layout }
 import ../rules/moving
-import ./stage { Gesture }
+import ../workbench/stage { Gesture }
 
 // A press that never leaves its square is a click.
 type Press { stroke: Stroke, has_moved: Bool = false }

@@ -4,7 +4,7 @@ import ../art/stars { Stars }
 import ../parts/icon_button { IconButton }
 import ../parts/words { money }
 import ../rules/bill
-import ./placard { Origin }
+import ./origin { Origin }
 
 // The children are the buttons that come after Undo and Redo.
 pub view Header(
