@@ -1,13 +1,11 @@
 // A whole floor with a layout on it, to go in an <svg> that has geometry's view box.
 import ../rules/batch { Batch }
-import ../rules/floor { Address, Floor }
-import ../rules/grid { Cell, Heading }
-import ../rules/laws
+import ../rules/floor { Address }
+import ../rules/grid { Cell }
 import ../rules/layout { Layout }
-import ../rules/paper { Paper }
 import ../rules/puzzle { Puzzle }
+import ../rules/signs { signed_for }
 import ../rules/timetable
-import ../rules/trip { Parcel, Trip }
 import ./belts { Belts }
 import ./fixtures { Bridge, Chute, Customs, Door }
 import ./geometry
@@ -44,22 +42,6 @@ pub fn Activity.at(batch: Batch, tick: Int) -> Activity {
   }
 
   activity
-}
-
-// The country whose sign and barrier a crossing has, if it has any.
-fn signed_for(floor: Floor, crossing: Cell, heading: Heading) -> Paper? {
-  floor.country_at(crossing.toward(heading)) else floor.country_at(crossing)
-}
-
-// A parcel that's refused as it leaves a crossing is refused by the country on the sign.
-pub proof fn no_sign_misleads(layout: Layout, parcel: Parcel, trip: Trip) {
-  require laws.is_lawful(layout, parcel, trip)
-
-  spec cell = trip.last_stop().cell
-  claim if trip.fate is :refused(country)
-      and layout.floor.fixture_at(cell) is some(:crossing(heading)) {
-    signed_for(layout.floor, cell, heading) == country
-  }
 }
 
 // The children are drawn on the belts, under the machines.

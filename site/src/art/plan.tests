@@ -1,5 +1,4 @@
 import test_tabs { BrowserTab, css }
-import ../levels/levels
 import ../rules/samples { drawn }
 import ../testing/player { drag, nearly_solve_third_floor, open_design, open_floor, place }
 import ../testing/stored { design_key, design_text }
@@ -94,13 +93,4 @@ test "in a mixed batch, the barrier is down until a refused parcel has gone" {
   ground = ". . . r r r / .1 . .> r r rA / . . . r r r"
   design = drawn("T", ground, [], "1A/r 1A 1A/r 1A/g", ". / 1 > = -> >")
   expect lifts(open_design(design, is_playing: true)) == [1, 2, 6]
-}
-
-test "every crossing on the ten floors is signed for its own ground" {
-  for level in levels.all {
-    for cell, tile in level.floor().tiles {
-      some(:crossing(heading)) = tile.fixture else continue
-      expect signed_for(level.floor(), cell, heading) == tile.country
-    }
-  }
 }
