@@ -81,9 +81,9 @@ pub view Drafting(id: Str, puzzle: Puzzle, work: desk) {
         />
       </Header>
       <Bar id={id} is_playing={false}><Share key={puzzle.id} puzzle={puzzle} work={work}/></Bar>
-      if @shows_help { <Help on.close={@shows_help = false}/> }
+      if @shows_help { <HowToDesign on.close={@shows_help = false}/> }
     }
-    view notice() { <Standing key={puzzle.id} puzzle={puzzle}/> }
+    view notice() { <DesignBrief key={puzzle.id} puzzle={puzzle}/> }
     view side() {
       <Settings work={work}/>
       <ParcelList work={work}/>
@@ -113,13 +113,13 @@ view Share(puzzle: Puzzle, work: desk) {
   <ShareButton design={work.design} win={@win}/>
 }
 
-view Standing(puzzle: Puzzle) {
+view DesignBrief(puzzle: Puzzle) {
   live win = best_win(puzzle)
 
   <Brief text={design_words.standing(puzzle, wins.best(puzzle), @win.total)}/>
 }
 
-view Help(on.close) {
+view HowToDesign(on.close) {
   <Modal title="How to design" on.close={on.close()}>
     <div class="columns">
       <div>

@@ -6,7 +6,7 @@ import ../rules/brush { Brush }
 import ../rules/design { most_chutes }
 import ../rules/floor { Address }
 import ../rules/paper { Paper }
-import ../workbench/rack { Rack, ToolButton, Tray }
+import ../workbench/rack { Drawer, Rack, ToolButton }
 import ./design_words
 import ./easel { easel }
 
@@ -26,7 +26,7 @@ pub view Palette(paints: easel) {
 }
 
 view Brushes(title: Str, brushes: List<Brush>, paints: easel) {
-  <Tray title={title}>
+  <Drawer title={title}>
     for i, brush in brushes key i {
       <ToolButton
         label={design_words.brush_name(brush)}
@@ -36,7 +36,7 @@ view Brushes(title: Str, brushes: List<Brush>, paints: easel) {
         if brush == :eraser { <Icon name={icons.eraser}/> } else { <Picture brush={brush}/> }
       </ToolButton>
     }
-  </Tray>
+  </Drawer>
 }
 
 view Picture(brush: Brush) {

@@ -68,12 +68,12 @@ view DesignCard(id: Str, design: Design, saves: shelf) {
     )}
   >
     <FloorCard to="?design={id}" title={design.title} puzzle={@puzzle}>
-      <Standing key={@puzzle.id} puzzle={@puzzle}/>
+      <DesignRecord key={@puzzle.id} puzzle={@puzzle}/>
     </FloorCard>
   </Deletable>
 }
 
-view Standing(puzzle: Puzzle) {
+view DesignRecord(puzzle: Puzzle) {
   live win = best_win(puzzle, tells_of_damage: false)
 
   if @win.total is some(par) {

@@ -1,7 +1,7 @@
 // The floor that runs by itself on the front page. It isn't one of the puzzles.
-import ../rules/level { Draft }
+import ../rules/level { WrittenLevel }
 
-pub const demo = Draft {
+pub const demo = WrittenLevel {
   id: "showcase",
   title: "A sorting floor at work",
   parcels: "1B 2A 2A 1B 2A 1B",

@@ -1,7 +1,7 @@
 // The first five floors, which each bring in one idea. rules/notation.stet explains the drawings.
-import ../rules/level { Draft }
+import ../rules/level { WrittenLevel }
 
-pub const first_border = Draft {
+pub const first_border = WrittenLevel {
   id: "first-border",
   title: "The First Border",
   brief: "Rubria admits only red parcels, and door A takes only bare gifts. Drag a belt from the "
@@ -26,7 +26,7 @@ pub const first_border = Draft {
     """,
 }
 
-pub const last_on = Draft {
+pub const last_on = WrittenLevel {
   id: "last-on",
   title: "Last On, First Off",
   brief: "Azuria lies beyond Rubria, and wrappers can stand only in the yard. Each parcel has to "
@@ -51,7 +51,7 @@ pub const last_on = Draft {
     """,
 }
 
-pub const two_doors = Draft {
+pub const two_doors = WrittenLevel {
   id: "two-doors",
   title: "Two Doors, One Crossing",
   brief: "Every parcel looks red at the border, and a switch can't read an address. Hide the "
@@ -81,7 +81,7 @@ pub const two_doors = Draft {
     """,
 }
 
-pub const neighbors = Draft {
+pub const neighbors = WrittenLevel {
   id: "neighbors",
   title: "Good Neighbors",
   brief: "Three doors in three countries, and the only way to any of them is through Rubria.",
@@ -109,7 +109,7 @@ pub const neighbors = Draft {
     """,
 }
 
-pub const already_wrapped = Draft {
+pub const already_wrapped = WrittenLevel {
   id: "already-wrapped",
   title: "Already Wrapped",
   brief: "These senders did their own wrapping, and everything comes down one chute. Study the "

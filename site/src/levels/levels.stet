@@ -14,4 +14,4 @@ pub const all: List<Level> = [
   puzzles.mislabeled,
   puzzles.free_port,
   puzzles.christmas_eve,
-].map(draft => draft.finish())
+].map(written => written.finish())

@@ -1,7 +1,7 @@
 // The last five floors, which each need a trick. rules/notation.stet explains the drawings.
-import ../rules/level { Draft }
+import ../rules/level { WrittenLevel }
 
-pub const only_red = Draft {
+pub const only_red = WrittenLevel {
   id: "only-red",
   title: "Nothing but Red",
   brief: "The yard has run out of every paper but red, and there are three doors to tell apart.",
@@ -29,7 +29,7 @@ pub const only_red = Draft {
     """,
 }
 
-pub const pass_the_parcel = Draft {
+pub const pass_the_parcel = WrittenLevel {
   id: "pass-the-parcel",
   title: "Pass the Parcel",
   brief: "Every one of these is for door A, but no two are wrapped alike, and one is too thick "
@@ -53,7 +53,7 @@ pub const pass_the_parcel = Draft {
     """,
 }
 
-pub const mislabeled = Draft {
+pub const mislabeled = WrittenLevel {
   id: "mislabeled",
   title: "Mislabeled",
   brief: "Someone mixed up the rolls. The red parcels are for Azuria and the blue ones are for "
@@ -81,7 +81,7 @@ pub const mislabeled = Draft {
     """,
 }
 
-pub const free_port = Draft {
+pub const free_port = WrittenLevel {
   id: "free-port",
   title: "The Free Port",
   brief: "Five borders and a fork call for six layers, and a parcel holds only five. Luckily, "
@@ -109,7 +109,7 @@ pub const free_port = Draft {
     """,
 }
 
-pub const christmas_eve = Draft {
+pub const christmas_eve = WrittenLevel {
   id: "christmas-eve",
   title: "Christmas Eve",
   brief: "Four chutes, four countries, five doors, and one crossing out of the yard. Everyone is "

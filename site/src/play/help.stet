@@ -10,7 +10,7 @@ import ../rules/wrapping { max_layers }
 import ../workbench/zooming { Zooming }
 import ./commands
 
-pub view Help(on.close) {
+pub view HowToPlay(on.close) {
   <Modal title="How to play" on.close={on.close()}>
     <Primer/>
     <div class="halves">

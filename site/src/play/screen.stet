@@ -14,7 +14,7 @@ import ../workbench/origin { Origin }
 import ../workbench/rack { next_tool }
 import ./board { Board }
 import ./commands { Action }
-import ./help { Help, Hint }
+import ./help { Hint, HowToPlay }
 import ./inspector { Inspector }
 import ./manifest { Manifest }
 import ./placard { Placard }
@@ -118,7 +118,7 @@ pub view Screen(
         some(:hint) => if placard.hint is some(level) {
           <Hint level={level} setter={placard.origin.setter()} on.close={@overlay = none}/>
         }
-        some(:help) => <Help on.close={@overlay = none}/>
+        some(:help) => <HowToPlay on.close={@overlay = none}/>
         none => {}
       }
     }

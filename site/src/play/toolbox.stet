@@ -8,7 +8,7 @@ import ../rules/level { Level }
 import ../rules/paper { Paper }
 import ../rules/piece { Switch }
 import ../rules/puzzle { Puzzle }
-import ../workbench/rack { Rack, ToolButton, Tray }
+import ../workbench/rack { Drawer, Rack, ToolButton }
 import ./workshop { workshop }
 
 pub fn wrappers(puzzle: Puzzle) -> List<Tool> {
@@ -29,22 +29,22 @@ pub fn switches(puzzle: Puzzle, hint: Level?) -> List<Tool> {
 
 pub view Toolbox(puzzle: Puzzle, hint: Level?, shop: workshop) {
   <Rack>
-    <Drawer title="Belt" price={bill.belt_price} tools={[Tool.belt]} shop={shop}/>
+    <Tools title="Belt" price={bill.belt_price} tools={[Tool.belt]} shop={shop}/>
     if not puzzle.floor.stock.is_empty() {
-      <Drawer title="Wrap" price={bill.wrapper_price} tools={wrappers(puzzle)} shop={shop}/>
+      <Tools title="Wrap" price={bill.wrapper_price} tools={wrappers(puzzle)} shop={shop}/>
     }
-    <Drawer title="Unwrap" price={bill.unwrapper_price} tools={[Tool.unwrapper]} shop={shop}/>
-    <Drawer title="Switch" price={bill.switch_price} tools={switches(puzzle, hint)} shop={shop}/>
+    <Tools title="Unwrap" price={bill.unwrapper_price} tools={[Tool.unwrapper]} shop={shop}/>
+    <Tools title="Switch" price={bill.switch_price} tools={switches(puzzle, hint)} shop={shop}/>
     // These two stay side by side, wherever the row wraps.
     <div class="tools">
-      <Drawer title="Erase" price={none} tools={[Tool.eraser]} shop={shop}/>
-      <Drawer title="Move" price={none} tools={[Tool.mover]} shop={shop}/>
+      <Tools title="Erase" price={none} tools={[Tool.eraser]} shop={shop}/>
+      <Tools title="Move" price={none} tools={[Tool.mover]} shop={shop}/>
     </div>
   </Rack>
 }
 
-view Drawer(title: Str, price: Int?, tools: List<Tool>, shop: workshop) {
-  <Tray title={title} price={price}>
+view Tools(title: Str, price: Int?, tools: List<Tool>, shop: workshop) {
+  <Drawer title={title} price={price}>
     for i, tool in tools key i {
       <ToolButton
         label={words.tool_name(tool)}
@@ -54,7 +54,7 @@ view Drawer(title: Str, price: Int?, tools: List<Tool>, shop: workshop) {
         <ToolPicture tool={tool}/>
       </ToolButton>
     }
-  </Tray>
+  </Drawer>
 }
 
 pub view ToolPicture(tool: Tool) {

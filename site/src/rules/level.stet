@@ -15,12 +15,12 @@ pub data Level {
   brief: Text,
   hint: Text,
   parcels: List<Parcel>,
-  model: Layout,  // The postmaster's own layout, which needn't be the cheapest there is.
+  model: Layout,  // The postmaster's layout, or a friend's. It needn't be the cheapest there is.
   par: Int,       // The bill for that layout.
 }
 
 // A level as it's written in the source, in the terms of notation.stet.
-pub data Draft {
+pub data WrittenLevel {
   id: Str,
   title: Str,
   brief: Str = "",
@@ -31,7 +31,7 @@ pub data Draft {
   model: Str,
 }
 
-pub fn Draft.finish(self) -> Level {
+pub fn WrittenLevel.finish(self) -> Level {
   claim result.par == tariff.for_clean_run(result.model, dispatch(result.model, result.parcels))
 
   floor = notation.read_floor(@floor, stock: @stock)

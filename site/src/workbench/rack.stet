@@ -17,7 +17,7 @@ pub view ToolButton(label: Str, is_in_hand: Bool, children: view(), on.pick) {
   </button>
 }
 
-pub view Tray(title: Str, price: Int? = none, children: view()) {
+pub view Drawer(title: Str, price: Int? = none, children: view()) {
   <div class="drawer" role="group" aria-label={title}>
     <div class="tools">children()</div>
     <p>
