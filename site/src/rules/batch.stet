@@ -125,12 +125,6 @@ pub fn Batch.end(self) -> Int {
   @shipments.map(shipment => shipment.end()).max() else 0
 }
 
-pub fn Batch.delivered_by(self, tick: Int) -> Int {
-  claim result == @shipments.count(it => timetable.is_over(it, tick) and it.trip.fate == :delivered)
-
-  @shipments.count(shipment => shipment.fate_at(tick) == Fate.delivered)
-}
-
 pub fn Batch.returned_by(self, tick: Int) -> Int {
   claim result == @shipments.count(it => timetable.is_over(it, tick) and it.trip.fate != :delivered)
 

@@ -18,6 +18,10 @@ pub fn from_chute(number: Int, address: Address = :a) -> Parcel {
   Parcel { origin, address, wrapping: Wrapping.bare() }
 }
 
+fn delivered_by(batch: Batch, tick: Int) -> Int {
+  batch.shipments.count(shipment => shipment.fate_at(tick) == Fate.delivered)
+}
+
 test "a parcel waits in its chute until the way is clear" {
   batch = dispatch(merging_layout(), [from_chute(1), from_chute(2), from_chute(2)])
 
@@ -34,7 +38,7 @@ test "parcels share a loop, and one waits if it would be caught on a later lap" 
   // The second is at the unwrapper at ticks 3, 7 and 11, and the third fits in at 5 and 9. So the
   // fourth can't be there until 13.
   expect batch.shipments.map(shipment => shipment.departure) == [0, 2, 4, 12, 14]
-  expect batch.delivered_by(batch.end()) == 5
+  expect delivered_by(batch, batch.end()) == 5
 }
 
 test "two parcels don't pass through each other head on" {
@@ -60,6 +64,6 @@ test "no two parcels are ever on one square" (uses_upper: List<Bool>) {
 
 test "a fate is counted once it has happened" {
   batch = dispatch(merging_layout(), [from_chute(2), from_chute(2, address: :b)])
-  expect [5, 6, 7, 8].map(tick => (batch.delivered_by(tick), batch.returned_by(tick)))
+  expect [5, 6, 7, 8].map(tick => (delivered_by(batch, tick), batch.returned_by(tick)))
     == [(0, 0), (1, 0), (1, 0), (1, 1)]
 }
