@@ -1,5 +1,5 @@
 import test_tabs { css, open_tab, wait }
-import ./testing/player { open_floor, solve_first_floor }
+import ./testing/player { drag, open_floor, place, solve_first_floor }
 
 with test_tabs
 
@@ -14,6 +14,36 @@ test "the front page leads to the first floor, and then keeps count" {
   expect tab.texts(css(".record"))[..2] == ["Best $22, par $22", "Par $39"]
   tab.click("Go on to floor 2")
   expect tab.title() == "Last On, First Off · Wrapped at Every Border"
+}
+
+test "the README's steps win the first floor" {
+  tab = open_tab("/")
+  tab.click("Start sorting")
+  drag(tab, [(0, 1), (3, 1), (3, 2), (8, 2), (8, 3), (9, 3)])
+  place(tab, "Wrapper with red", 2, 1)
+  place(tab, "Unwrapper", 6, 2)
+  tab.set_frame_rate(4)
+  tab.click("Run the batch")
+  wait(7s)
+  expect tab.is_visible("All 3 delivered, for $22.") and tab.count(css(".verdict .earned")) == 3
+}
+
+test "the README's steps design a floor and share it" {
+  tab = open_tab("/")
+  tab.click("Start a blank floor")
+  wait(1s)
+  place(tab, "Chute 1", 0, 2)
+  place(tab, "Door A", 5, 2)
+  for button in ["Add a parcel", "Play"] { tab.click(button) }
+  wait(1s)
+  drag(tab, [(0, 2), (5, 2)])
+  tab.set_frame_rate(4)
+  tab.click("Run the batch")
+  wait(4s)
+  expect tab.is_visible("All 1 delivered, for $4.")
+  for button in ["Share", "Copy the link"] { tab.click(button) }
+  friend = open_tab("/?{(tab.copied() else "").cut('?').1 else ""}", browser: "friend")
+  expect friend.texts(css(".targets li"))[2] == "$4"
 }
 
 test "an address with no such floor shows the front page" {
