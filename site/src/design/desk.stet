@@ -31,8 +31,9 @@ pub helper desk(id: Str) {
     on.change: close_last_edit(),
   )
 
-  live notice =
-    damage.notice(if @file.saved.is_whole() { none } else { "some of this design is missing" })
+  live notice = damage.notice(
+    if @file.saved.is_all_in(@file.work) { none } else { "some of this design is missing" }
+  )
 
   var is_renaming = false  // A spell of typing is one step.
   var news: Text? = none   // What the latest edit removed.

@@ -65,4 +65,7 @@ pub fn SavedDesign.restore(self) -> Design {
 }
 
 // Whether all that was saved comes back.
-pub fn SavedDesign.is_whole(self) -> Bool { SavedDesign.of(@restore()) == self }
+pub fn SavedDesign.is_whole(self) -> Bool { @is_all_in(@restore()) }
+
+// The same, for a caller that has already restored it.
+pub fn SavedDesign.is_all_in(self, restored: Design) -> Bool { SavedDesign.of(restored) == self }

@@ -49,8 +49,11 @@ pub fn SavedLayout.restore(self, floor: Floor) -> Layout {
 }
 
 // Whether all that was saved comes back on this floor.
-pub fn SavedLayout.is_whole(self, floor: Floor) -> Bool {
-  not @is_damaged and @restore(floor).pieces.size == @pieces.size
+pub fn SavedLayout.is_whole(self, floor: Floor) -> Bool { @is_all_in(@restore(floor)) }
+
+// The same, for a caller that has already restored it.
+pub fn SavedLayout.is_all_in(self, restored: Layout) -> Bool {
+  not @is_damaged and restored.pieces.size == @pieces.size
 }
 
 // Saving loses nothing, so a layout's bill and its trips are the same after a reload.

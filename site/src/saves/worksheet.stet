@@ -1,6 +1,5 @@
 // The layout on a floor that can't be redesigned, as it's kept in the browser, and its history.
 import storage
-import ../rules/floor { Floor }
 import ../rules/layout { Layout }
 import ../rules/level { Level }
 import ./damage
@@ -30,7 +29,7 @@ pub helper worksheet(level: Level) {
     on.refresh: @earlier.read_again(),
   )
 
-  live notice = damage.notice(loss(@sheet.saved, level.floor()))
+  live notice = damage.notice(loss(@sheet.saved, @sheet.work))
 
   pub live layout = @sheet.work
   pub live can_undo = @sheet.can_undo
@@ -43,8 +42,8 @@ pub helper worksheet(level: Level) {
   pub fn redo() { @sheet.redo() }
 }
 
-fn loss(saved: SavedLayout, floor: Floor) -> Str? {
-  if saved.is_whole(floor) { return none }
-  if saved.restore(floor).pieces.is_empty() { return "this floor starts empty" }
+fn loss(saved: SavedLayout, restored: Layout) -> Str? {
+  if saved.is_all_in(restored) { return none }
+  if restored.pieces.is_empty() { return "this floor starts empty" }
   "this floor is missing some pieces"
 }
